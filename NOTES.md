@@ -1,0 +1,27 @@
+# Notes
+
+## Open questions
+- **What if the locked frequencies break a rule themselves?** No plan can both keep them and be
+  clear, and leaving one out would plan over a transmitter that may well stay on. So the command
+  prints no plan, and names each bad lock and its conflict.
+- **Which transmitters are near enough to mix?** Signals can mix in the receiver that suffers, or in
+  one of the transmitters. So a product counts whenever one of the devices involved, source or
+  victim, is in range of all the others. That's stricter than counting only what the victim hears.
+- **Which products count?** The spec gives 2A - B as an example. A + B - C and 3A - 2B count too, as
+  is usual in this trade. Harmonics, plain sums and even orders don't.
+
+## Rules that must always hold
+1. Every frequency on my sheet is a whole number of kilohertz that the device can tune to, inside a
+   permitted band and clear of every occupied channel.
+2. No device is too close to a transmitter in range of it, or to a product of nearby transmitters.
+3. A frequency that I locked is in the plan, exactly as I locked it.
+4. I can move any one device to any spare listed under it, and rules 1 to 3 still hold for everyone.
+5. A commentator's device is never left out to make room for other unlocked equipment.
+6. Every device is either on a sheet or listed as left out. One that's left out has no clear
+   frequency, and the conflicts given for it are real.
+
+## Other rules
+- A product that works out below zero counts at its size: 2 x 200 - 610 is a signal at 210 MHz.
+- A product isn't counted against one of its own sources.
+- Occupied channels apply in every area, and take no part in mixing.
+- Microphones and earpieces follow the same rules. The kind is only a label on the sheet.
