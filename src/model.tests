@@ -1,0 +1,73 @@
+// The rules in NOTES.md, worked out slowly. This shares no logic with the program.
+import ./show { Carrier, Show }
+
+pub fn dial(show: Show, id: Int) -> List<Int> {
+  device = show.devices[id]
+  var frequencies = List<Int>(), frequency: Int = device.tuning.low
+  while frequency <= device.tuning.high {
+    frequencies.push(frequency)
+    frequency += device.step
+  }
+
+  frequencies
+}
+
+pub fn hears(show: Show, a: Carrier, b: Carrier) -> Bool {
+  (here, there) = (show.devices[a.device].area, show.devices[b.device].area)
+  here == there or show.neighbors.has((here, there)) or show.neighbors.has((there, here))
+}
+
+// Whether the sum of these multiples of the sources is less than `limit` from the victim.
+pub fn disturbs(show: Show, terms: [(Int, Carrier)], victim: Carrier, limit: Int) -> Bool {
+  product = terms.sum(((times, source)) => times * source.frequency).abs()
+  if product <= victim.frequency - limit or product >= victim.frequency + limit { return false }
+
+  involved = terms.map(term => term.1) + [victim]
+  Set.of(involved.map(carrier => carrier.device)).size == involved.size
+    and involved.any(mixer => involved.all(other => hears(show, mixer, other)))
+}
+
+pub fn is_in_a_band(show: Show, frequency: Int) -> Bool {
+  show.bands.any(band => band.low <= frequency and frequency <= band.high)
+}
+
+pub fn touches_channel(show: Show, channel: Int, frequency: Int) -> Bool {
+  band = show.occupied[channel].band
+  (band.low <= frequency and frequency <= band.high)
+    or (frequency - band.low).abs() < show.spacing.occupied
+    or (frequency - band.high).abs() < show.spacing.occupied
+}
+
+pub fn is_clean(show: Show, carriers: [Carrier]) -> Bool {
+  limits = show.spacing
+  for victim in carriers {
+    if carriers.count(other => other.device == victim.device) != 1 { return false }
+    if not dial(show, victim.device).has(victim.frequency) { return false }
+    if not is_in_a_band(show, victim.frequency) { return false }
+    for channel in 0..show.occupied.size {
+      if touches_channel(show, channel, victim.frequency) { return false }
+    }
+
+    for a in carriers {
+      if disturbs(show, [(1, a)], victim, limits.transmitter) { return false }
+      for b in carriers {
+        if disturbs(show, [(2, a), (-1, b)], victim, limits.third_order) { return false }
+        if disturbs(show, [(3, a), (-2, b)], victim, limits.fifth_order) { return false }
+        for c in carriers {
+          if disturbs(show, [(1, a), (1, b), (-1, c)], victim, limits.three_way) { return false }
+        }
+      }
+    }
+  }
+
+  true
+}
+
+pub fn at(show: Show, device: Int, frequency: Int) -> Carrier {
+  Carrier { device, area: show.devices[device].area, frequency }
+}
+
+// Every frequency on which the device could join the others.
+pub fn clear_frequencies(show: Show, others: [Carrier], device: Int) -> List<Int> {
+  dial(show, device).filter(frequency => is_clean(show, others + [at(show, device, frequency)]))
+}

@@ -1,0 +1,72 @@
+// Shows for the tests to work on.
+import random
+import ./show { Band, Carrier, Device, OccupiedChannel, Show, Spacing }
+
+pub fn microphone(low: Int = 470_000, high: Int = 608_000, area: Int = 0) -> Device {
+  Device { name: "Mic", kind: :microphone, area, tuning: Band { low, high }, step: 25 }
+}
+
+// The areas are in a row, and each is in range of the next.
+pub fn stadium(take devices: List<Device>) -> Show {
+  Show {
+    title: "Final",
+    bands: [Band { low: 174_000, high: 216_000 }, Band { low: 470_000, high: 608_000 }],
+    occupied: [OccupiedChannel { name: "TV 30", band: Band { low: 566_000, high: 572_000 } }],
+    spacing: Spacing {
+      transmitter: 350,
+      occupied: 250,
+      third_order: 100,
+      fifth_order: 75,
+      three_way: 50,
+    },
+    areas: ["Booth", "Pitch", "Tunnel", "Car park"],
+    neighbors: Set.of([(0, 1), (1, 2), (2, 3)]),
+    devices,
+  }
+}
+
+// Puts the show's first devices on these frequencies.
+pub fn tuned(show: Show, frequencies: [Int]) -> List<Carrier> {
+  List.filled_by(frequencies.size, id => show.carrier(id, frequencies[id]))
+}
+
+fn random_band(edit rng: random.Rng, widest: Int) -> Band {
+  low = 1 + rng.below(50)
+  Band { low, high: low + rng.below(widest + 1) }
+}
+
+// The spectrum is tiny and starts at 1 kHz, so that ties, crowding and products below zero are all
+// common.
+pub fn crowded_show(edit rng: random.Rng) -> Show {
+  var show = stadium([])
+  show.bands = List.filled_by(1 + rng.below(4), _ => random_band(edit rng, 120))
+  show.occupied = List.filled_by(rng.below(3), index => {
+    OccupiedChannel { name: "TV {index}", band: random_band(edit rng, 6) }
+  })
+
+  show.spacing = Spacing {
+    transmitter: 1 + rng.below(6),
+    occupied: rng.below(4),
+    third_order: rng.below(4),
+    fifth_order: rng.below(4),
+    three_way: rng.below(4),
+  }
+
+  show.neighbors = Set()
+  for b in 0..4 {
+    for a in 0..b {
+      if rng.chance(0.5) { show.neighbors.add((a, b)) }
+    }
+  }
+
+  show.devices = List.filled_by(rng.below(11), id => Device {
+    name: "Mic {id}",
+    kind: :microphone,
+    area: rng.below(4),
+    tuning: random_band(edit rng, 80),
+    step: 1 + rng.below(3),
+    is_commentator: rng.chance(0.4),
+  })
+
+  show
+}

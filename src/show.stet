@@ -1,0 +1,63 @@
+// What the engineer supplies: the venue, the equipment and the spacing limits.
+
+// Radio ends at 3,000 GHz, by the ITU's definition.
+pub const max_khz = 3_000_000_000
+
+// Every frequency and distance in the program is in whole kilohertz.
+pub type Frequency = Int where 1 <= it <= max_khz
+pub type Distance = Int where 0 <= it <= max_khz
+pub type PositiveDistance = Int where 1 <= it <= max_khz
+
+// Positions in a Show's lists.
+pub type AreaId = Size
+pub type DeviceId = Size
+
+// Both ends are included.
+pub data Band { low: Frequency, high: Frequency } where low <= high
+
+pub fn Band.has(self, frequency: Int) -> Bool { @low <= frequency <= @high }
+
+pub data OccupiedChannel { name: Text, band: Band }
+
+pub type Kind = microphone | earpiece
+
+pub data Device {
+  name: Text,
+  kind: Kind,
+  area: AreaId,
+  tuning: Band,
+  step: PositiveDistance,  // Steps are counted from the low end of `tuning`.
+  is_commentator: Bool = false,
+  lock: Frequency? = none,
+}
+
+// The least distance from a device to each kind of signal. A product whose limit is 0 is ignored.
+pub data Spacing {
+  transmitter: PositiveDistance,
+  occupied: Distance,
+  third_order: Distance,  // 2A - B
+  fifth_order: Distance,  // 3A - 2B
+  three_way: Distance,    // A + B - C
+}
+
+pub data Show {
+  title: Text,
+  bands: List<Band>,
+  occupied: List<OccupiedChannel>,
+  spacing: Spacing,
+  areas: List<Text>,
+  neighbors: Set<(AreaId, AreaId)>,  // Each pair has its lower id first.
+  devices: List<Device>,
+}
+
+// Range works both ways, but it doesn't carry on through a third area.
+pub fn Show.in_range(self, a: AreaId, b: AreaId) -> Bool {
+  a == b or @neighbors.has((min(a, b), max(a, b)))
+}
+
+// A device that's on the air.
+pub data Carrier { device: DeviceId, area: AreaId, frequency: Frequency }
+
+pub fn Show.carrier(self, device: DeviceId, frequency: Frequency) -> Carrier {
+  Carrier { device, area: @devices[device].area, frequency }
+}

@@ -1,0 +1,171 @@
+// What makes a plan sound, and the check that every planned or spare frequency has to pass.
+import ./show { AreaId, Carrier, Show }
+
+// The whole rule for a set of carriers that are on the air together.
+pub spec fn is_sound(show: Show, carriers: [Carrier]) -> Bool {
+  (every a in carriers { is_allowed(show, a) })
+    and (every a in carriers {
+      every b in carriers { a.device != b.device or a == b }
+    })
+    and pairs_are_clear(show, carriers)
+    and trios_are_clear(show, carriers)
+    and quartets_are_clear(show, carriers)
+}
+
+pub spec fn is_allowed(show: Show, carrier: Carrier) -> Bool {
+  device = show.devices.get(carrier.device) else return false
+  frequency = carrier.frequency
+  margin = max(show.spacing.occupied, 1)
+
+  carrier.area == device.area
+    and device.tuning.low <= frequency <= device.tuning.high
+    and (frequency - device.tuning.low) % device.step == 0
+    and (any band in show.bands { band.low <= frequency <= band.high })
+    and every channel in show.occupied {
+      frequency <= channel.band.low - margin or frequency >= channel.band.high + margin
+    }
+}
+
+pub spec fn pairs_are_clear(show: Show, carriers: [Carrier]) -> Bool {
+  every a in carriers {
+    every b in carriers { not too_close(show, a, b) }
+  }
+}
+
+pub spec fn trios_are_clear(show: Show, carriers: [Carrier]) -> Bool {
+  every a in carriers {
+    every b in carriers {
+      every victim in carriers { not two_hit(show, a, b, victim) }
+    }
+  }
+}
+
+pub spec fn quartets_are_clear(show: Show, carriers: [Carrier]) -> Bool {
+  every a in carriers {
+    every b in carriers {
+      every c in carriers {
+        every victim in carriers { not three_hit(show, a, b, c, victim) }
+      }
+    }
+  }
+}
+
+pub fn too_close(show: Show, a: Carrier, b: Carrier) -> Bool {
+  (a.frequency - b.frequency).abs() < show.spacing.transmitter
+    and a.device != b.device
+    and show.in_range(a.area, b.area)
+}
+
+// Whether 2a - b or 3a - 2b disturbs the victim.
+pub fn two_hit(show: Show, a: Carrier, b: Carrier, victim: Carrier) -> Bool {
+  (lands_on(2 * a.frequency - b.frequency, victim, show.spacing.third_order)
+      or lands_on(3 * a.frequency - 2 * b.frequency, victim, show.spacing.fifth_order))
+    and are_different(a, b, victim)
+    and trio_can_mix(show, a.area, b.area, victim.area)
+}
+
+// Whether a + b - c disturbs the victim.
+pub fn three_hit(show: Show, a: Carrier, b: Carrier, c: Carrier, victim: Carrier) -> Bool {
+  lands_on(a.frequency + b.frequency - c.frequency, victim, show.spacing.three_way)
+    and are_different(a, b, c)
+    and are_different(a, b, victim)
+    and c.device != victim.device
+    and quartet_can_mix(show, a.area, b.area, c.area, victim.area)
+}
+
+fn lands_on(product: Int, victim: Carrier, limit: Int) -> Bool {
+  (product.abs() - victim.frequency).abs() < limit
+}
+
+fn are_different(a: Carrier, b: Carrier, c: Carrier) -> Bool {
+  a.device != b.device and a.device != c.device and b.device != c.device
+}
+
+// Signals mix inside one of the devices involved, so that one has to be in range of all the rest.
+pub fn trio_can_mix(show: Show, a: AreaId, b: AreaId, c: AreaId) -> Bool {
+  (show.in_range(a, b) and show.in_range(a, c))
+    or (show.in_range(b, a) and show.in_range(b, c))
+    or (show.in_range(c, a) and show.in_range(c, b))
+}
+
+pub fn quartet_can_mix(show: Show, a: AreaId, b: AreaId, c: AreaId, d: AreaId) -> Bool {
+  reaches_all(show, a, b, c, d)
+    or reaches_all(show, b, a, c, d)
+    or reaches_all(show, c, a, b, d)
+    or reaches_all(show, d, a, b, c)
+}
+
+fn reaches_all(show: Show, mixer: AreaId, a: AreaId, b: AreaId, c: AreaId) -> Bool {
+  show.in_range(mixer, a) and show.in_range(mixer, b) and show.in_range(mixer, c)
+}
+
+// Whether a device that's off the air can join a sound plan. This only looks at the combinations
+// that the newcomer is part of.
+pub fn can_join(show: Show, others: [Carrier], newcomer: Carrier) -> Bool {
+  claim if is_sound(show, others) {
+    result == (not others.has(newcomer) and is_sound(show, others + [newcomer]))
+  }
+
+  may_use(show, newcomer)
+    and others.all(a => a.device != newcomer.device and not too_close(show, a, newcomer))
+    and keeps_trios_clear(show, others, newcomer)
+    and keeps_quartets_clear(show, others, newcomer)
+}
+
+fn may_use(show: Show, carrier: Carrier) -> Bool {
+  claim result == is_allowed(show, carrier)
+
+  device = show.devices[carrier.device]
+  frequency = carrier.frequency
+
+  carrier.area == device.area
+    and device.tuning.has(frequency)
+    and (frequency - device.tuning.low) % device.step == 0
+    and show.bands.any(band => band.has(frequency))
+    and show.occupied.all(channel => {
+      distance = max(channel.band.low - frequency, frequency - channel.band.high)
+      distance > 0 and distance >= show.spacing.occupied
+    })
+}
+
+fn keeps_trios_clear(show: Show, others: [Carrier], newcomer: Carrier) -> Bool {
+  claim if trios_are_clear(show, others) { result == trios_are_clear(show, others + [newcomer]) }
+
+  others.all(a => others.all(b => {
+    not two_hit(show, a, b, newcomer)
+      and not two_hit(show, a, newcomer, b)
+      and not two_hit(show, newcomer, a, b)
+  }))
+}
+
+fn keeps_quartets_clear(show: Show, others: [Carrier], newcomer: Carrier) -> Bool {
+  claim if quartets_are_clear(show, others) {
+    result == quartets_are_clear(show, others + [newcomer])
+  }
+
+  others.all(a => others.all(b => others.all(c => {
+    not three_hit(show, a, b, c, newcomer)
+      and not three_hit(show, a, b, newcomer, c)
+      and not three_hit(show, newcomer, a, b, c)
+  })))
+}
+
+// These two hold however low the engineer sets the limits.
+pub proof fn nobody_shares_a_frequency(show: Show, carriers: [Carrier], a: Carrier, b: Carrier) {
+  require is_sound(show, carriers), carriers.has(a), carriers.has(b), a.device != b.device
+  require a.area == b.area or (a.area < b.area and show.neighbors.has((a.area, b.area)))
+  claim a.frequency != b.frequency
+}
+
+pub proof fn nobody_transmits_over_television(show: Show, carriers: [Carrier]) {
+  require is_sound(show, carriers)
+  claim every carrier in carriers {
+    every channel in show.occupied { not channel.band.has(carrier.frequency) }
+  }
+}
+
+// Not everyone is on the air all the time, and that can't spoil the plan for the rest.
+pub proof fn switching_off_is_safe(show: Show, carriers: [Carrier], still_on: [Carrier]) {
+  require is_sound(show, carriers), every carrier in still_on { carriers.has(carrier) }
+  claim is_sound(show, still_on)
+}
