@@ -1,5 +1,6 @@
 // The rules in NOTES.md, worked out slowly. This shares no logic with the program.
 import ./show { Carrier, Show }
+import ./survey { Conflict }
 
 pub fn dial(show: Show, id: Int) -> List<Int> {
   device = show.devices[id]
@@ -70,4 +71,23 @@ pub fn at(show: Show, device: Int, frequency: Int) -> Carrier {
 // Every frequency on which the device could join the others.
 pub fn clear_frequencies(show: Show, others: [Carrier], device: Int) -> List<Int> {
   dial(show, device).filter(frequency => is_clean(show, others + [at(show, device, frequency)]))
+}
+
+// Whether this conflict really arises, and involves the newcomer, when it joins the others.
+pub fn is_real(show: Show, others: [Carrier], newcomer: Carrier, conflict: Conflict) -> Bool {
+  on_air = Map.of(others + [newcomer], carrier => (carrier.device, carrier))
+  signal: (List<(Int, Int)>, Int, Int) = match conflict {
+    :outside_bands => return not is_in_a_band(show, newcomer.frequency)
+    :occupied(channel) => return touches_channel(show, channel, newcomer.frequency)
+    :too_close(a) => ([(1, a)], newcomer.device, show.spacing.transmitter)
+    :mixing(:third_order(a, b), hit) => ([(2, a), (-1, b)], hit, show.spacing.third_order)
+    :mixing(:fifth_order(a, b), hit) => ([(3, a), (-2, b)], hit, show.spacing.fifth_order)
+    :mixing(:three_way(a, b, c), hit) => ([(1, a), (1, b), (-1, c)], hit, show.spacing.three_way)
+  }
+
+  (terms, victim, limit) = signal
+  sources =
+    terms.map(((times, id)) => (times, on_air.get(id) else panic("a source is off the air")))
+  (victim == newcomer.device or terms.any(term => term.1 == newcomer.device))
+    and disturbs(show, sources, on_air.get(victim) else panic("the victim is off the air"), limit)
 }

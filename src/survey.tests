@@ -1,0 +1,47 @@
+import random
+import ./model
+import ./samples { crowded_show, microphone, stadium, tuned }
+
+fn Survey.frequencies(self, runs: [Run]) -> List<Int> {
+  runs.flat_map(run => List.filled_by(run.size(), offset => Int(@frequency(run.first + offset))))
+}
+
+test "a product strikes out the steps around it" {
+  show = stadium([microphone(), microphone(), microphone(501_850, 502_150)])
+  survey = Survey(show, tuned(show, [500_000, 501_000]), 2)
+
+  expect survey.frequencies(survey.clear) == [501_850, 501_875, 501_900, 502_100, 502_125, 502_150]
+  expect survey.blocked
+    == [Blocked { run: Run { first: 3, last: 9 }, conflict: :mixing(:third_order(1, 0), 2) }]
+}
+
+test "a three-way product below zero is found" {
+  show = stadium([
+    microphone(174_000),
+    microphone(174_000),
+    microphone(174_000),
+    microphone(551_000, 551_000),
+  ])
+  survey = Survey(show, tuned(show, [180_000, 181_000, 190_000]), 3)
+  expect survey.blocked.map(blocked => blocked.conflict) == [:mixing(:three_way(1, 0, 3), 2)]
+}
+
+test "each frequency is clear just when the model says, or else has one real conflict" (seed: u32) {
+  var rng = random.new(seed), on_air = List<Carrier>()
+  show = crowded_show(edit rng)
+  for device in 0..show.devices.size {
+    survey = Survey(show, on_air, device)
+    clear = survey.frequencies(survey.clear)
+    expect clear == model.clear_frequencies(show, on_air, device)
+
+    all_runs = survey.clear + survey.blocked.map(blocked => blocked.run)
+    expect survey.frequencies(all_runs).sorted() == model.dial(show, device)
+    for blocked in survey.blocked {
+      for frequency in survey.frequencies([blocked.run]) {
+        expect model.is_real(show, on_air, model.at(show, device, frequency), blocked.conflict)
+      }
+    }
+
+    if rng.choice(clear) is some(frequency) { on_air.push(show.carrier(device, frequency)) }
+  }
+}
