@@ -1,10 +1,17 @@
 // Shows for the tests to work on.
 import random
+import ./model
 import ./show { Band, Carrier, Device, OccupiedChannel, Show, Spacing }
 
 pub fn microphone(low: Int = 470_000, high: Int = 608_000, area: Int = 0) -> Device {
   Device { name: "Mic", kind: :microphone, area, tuning: Band { low, high }, step: 25 }
 }
+
+pub fn commentator(low: Int, high: Int) -> Device {
+  Device { ..microphone(low, high), is_commentator: true }
+}
+
+pub fn locked(frequency: Int) -> Device { Device { ..microphone(400_000), lock: frequency } }
 
 // The areas are in a row, and each is in range of the next.
 pub fn stadium(take devices: List<Device>) -> Show {
@@ -67,6 +74,19 @@ pub fn crowded_show(edit rng: random.Rng) -> Show {
     step: 1 + rng.below(3),
     is_commentator: rng.chance(0.4),
   })
+
+  show
+}
+
+// The same, with some devices locked to frequencies that work together.
+pub fn crowded_show_with_locks(edit rng: random.Rng) -> Show {
+  var show = crowded_show(edit rng), on_air = List<Carrier>()
+  for id in 0..show.devices.size {
+    if not rng.chance(0.2) { continue }
+    frequency = rng.choice(model.clear_frequencies(show, on_air, id)) else continue
+    show.devices[id].lock = frequency
+    on_air.push(show.carrier(id, frequency))
+  }
 
   show
 }

@@ -61,3 +61,16 @@ pub data Carrier { device: DeviceId, area: AreaId, frequency: Frequency }
 pub fn Show.carrier(self, device: DeviceId, frequency: Frequency) -> Carrier {
   Carrier { device, area: @devices[device].area, frequency }
 }
+
+pub fn Show.off_air(self, on_air: [Carrier]) -> List<DeviceId> {
+  claim every id in 0..@devices.size {
+    result.has(id) != on_air.any(carrier => carrier.device == id)
+  }
+
+  var ids = List<DeviceId>()
+  for id in 0..@devices.size {
+    if not on_air.any(carrier => carrier.device == id) { ids.push(id) }
+  }
+
+  ids
+}

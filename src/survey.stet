@@ -51,6 +51,19 @@ pub fn Survey.frequency(self, position: Int) -> Frequency {
   @device.tuning.low + position * @device.step
 }
 
+// Returns none if the device can't tune to the frequency.
+pub fn Survey.position(self, frequency: Frequency) -> Int? {
+  offset = frequency - @device.tuning.low
+  if not @device.tuning.has(frequency) or offset % @device.step != 0 { return none }
+  offset / @device.step
+}
+
+pub fn Survey.conflict_at(self, position: Int) -> Conflict? {
+  @blocked.first_where(blocked => blocked.run.first <= position <= blocked.run.last)?.conflict
+}
+
+pub fn Survey.clear_count(self) -> Int { @clear.sum(run => run.size()) }
+
 // A device can only mix with those in range of it, and with those in range of one of them.
 pub fn mixing_partners(show: Show, others: [Carrier], device: Device) -> List<Carrier> {
   var mixers: List<AreaId> = [device.area]

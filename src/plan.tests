@@ -1,0 +1,47 @@
+import random
+import ./model
+import ./samples { commentator, crowded_show_with_locks, locked, microphone, stadium, tuned }
+
+fn placed(show: Show) -> List<(Int, Int)> {
+  Plan(show).carriers.map(carrier => (Int(carrier.device), Int(carrier.frequency))).sorted()
+}
+
+test "a commentator gets the last frequency, unless it's locked" {
+  expect placed(stadium([microphone(500_000, 500_000), commentator(500_000, 500_100)]))
+    == [(1, 500_000)]
+  expect placed(stadium([commentator(500_000, 500_100), locked(500_000)])) == [(1, 500_000)]
+}
+
+test "a show with no devices or no bands has an empty plan" {
+  expect placed(stadium([])).is_empty()
+  expect placed(Show { ..stadium([microphone()]), bands: [] }).is_empty()
+}
+
+test "the check refuses a conflict, a moved lock and a missing lock" {
+  show = stadium([locked(500_000), microphone()])
+  expect checked(show, tuned(show, [500_000, 501_000])) is not none
+  expect checked(show, tuned(show, [500_000, 500_100])) is none
+  expect checked(show, tuned(show, [500_025, 501_000])) is none
+  expect checked(show, []) is none
+}
+
+test "a plan is clean, keeps its locks, and leaves out nobody who has room" (seed: u32) {
+  var rng = random.new(seed)
+  show = crowded_show_with_locks(edit rng)
+  carriers = Plan(show).carriers
+  expect model.is_clean(show, carriers)
+
+  with_priority = carriers.filter(carrier => {
+    show.devices[carrier.device].is_commentator or show.devices[carrier.device].lock is not none
+  })
+
+  for id, device in show.devices {
+    if device.lock is some(lock) { expect carriers.has(model.at(show, id, lock)) }
+    if carriers.any(carrier => carrier.device == id) { continue }
+
+    expect model.clear_frequencies(show, carriers, id).is_empty()
+    if device.is_commentator {
+      expect model.clear_frequencies(show, with_priority, id).is_empty()
+    }
+  }
+}
