@@ -6,7 +6,7 @@ pub type Fault = not_tunable | conflict(Conflict)
 pub data BadLock { carrier: Carrier, fault: Fault }
 
 // No plan can both keep these locks and be clear.
-pub data BadLocks { locks: List<BadLock> }
+pub data BadLocks { locks: List<BadLock>, accepted: List<Carrier> }
 
 // Where locks conflict, the last of them in the show's list is the one that's reported.
 pub fn locked_carriers(show: Show) -> List<Carrier> {
@@ -19,7 +19,7 @@ pub fn locked_carriers(show: Show) -> List<Carrier> {
     }
   }
 
-  if not bad.is_empty() { fail BadLocks { locks: bad } }
+  if not bad.is_empty() { fail BadLocks { locks: bad, accepted: carriers } }
   carriers
 }
 

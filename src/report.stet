@@ -1,0 +1,46 @@
+// Lays a plan out for printing.
+import unicode
+import ./plan { Plan }
+import ./show { AreaId, Device, DeviceId }
+import ./wording { megahertz }
+
+pub fn render(plan: Plan) -> Text {
+  var sections: List<Text> = [heading(plan)]
+  for area in 0..plan.show.areas.size {
+    if plan.show.devices.any(device => device.area == area) {
+      sections.push(tuning_sheet(plan, area))
+    }
+  }
+
+  sections.join("\n")
+}
+
+fn heading(plan: Plan) -> Text {
+  devices = plan.show.devices.size.with_noun("device", "devices")
+  "{plan.show.title}\n{plan.carriers.size.with_commas()} of {devices} placed. Frequencies are in MHz.\n"
+}
+
+fn tuning_sheet(plan: Plan, area: AreaId) -> Text {
+  var rows: List<List<Text>> = [["Device", "Kind", "Tune to"]]
+  for commentators in [true, false] {
+    for id, device in plan.show.devices {
+      if device.area == area and device.is_commentator == commentators {
+        rows.push(sheet_row(plan, id))
+      }
+    }
+  }
+
+  "== {plan.show.areas[area]} ==\n{unicode.format_table(rows, [:left, :left, :right])}"
+}
+
+fn sheet_row(plan: Plan, id: DeviceId) -> List<Text> {
+  device = plan.show.devices[id]
+  carrier = plan.carriers.first_where(placed => placed.device == id)
+    else return [device.name, kind_text(device), "KEEP OFF"]
+
+  [device.name, kind_text(device), megahertz(carrier.frequency)]
+}
+
+fn kind_text(device: Device) -> Text {
+  if device.is_commentator { "commentary {device.kind.name}" } else { device.kind.name }
+}
