@@ -19,3 +19,11 @@ Goal mic      microphone  KEEP OFF
 Device         Kind        Tune to
 Stadium host   microphone  519.050
 Interview mic  microphone  470.100
+
+== Left out ==
+Goal mic (Pitch) tunes 517.500-519.600 in steps of 300 kHz.
+Every frequency is blocked: 3 by occupied channels, 4 by transmitters, 1 by mixing.
+  517.500-518.100  in or beside TV 21 (512.000-518.000)
+  518.400-518.700  too close to Referee (518.500)
+  519.000-519.300  too close to Stadium host (519.050)
+  519.600          2 x Stadium host (519.050) - Referee (518.500) hits this device

@@ -12,6 +12,7 @@ import ./wording
 // Exits with 1 if a device is left out, and with 2 if there's no plan.
 data Options {
   show: cli.FileOrDash,  // the JSON file that describes the show, or - for standard input
+  all_conflicts: Bool,   // list every conflict behind a device that's left out, not just the widest
 }
 
 Options is cli.Cli { show as "SHOW" }
@@ -36,7 +37,9 @@ fn main() -> u8 {
 
   show = show_file.parse(source) catch e { return complain(:no_plan, e.message) }
   plan = Plan(show) catch e { return complain(:no_plan, wording.bad_locks_text(show, e)) }
-  io.write_stdout(report.render(plan)) catch e {
+  sheets =
+    report.render(plan, if options.all_conflicts { :all_conflicts } else { :widest_conflicts })
+  io.write_stdout(sheets) catch e {
     return complain(:output_lost, "the sheets are incomplete: {e}")
   }
 

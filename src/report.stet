@@ -1,16 +1,20 @@
 // Lays a plan out for printing.
 import unicode
+import ./left_out { Detail }
 import ./plan { Plan }
 import ./show { AreaId, Device, DeviceId }
 import ./wording { megahertz }
 
-pub fn render(plan: Plan) -> Text {
+pub fn render(plan: Plan, detail: Detail) -> Text {
   var sections: List<Text> = [heading(plan)]
   for area in 0..plan.show.areas.size {
     if plan.show.devices.any(device => device.area == area) {
       sections.push(tuning_sheet(plan, area))
     }
   }
+
+  explanations = plan.show.off_air(plan.carriers).map(id => left_out.explain(plan, id, detail))
+  if not explanations.is_empty() { sections.push("== Left out ==\n" + explanations.join("\n")) }
 
   sections.join("\n")
 }

@@ -31,6 +31,8 @@ pub data Device {
   lock: Frequency? = none,
 }
 
+pub fn Device.has_priority(self) -> Bool { @is_commentator or @lock is not none }
+
 // The least distance from a device to each kind of signal. A product whose limit is 0 is ignored.
 pub data Spacing {
   transmitter: PositiveDistance,

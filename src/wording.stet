@@ -1,6 +1,6 @@
 // How frequencies and conflicts are put to the engineer.
 import ./locks { BadLock, BadLocks }
-import ./show { Band, Carrier, DeviceId, Frequency, Show }
+import ./show { Band, Carrier, Device, DeviceId, Frequency, Show }
 import ./survey { Conflict, Product }
 
 pub fn megahertz(frequency: Frequency) -> Text {
@@ -17,6 +17,10 @@ test megahertz {
 pub fn band_text(band: Band) -> Text {
   if band.low == band.high { return megahertz(band.low) }
   "{megahertz(band.low)}-{megahertz(band.high)}"
+}
+
+pub fn tuning_text(device: Device) -> Text {
+  "{band_text(device.tuning)} in steps of {device.step} kHz"
 }
 
 // `on_air` has everyone in the conflict except the device that it blocks.
@@ -57,7 +61,7 @@ pub fn bad_locks_text(show: Show, bad: BadLocks) -> Text {
 fn bad_lock_text(show: Show, on_air: [Carrier], lock: BadLock) -> Text {
   device = show.devices[lock.carrier.device]
   reason = match lock.fault {
-    :not_tunable => "it only tunes {band_text(device.tuning)} in steps of {device.step} kHz"
+    :not_tunable => "it only tunes {tuning_text(device)}"
     :conflict(conflict) => conflict_text(show, on_air, conflict)
   }
 
