@@ -5,6 +5,7 @@ import cli
 import io
 import ./plan { Plan }
 import ./report
+import ./search
 import ./show_file
 import ./wording
 
@@ -12,7 +13,8 @@ import ./wording
 // Exits with 1 if a device is left out, and with 2 if there's no plan.
 data Options {
   show: cli.FileOrDash,  // the JSON file that describes the show, or - for standard input
-  all_conflicts: Bool,   // list every conflict behind a device that's left out, not just the widest
+  all_conflicts: Bool,  // list every conflict behind a device that's left out, not just the widest
+  tries: Size = search.default_tries,  // how many times to rearrange a plan that leaves someone out
 }
 
 Options is cli.Cli { show as "SHOW" }
@@ -36,7 +38,10 @@ fn main() -> u8 {
   }
 
   show = show_file.parse(source) catch e { return complain(:no_plan, e.message) }
-  plan = Plan(show) catch e { return complain(:no_plan, wording.bad_locks_text(show, e)) }
+  plan = Plan(show, options.tries) catch e {
+    return complain(:no_plan, wording.bad_locks_text(show, e))
+  }
+
   sheets =
     report.render(plan, if options.all_conflicts { :all_conflicts } else { :widest_conflicts })
   io.write_stdout(sheets) catch e {

@@ -16,10 +16,10 @@ pub spec fn keeps_locks(show: Show, carriers: [Carrier]) -> Bool {
   }
 }
 
-pub fn Plan.new(take show: Show) -> Plan {
+pub fn Plan.new(take show: Show, tries: Size = search.default_tries) -> Plan {
   claim if succeeds { identical(result.show, old show) }
 
-  proposed = search.propose(show, locks.locked_carriers(show))
+  proposed = search.propose(show, locks.locked_carriers(show), tries)
   checked(show, proposed) else panic("the search proposed a plan that breaks a rule")
 }
 

@@ -25,10 +25,10 @@ test "the check refuses a conflict, a moved lock and a missing lock" {
   expect checked(show, []) is none
 }
 
-test "a plan is clean, keeps its locks, and leaves out nobody who has room" (seed: u32) {
+test "a plan is clean, keeps its locks, and leaves out nobody who has room" (seed: u32, tries: u8) {
   var rng = random.new(seed)
   show = crowded_show_with_locks(edit rng)
-  carriers = Plan(show).carriers
+  carriers = Plan(show, tries).carriers
   expect model.is_clean(show, carriers)
 
   with_priority = carriers.filter(carrier => {

@@ -1,18 +1,59 @@
 // Looks for frequencies for as many devices as it can. What it finds is only a proposal, which
 // Plan checks.
+import random
 import ./show { Carrier, DeviceId, Show }
-import ./survey { Survey }
+import ./survey { Survey, mixing_partners }
 
-pub fn propose(show: Show, take locked: List<Carrier>) -> List<Carrier> {
-  var on_air = locked
-  fill(show, edit on_air, show.off_air(on_air))
-  on_air
+pub const default_tries = 2000
+
+// The most devices that one try takes off the air to make room.
+const max_moved = 4
+
+type Search { show: read Show, on_air: List<Carrier>, tries: Size, rng: random.Rng }
+
+// Whoever is left out has no clear frequency. A commentator who is left out has none even with
+// only the locks and the other commentators on the air.
+pub fn propose(show: Show, take locked: List<Carrier>, tries: Size) -> List<Carrier> {
+  // The seed is fixed, so that reprinting a show gives the same sheets.
+  var search = Search { show, on_air: locked, tries, rng: random.new(0) }
+  everyone = show.off_air(search.on_air)
+  commentators = everyone.filter(id => show.devices[id].is_commentator)
+
+  search.place(commentators)
+  loop {
+    search.place(everyone)
+
+    // That may have moved commentators, and so made room for one more if the others give way.
+    var with_priority = search.on_air.filter(carrier => show.devices[carrier.device].has_priority())
+    count = with_priority.size
+    fill(show, edit with_priority, commentators)
+    if with_priority.size == count { return search.on_air }
+    search.on_air = with_priority
+  }
 }
 
-// Gives each device its lowest clear frequency, if it has one. Commentators go first, and then
-// whoever has the fewest to choose from.
-fn fill(show: Show, edit on_air: List<Carrier>, waiting: [DeviceId]) {
-  queue = waiting.map(id => {
+fn Search.place(edit self, wanted: [DeviceId]) {
+  fill(@show, edit @on_air, wanted)
+
+  // Moving the others can't help a device that the venue and the locks already shut out.
+  locked = @on_air.filter(carrier => @show.devices[carrier.device].lock is not none)
+  hopeful = wanted.filter(id => not Survey(@show, locked, id).clear.is_empty())
+  for _ in 0..@tries {
+    @try_to_make_room(@rng.choice(waiting(hopeful, @on_air)) else break)
+  }
+
+  fill(@show, edit @on_air, wanted)
+}
+
+fn waiting(wanted: [DeviceId], on_air: [Carrier]) -> List<DeviceId> {
+  placed = Set.of(on_air.map(carrier => carrier.device))
+  wanted.filter(id => not placed.has(id))
+}
+
+// Gives each waiting device its lowest clear frequency, if it has one. Commentators go first, and
+// then whoever has the fewest to choose from.
+fn fill(show: Show, edit on_air: List<Carrier>, wanted: [DeviceId]) {
+  queue = waiting(wanted, on_air).map(id => {
     (not show.devices[id].is_commentator, Survey(show, on_air, id).clear_count(), id)
   })
 
@@ -22,4 +63,31 @@ fn fill(show: Show, edit on_air: List<Carrier>, waiting: [DeviceId]) {
       on_air.push(show.carrier(id, survey.frequency(run.first)))
     }
   }
+}
+
+// Takes a few devices off the air, places the newcomer, and puts them back wherever they still fit.
+// A result that's only as good is kept too, which lets the search wander out of a dead end.
+fn Search.try_to_make_room(edit self, newcomer: DeviceId) {
+  movable = mixing_partners(@show, @on_air, @show.devices[newcomer])
+    .map(carrier => carrier.device)
+    .filter(id => @show.devices[id].lock is none)
+  count = min(1 + @rng.below(max_moved), movable.size)
+  moved = @rng.sample(movable, count)
+
+  var trial = @on_air.filter(carrier => not moved.has(carrier.device))
+  for id in [newcomer] + moved {
+    survey = Survey(@show, trial, id)
+    run = @rng.choice(survey.clear) else continue
+
+    // The end of a clear run wastes less room than its middle.
+    position = if @rng.chance(0.5) { run.first } else { run.last }
+    trial.push(@show.carrier(id, survey.frequency(position)))
+  }
+
+  if score(@show, trial) >= score(@show, @on_air) { @on_air = trial }
+}
+
+// One commentator's device outweighs any number of others.
+fn score(show: Show, on_air: [Carrier]) -> (Int, Int) {
+  (on_air.count(carrier => show.devices[carrier.device].is_commentator), on_air.size)
 }

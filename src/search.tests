@@ -1,0 +1,64 @@
+import ./locks { locked_carriers }
+import ./model
+import ./samples { commentator, crowded_show, crowded_show_with_locks, microphone, stadium }
+import ./show { Band }
+
+test "a commentator moves over for a device with only one frequency" {
+  show = stadium([commentator(500_000, 501_000), microphone(500_000, 500_000)])
+  expect propose(show, [], 0).size == 1
+  expect propose(show, [], default_tries).size == 2
+}
+
+test "a commentator isn't traded for two other devices" {
+  show = stadium([
+    microphone(499_800, 499_800),
+    microphone(500_200, 500_200),
+    commentator(500_000, 500_000),
+  ])
+  expect propose(show, [], default_tries) == [show.carrier(2, 500_000)]
+}
+
+test "other unlocked equipment never lowers the number of commentators placed" (seed: u32) {
+  var rng = random.new(seed)
+  show = crowded_show_with_locks(edit rng)
+  alone = Show {
+    ..show,
+    devices: show.devices.filter(device => device.is_commentator or device.lock is not none),
+  }
+
+  expect commentators_placed(show) >= commentators_placed(alone)
+}
+
+fn commentators_placed(show: Show) -> Int {
+  propose(show, locked_carriers(show), 50)
+    .count(carrier => show.devices[carrier.device].is_commentator)
+}
+
+// The most commentators, and then the most devices, in any clean plan.
+fn best_possible(show: Show, on_air: [Carrier], next: Int) -> (Int, Int) {
+  if next == show.devices.size {
+    return (on_air.count(carrier => show.devices[carrier.device].is_commentator), on_air.size)
+  }
+
+  var best = best_possible(show, on_air, next + 1)
+  for frequency in model.clear_frequencies(show, on_air, next) {
+    found = best_possible(show, on_air + [model.at(show, next, frequency)], next + 1)
+    if found > best { best = found }
+  }
+
+  best
+}
+
+// The search doesn't promise the best plan, so this measures it on a fixed set of shows.
+test "on small shows, it does as well as trying every plan" {
+  set_time_limit(120s)
+  var rng = random.new(each(0..200))
+  var show = crowded_show(edit rng)
+  show.devices.truncate(5)
+  for edit device in show.devices {
+    low = 50 + rng.below(8)
+    device.tuning = Band { low, high: low + 4 * device.step }
+  }
+
+  expect score(show, propose(show, [], default_tries)) == best_possible(show, [], 0)
+}
