@@ -1,7 +1,7 @@
 // Explains why a device has no frequency.
 import unicode
 import ./plan { Plan }
-import ./show { Band, DeviceId }
+import ./show { Carrier, Device, DeviceId, Show }
 import ./survey { Blocked, Conflict, Survey }
 import ./wording { band_text, conflict_text, tuning_text }
 
@@ -22,32 +22,28 @@ pub fn explain(plan: Plan, id: DeviceId, detail: Detail) -> Text {
   survey = Survey(show, on_air, id)
   if not survey.clear.is_empty() { panic("the search left out a device that has room") }
 
-  var listed = survey.blocked.sorted_by(blocked => -blocked.run.size())
+  var listed = survey.blocked.sorted_by(blocked => -device.step_count(blocked.run))
   unlisted = listed.split_off(match detail {
     :widest_conflicts => min(summary_size, listed.size)
     :all_conflicts => listed.size
   })
 
-  var rows = List<List<Text>>()
-  for blocked in listed.sorted_by(each => each.run.first) {
-    band = Band {
-      low: survey.frequency(blocked.run.first),
-      high: survey.frequency(blocked.run.last),
-    }
-
-    rows.push(["  {band_text(band)}", conflict_text(show, on_air, blocked.conflict)])
-  }
+  rows = listed.sorted_by(blocked => blocked.run.low).map(blocked => row(show, on_air, blocked))
 
   "{device.name} ({show.areas[device.area]}) tunes {tuning_text(device)}.\n"
-    + "Every frequency is blocked: {tally(survey.blocked)}.\n"
+    + "Every frequency is blocked: {tally(device, survey.blocked)}.\n"
     + unicode.format_table(rows, [])
-    + unlisted_note(unlisted)
+    + unlisted_note(device, unlisted)
 }
 
-fn tally(all_blocked: [Blocked]) -> Text {
+fn row(show: Show, on_air: [Carrier], blocked: Blocked) -> List<Text> {
+  ["  {band_text(blocked.run)}", conflict_text(show, on_air, blocked.conflict)]
+}
+
+fn tally(device: Device, all_blocked: [Blocked]) -> Text {
   var counts = Map<Text, Int>()
   for blocked in all_blocked {
-    counts.get_or_insert(cause(blocked.conflict), 0) += blocked.run.size()
+    counts.get_or_insert(cause(blocked.conflict), 0) += device.step_count(blocked.run)
   }
 
   counts.map((words, count) => "{count.with_commas()} {words}").join(", ")
@@ -60,8 +56,9 @@ table cause(conflict: Conflict) -> Str {
   :mixing(_, _)  => "by mixing"
 }
 
-fn unlisted_note(unlisted: [Blocked]) -> Text {
+fn unlisted_note(device: Device, unlisted: [Blocked]) -> Text {
   if unlisted.is_empty() { return "" }
-  rest = unlisted.sum(blocked => blocked.run.size()).with_noun("frequency", "frequencies")
+  rest =
+    unlisted.sum(blocked => device.step_count(blocked.run)).with_noun("frequency", "frequencies")
   "  Run with --all-conflicts to see the other {rest}.\n"
 }

@@ -1,5 +1,5 @@
 import ./samples { commentator, locked, microphone, stadium }
-import ./show { Device, OccupiedChannel }
+import ./show { Band, Device, OccupiedChannel }
 
 // Explains the last of the devices, which are named A, B, C and so on.
 fn explain_last(take devices: List<Device>, detail: Detail = :widest_conflicts) -> Text {

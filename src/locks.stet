@@ -24,7 +24,6 @@ pub fn locked_carriers(show: Show) -> List<Carrier> {
 }
 
 fn find_fault(show: Show, others: [Carrier], carrier: Carrier) -> Fault? {
-  survey = Survey(show, others, carrier.device)
-  position = survey.position(carrier.frequency) else return :not_tunable
-  :conflict(try survey.conflict_at(position))
+  if not show.devices[carrier.device].can_tune(carrier.frequency) { return :not_tunable }
+  :conflict(try Survey(show, others, carrier.device).conflict_at(carrier.frequency))
 }

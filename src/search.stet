@@ -2,7 +2,8 @@
 // Plan checks.
 import random
 import ./show { Carrier, DeviceId, Show }
-import ./survey { Survey, mixing_partners }
+import ./soundness { mixing_partners }
+import ./survey { Survey }
 
 pub const default_tries = 2000
 
@@ -59,16 +60,14 @@ fn fill(show: Show, edit on_air: List<Carrier>, wanted: [DeviceId]) {
 
   for (_, _, id) in queue.sorted() {
     survey = Survey(show, on_air, id)
-    if survey.clear.first() is some(run) {
-      on_air.push(show.carrier(id, survey.frequency(run.first)))
-    }
+    if survey.clear.first() is some(run) { on_air.push(show.carrier(id, run.low)) }
   }
 }
 
 // Takes a few devices off the air, places the newcomer, and puts them back wherever they still fit.
 // A result that's only as good is kept too, which lets the search wander out of a dead end.
 fn Search.try_to_make_room(edit self, newcomer: DeviceId) {
-  movable = mixing_partners(@show, @on_air, @show.devices[newcomer])
+  movable = mixing_partners(@show, @on_air, @show.devices[newcomer].area)
     .map(carrier => carrier.device)
     .filter(id => @show.devices[id].lock is none)
   count = min(1 + @rng.below(max_moved), movable.size)
@@ -80,8 +79,8 @@ fn Search.try_to_make_room(edit self, newcomer: DeviceId) {
     run = @rng.choice(survey.clear) else continue
 
     // The end of a clear run wastes less room than its middle.
-    position = if @rng.chance(0.5) { run.first } else { run.last }
-    trial.push(@show.carrier(id, survey.frequency(position)))
+    frequency = if @rng.chance(0.5) { run.low } else { run.high }
+    trial.push(@show.carrier(id, frequency))
   }
 
   if score(@show, trial) >= score(@show, @on_air) { @on_air = trial }

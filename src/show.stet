@@ -33,6 +33,18 @@ pub data Device {
 
 pub fn Device.has_priority(self) -> Bool { @is_commentator or @lock is not none }
 
+pub fn Device.can_tune(self, frequency: Frequency) -> Bool {
+  @tuning.has(frequency) and (frequency - @tuning.low) % @step == 0
+}
+
+// This carries on in steps beyond the ends of the tuning range.
+pub fn Device.step_at_or_below(self, frequency: Int) -> Int {
+  frequency - (frequency - @tuning.low).floor_mod(@step)
+}
+
+// Counts the frequencies in a band that begins on a step.
+pub fn Device.step_count(self, band: Band) -> Int { (band.high - band.low) / @step + 1 }
+
 // The least distance from a device to each kind of signal. A product whose limit is 0 is ignored.
 pub data Spacing {
   transmitter: PositiveDistance,

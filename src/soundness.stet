@@ -106,10 +106,59 @@ pub fn can_join(show: Show, others: [Carrier], newcomer: Carrier) -> Bool {
     result == (not others.has(newcomer) and is_sound(show, others + [newcomer]))
   }
 
+  partners = mixing_partners(show, others, newcomer.area)
+  proof only_partners_matter(show, others, partners, newcomer)
+
   may_use(show, newcomer)
     and others.all(a => a.device != newcomer.device and not too_close(show, a, newcomer))
-    and keeps_trios_clear(show, others, newcomer)
-    and keeps_quartets_clear(show, others, newcomer)
+    and keeps_trios_clear(show, partners, newcomer)
+    and keeps_quartets_clear(show, partners, newcomer)
+}
+
+// A device can only mix with those in range of it, and with those in range of one of them.
+pub fn mixing_partners(show: Show, others: [Carrier], area: AreaId) -> List<Carrier> {
+  claim are_partners(show, others, area, result)
+
+  areas = Set.of(others.map(other => other.area))
+  mixers = areas.keys().filter(mixer => show.in_range(area, mixer))
+  others.filter(other => mixers.any(mixer => show.in_range(mixer, other.area)))
+}
+
+pub spec fn are_partners(show: Show, others: [Carrier], area: AreaId, partners: [Carrier]) -> Bool {
+  (every partner in partners { others.has(partner) }) and every mixer in others {
+    every other in others {
+      if show.in_range(area, mixer.area) and show.in_range(mixer.area, other.area) {
+        partners.has(other)
+      }
+    }
+  }
+}
+
+proof fn only_partners_matter(
+  show: Show,
+  others: [Carrier],
+  partners: [Carrier],
+  newcomer: Carrier,
+) {
+  require are_partners(show, others, newcomer.area, partners)
+  claim if quartets_are_clear(show, others) and quartets_are_clear(show, partners + [newcomer]) {
+    quartets_are_clear(show, others + [newcomer])
+  }
+
+  everyone = others + [newcomer]
+  nearby = partners + [newcomer]
+  prove every a in everyone {
+    every b in everyone {
+      every c in everyone {
+        every d in everyone {
+          if three_hit(show, a, b, c, d) {
+            (others.has(a) and others.has(b) and others.has(c) and others.has(d))
+              or (nearby.has(a) and nearby.has(b) and nearby.has(c) and nearby.has(d))
+          }
+        }
+      }
+    }
+  }
 }
 
 fn may_use(show: Show, carrier: Carrier) -> Bool {
@@ -119,8 +168,7 @@ fn may_use(show: Show, carrier: Carrier) -> Bool {
   frequency = carrier.frequency
 
   carrier.area == device.area
-    and device.tuning.has(frequency)
-    and (frequency - device.tuning.low) % device.step == 0
+    and device.can_tune(frequency)
     and show.bands.any(band => band.has(frequency))
     and show.occupied.all(channel => {
       distance = max(channel.band.low - frequency, frequency - channel.band.high)
@@ -142,6 +190,8 @@ fn keeps_quartets_clear(show: Show, others: [Carrier], newcomer: Carrier) -> Boo
   claim if quartets_are_clear(show, others) {
     result == quartets_are_clear(show, others + [newcomer])
   }
+
+  if show.spacing.three_way == 0 { return true }
 
   others.all(a => others.all(b => others.all(c => {
     not three_hit(show, a, b, c, newcomer)

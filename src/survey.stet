@@ -2,8 +2,8 @@
 //
 // Testing every frequency in turn would be too slow for a search. So this solves each rule for the
 // device's frequency, and strikes the resulting interval off the dial.
-import ./show { AreaId, Carrier, Device, DeviceId, Frequency, Show }
-import ./soundness { quartet_can_mix, trio_can_mix }
+import ./show { Band, Carrier, Device, DeviceId, Frequency, Show }
+import ./soundness { mixing_partners, quartet_can_mix, trio_can_mix }
 
 pub type Product =
   | third_order(DeviceId, DeviceId)          // 2A - B
@@ -16,14 +16,12 @@ pub type Conflict =
   | too_close(other: DeviceId)
   | mixing(product: Product, victim: DeviceId)
 
-// Consecutive positions on a device's dial, where 0 is its lowest frequency.
-pub data Run { first: Int, last: Int } where 0 <= first <= last
-
-pub fn Run.size(self) -> Int { @last - @first + 1 }
+// All of a device's tuning steps from `low` to `high`, which are steps themselves.
+pub type Run = Band
 
 pub data Blocked { run: Run, conflict: Conflict }
 
-// Every position on the dial is in exactly one run, either clear or blocked.
+// Every frequency that the device can tune to is in exactly one run, either clear or blocked.
 pub type Survey {
   id: DeviceId,
   device: Device,
@@ -34,45 +32,24 @@ pub type Survey {
 // `others` are on the air, and the device isn't among them.
 pub fn Survey.new(show: Show, others: [Carrier], id: DeviceId) -> Survey {
   device = show.devices[id]
-  dial = Run { first: 0, last: (device.tuning.high - device.tuning.low) / device.step }
+  dial = Run { low: device.tuning.low, high: device.step_at_or_below(device.tuning.high) }
   var survey = Survey { id, device, clear: [dial] }
 
   survey.block_outside_bands(show)
   survey.block_occupied(show)
   survey.block_transmitters(show, others)
 
-  partners = mixing_partners(show, others, device)
+  partners = mixing_partners(show, others, device.area)
   survey.block_two_way_products(show, partners)
   survey.block_three_way_products(show, partners)
   survey
 }
 
-pub fn Survey.frequency(self, position: Int) -> Frequency {
-  @device.tuning.low + position * @device.step
+pub fn Survey.conflict_at(self, frequency: Frequency) -> Conflict? {
+  @blocked.first_where(blocked => blocked.run.has(frequency))?.conflict
 }
 
-// Returns none if the device can't tune to the frequency.
-pub fn Survey.position(self, frequency: Frequency) -> Int? {
-  offset = frequency - @device.tuning.low
-  if not @device.tuning.has(frequency) or offset % @device.step != 0 { return none }
-  offset / @device.step
-}
-
-pub fn Survey.conflict_at(self, position: Int) -> Conflict? {
-  @blocked.first_where(blocked => blocked.run.first <= position <= blocked.run.last)?.conflict
-}
-
-pub fn Survey.clear_count(self) -> Int { @clear.sum(run => run.size()) }
-
-// A device can only mix with those in range of it, and with those in range of one of them.
-pub fn mixing_partners(show: Show, others: [Carrier], device: Device) -> List<Carrier> {
-  var mixers: List<AreaId> = [device.area]
-  for other in others {
-    if show.in_range(device.area, other.area) { mixers.push_unique(other.area) }
-  }
-
-  others.filter(other => mixers.any(mixer => show.in_range(mixer, other.area)))
-}
+pub fn Survey.clear_count(self) -> Int { @clear.sum(run => @device.step_count(run)) }
 
 fn Survey.block_outside_bands(edit self, show: Show) {
   var gap_start = 0
@@ -100,6 +77,8 @@ fn Survey.block_transmitters(edit self, show: Show, others: [Carrier]) {
 }
 
 fn Survey.block_two_way_products(edit self, show: Show, others: [Carrier]) {
+  if show.spacing.third_order == 0 and show.spacing.fifth_order == 0 { return }
+
   for a in others {
     for b in others {
       if a.device == b.device or not trio_can_mix(show, @device.area, a.area, b.area) { continue }
@@ -124,40 +103,48 @@ fn Survey.block_two_way(
 
   // A product lands on b when it equals b's frequency or the negative of it.
   for target in [Int(b.frequency), -b.frequency] {
-    @block_near(
-      plus,
-      minus * a.frequency + target,
-      limit,
-      :mixing(product(@id, a.device), b.device),
-    )
-    @block_near(
-      minus,
-      plus * a.frequency - target,
-      limit,
-      :mixing(product(a.device, @id), b.device),
-    )
+    as_a = Conflict.mixing(product(@id, a.device), b.device)
+    @block_near(plus, minus * a.frequency + target, limit, as_a)
+    as_b = Conflict.mixing(product(a.device, @id), b.device)
+    @block_near(minus, plus * a.frequency - target, limit, as_b)
+  }
+}
+
+fn Survey.block_three_way_products(edit self, show: Show, others: [Carrier]) {
+  limit = show.spacing.three_way
+  if limit == 0 { return }
+
+  // Asking about range once for each area, and not for each device, saves most of the time.
+  groups = others.group_by(other => other.area)
+  for a_area, a_group in groups {
+    for b_area, b_group in groups {
+      if b_area > a_area { continue }
+
+      var thirds = List<Carrier>()
+      for c_area, c_group in groups {
+        if quartet_can_mix(show, @device.area, a_area, b_area, c_area) { thirds.extend(c_group) }
+      }
+
+      for index, a in a_group {
+        if @clear.is_empty() { return }
+        seconds = if a_area == b_area { b_group[..index] } else { b_group[..] }
+        for b in seconds { @block_three_way(a, b, thirds, limit) }
+      }
+    }
   }
 }
 
 // With x for the device, x + c - a lands on b just when a + b - c lands on x, and likewise for each
 // other order. The only new case is a + b - x falling below zero and landing on c.
-fn Survey.block_three_way_products(edit self, show: Show, others: [Carrier]) {
-  limit = show.spacing.three_way
-  for index, a in others {
-    if limit == 0 or @clear.is_empty() { return }
+fn Survey.block_three_way(edit self, a: Carrier, b: Carrier, thirds: [Carrier], limit: Int) {
+  sum = a.frequency + b.frequency
+  for c in thirds {
+    if c.device == a.device or c.device == b.device { continue }
 
-    for b in others[..index] {
-      for c in others {
-        if c.device == a.device or c.device == b.device { continue }
-        if not quartet_can_mix(show, @device.area, a.area, b.area, c.area) { continue }
-
-        sum = a.frequency + b.frequency
-        as_victim = Conflict.mixing(:three_way(a.device, b.device, c.device), @id)
-        as_source = Conflict.mixing(:three_way(a.device, b.device, @id), c.device)
-        @block_near(1, (sum - c.frequency).abs(), limit, as_victim)
-        @block_near(1, sum + c.frequency, limit, as_source)
-      }
-    }
+    as_victim = Conflict.mixing(:three_way(a.device, b.device, c.device), @id)
+    @block_near(1, (sum - c.frequency).abs(), limit, as_victim)
+    as_source = Conflict.mixing(:three_way(a.device, b.device, @id), c.device)
+    @block_near(1, sum + c.frequency, limit, as_source)
   }
 }
 
@@ -166,26 +153,34 @@ inline fn Survey.block_near(edit self, times: Int, center: Int, limit: Int, conf
   @block((center - limit + 1).ceil_div(times), (center + limit - 1).floor_div(times), conflict)
 }
 
-// Blocks whatever is still clear from `low` to `high` kilohertz.
-fn Survey.block(edit self, low: Int, high: Int, conflict: Conflict) {
-  tuning = @device.tuning
-  if high < tuning.low or low > tuning.high { return }
+// Blocks whatever is still clear from `low` to `high`.
+inline fn Survey.block(edit self, low: Int, high: Int, conflict: Conflict) {
+  if high < @device.tuning.low or low > @device.tuning.high { return }
 
-  first = (low - tuning.low).ceil_div(@device.step)
-  last = (high - tuning.low).floor_div(@device.step)
-  if first > last { return }
+  at = @clear.partition_point(run => run.high < low)
+  if at < @clear.size and @clear[at].low <= high { @strike_off(at, low, high, conflict) }
+}
 
-  var at = @clear.partition_point(run => run.last < first)
-  while at < @clear.size and @clear[at].first <= last {
+// `start` is the first clear run that the interval overlaps.
+fn Survey.strike_off(edit self, start: Size, low: Int, high: Int, conflict: Conflict) {
+  below = @device.step_at_or_below(low - 1)
+  first = below + @device.step
+  last = @device.step_at_or_below(high)
+  if first > last { return }  // The interval lies between two steps.
+
+  var at = start
+  while at < @clear.size and @clear[at].low <= last {
     run = @clear.remove(at)
-    overlap = Run { first: max(run.first, first), last: min(run.last, last) }
+    overlap = Run { low: max(run.low, first), high: min(run.high, last) }
     @blocked.push(Blocked { run: overlap, conflict })
 
-    if run.first < first {
-      @clear.insert(at, Run { first: run.first, last: first - 1 })
+    if run.low < first {
+      @clear.insert(at, Run { low: run.low, high: below })
       at += 1
     }
 
-    if run.last > last { @clear.insert(at, Run { first: last + 1, last: run.last }) }
+    if run.high > last {
+      @clear.insert(at, Run { low: last + @device.step, high: run.high })
+    }
   }
 }

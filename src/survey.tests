@@ -3,7 +3,7 @@ import ./model
 import ./samples { crowded_show, microphone, stadium, tuned }
 
 fn Survey.frequencies(self, runs: [Run]) -> List<Int> {
-  runs.flat_map(run => List.filled_by(run.size(), offset => Int(@frequency(run.first + offset))))
+  runs.flat_map(run => List.filled_by(@device.step_count(run), n => run.low + n * @device.step))
 }
 
 test "a product strikes out the steps around it" {
@@ -11,8 +11,9 @@ test "a product strikes out the steps around it" {
   survey = Survey(show, tuned(show, [500_000, 501_000]), 2)
 
   expect survey.frequencies(survey.clear) == [501_850, 501_875, 501_900, 502_100, 502_125, 502_150]
-  expect survey.blocked
-    == [Blocked { run: Run { first: 3, last: 9 }, conflict: :mixing(:third_order(1, 0), 2) }]
+  expect survey.blocked == [
+    Blocked { run: Run { low: 501_925, high: 502_075 }, conflict: :mixing(:third_order(1, 0), 2) },
+  ]
 }
 
 test "a three-way product below zero is found" {
