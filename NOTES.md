@@ -25,3 +25,8 @@
 - A product isn't counted against one of its own sources.
 - Occupied channels apply in every area, and take no part in mixing.
 - Microphones and earpieces follow the same rules. The kind is only a label on the sheet.
+- A device's frequency and its spares are all at least the transmitter spacing apart, and are spread
+  over its range. Devices in range of each other share a spare only when there's no other.
+- Where locks conflict with each other, the one that's later in the file is reported.
+- A blocked frequency is listed with just one conflict, the plainest. It may have others too.
+- An area with no devices gets no sheet. Two names that differ only in case count as the same.

@@ -2,23 +2,26 @@ Cup final
 9 of 10 devices placed. Frequencies are in MHz.
 
 == Booth ==
-Device       Kind                   Tune to
-Lead mic     commentary microphone  470.100
-Lead ear     commentary earpiece    554.000
-Analyst mic  commentary microphone  470.500
-Analyst ear  commentary earpiece    554.350
+Device       Kind                   Tune to  Spares
+Lead mic     commentary microphone  470.100  534.000  501.775
+Lead ear     commentary earpiece    554.000  607.900  581.500
+Analyst mic  commentary microphone  470.500  533.650  502.125
+Analyst ear  commentary earpiece    554.350  607.550  581.150
+Only one device in the whole venue may be on a spare at a time.
 
 == Pitch ==
-Device        Kind         Tune to
-Referee       microphone   518.500
-Reporter mic  microphone   471.000
-Reporter ear  earpiece     554.800
+Device        Kind         Tune to  Spares
+Referee       microphone   518.500  locked
+Reporter mic  microphone   471.000  533.300  502.475
+Reporter ear  earpiece     554.800  607.200  580.800
 Goal mic      microphone  KEEP OFF
+Only one device in the whole venue may be on a spare at a time.
 
 == Tunnel ==
-Device         Kind        Tune to
-Stadium host   microphone  519.050
-Interview mic  microphone  470.100
+Device         Kind        Tune to  Spares
+Stadium host   microphone  519.050  locked
+Interview mic  microphone  470.100  534.000  502.125
+Only one device in the whole venue may be on a spare at a time.
 
 == Left out ==
 Goal mic (Pitch) tunes 517.500-519.600 in steps of 300 kHz.

@@ -7,12 +7,14 @@ import ./plan { Plan }
 import ./report
 import ./search
 import ./show_file
+import ./spares
 import ./wording
 
 // Assigns frequencies to a broadcast's microphones and earpieces, and prints the tuning sheets.
 // Exits with 1 if a device is left out, and with 2 if there's no plan.
 data Options {
   show: cli.FileOrDash,  // the JSON file that describes the show, or - for standard input
+  spares: Size = spares.default_count,  // how many spares to list for each device
   all_conflicts: Bool,  // list every conflict behind a device that's left out, not just the widest
   tries: Size = search.default_tries,  // how many times to rearrange a plan that leaves someone out
 }
@@ -38,7 +40,7 @@ fn main() -> u8 {
   }
 
   show = show_file.parse(source) catch e { return complain(:no_plan, e.message) }
-  plan = Plan(show, options.tries) catch e {
+  plan = Plan(show, options.tries, options.spares) catch e {
     return complain(:no_plan, wording.bad_locks_text(show, e))
   }
 

@@ -55,3 +55,11 @@ test "lost output exits with 3" with scenarios {
     expect process.wait_for_exit(1m) == 3
   })
 }
+
+test "--spares sets how many spares are listed" with scenarios {
+  with_tool(() => {
+    expect run_command("show.json --spares 1").stdout.contains("microphone  470.100  534.000\n")
+    expect run_command("show.json --spares 0").stdout.contains("microphone  470.100  none\n")
+    expect run_command("show.json --spares -1").exit_code == 2
+  })
+}

@@ -45,3 +45,41 @@ test "a plan is clean, keeps its locks, and leaves out nobody who has room" (see
     }
   }
 }
+
+test "the check refuses a spare that conflicts, changes nothing, or is for the wrong device" {
+  show = stadium([locked(500_000), microphone(), microphone()])
+  var plan = checked(show, tuned(show, [500_000, 501_000])) else panic("that plan is sound")
+
+  expect not plan.add_spare(show.carrier(1, 500_100))
+  expect not plan.add_spare(show.carrier(1, 501_000))
+  expect not plan.add_spare(show.carrier(0, 510_000))
+  expect not plan.add_spare(show.carrier(2, 510_000))
+  expect plan.add_spare(show.carrier(1, 510_000))
+  expect plan.spares == [show.carrier(1, 510_000)]
+}
+
+test "each spare works with the whole plan, and a device is only short when none is left" (
+  seed: u32,
+) {
+  var rng = random.new(seed)
+  show = crowded_show_with_locks(edit rng)
+  wanted = rng.below(4)
+  plan = Plan(show, 20, wanted)
+
+  for carrier in plan.carriers {
+    listed = plan.spares.filter(spare => spare.device == carrier.device)
+    if show.devices[carrier.device].lock is not none {
+      expect listed.is_empty()
+      continue
+    }
+
+    others = plan.carriers.filter(other => other != carrier)
+    var unused = model.clear_frequencies(show, others, carrier.device)
+    for used in listed + [carrier] {
+      expect unused.has(used.frequency)
+      unused.retain(frequency => (frequency - used.frequency).abs() >= show.spacing.transmitter)
+    }
+
+    expect listed.size == wanted or (listed.size < wanted and unused.is_empty())
+  }
+}

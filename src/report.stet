@@ -25,7 +25,7 @@ fn heading(plan: Plan) -> Text {
 }
 
 fn tuning_sheet(plan: Plan, area: AreaId) -> Text {
-  var rows: List<List<Text>> = [["Device", "Kind", "Tune to"]]
+  var rows: List<List<Text>> = [["Device", "Kind", "Tune to", "Spares"]]
   for commentators in [true, false] {
     for id, device in plan.show.devices {
       if device.area == area and device.is_commentator == commentators {
@@ -34,7 +34,14 @@ fn tuning_sheet(plan: Plan, area: AreaId) -> Text {
     }
   }
 
-  "== {plan.show.areas[area]} ==\n{unicode.format_table(rows, [:left, :left, :right])}"
+  var sheet = "== {plan.show.areas[area]} ==\n{unicode.format_table(rows, [:left, :left, :right])}"
+
+  // Each area's sheet may go to a different person, so each carries the warning.
+  if plan.spares.any(spare => spare.area == area) {
+    sheet.add("Only one device in the whole venue may be on a spare at a time.\n")
+  }
+
+  sheet
 }
 
 fn sheet_row(plan: Plan, id: DeviceId) -> List<Text> {
@@ -42,7 +49,18 @@ fn sheet_row(plan: Plan, id: DeviceId) -> List<Text> {
   carrier = plan.carriers.first_where(placed => placed.device == id)
     else return [device.name, kind_text(device), "KEEP OFF"]
 
-  [device.name, kind_text(device), megahertz(carrier.frequency)]
+  [device.name, kind_text(device), megahertz(carrier.frequency), spares_text(plan, id)]
+}
+
+fn spares_text(plan: Plan, id: DeviceId) -> Text {
+  if plan.show.devices[id].lock is not none { return "locked" }
+
+  spares = plan.spares.filter(spare => spare.device == id)
+  if spares.is_empty() {
+    "none"
+  } else {
+    spares.map(spare => megahertz(spare.frequency)).join("  ")
+  }
 }
 
 fn kind_text(device: Device) -> Text {

@@ -51,6 +51,10 @@ pub fn Survey.conflict_at(self, frequency: Frequency) -> Conflict? {
 
 pub fn Survey.clear_count(self) -> Int { @clear.sum(run => @device.step_count(run)) }
 
+pub fn Survey.keep_away_from(edit self, show: Show, other: Carrier) {
+  @block_near(1, other.frequency, show.spacing.transmitter, :too_close(other.device))
+}
+
 fn Survey.block_outside_bands(edit self, show: Show) {
   var gap_start = 0
   for band in show.bands.sorted_by(band => band.low) {
@@ -70,9 +74,7 @@ fn Survey.block_occupied(edit self, show: Show) {
 
 fn Survey.block_transmitters(edit self, show: Show, others: [Carrier]) {
   for other in others {
-    if show.in_range(@device.area, other.area) {
-      @block_near(1, other.frequency, show.spacing.transmitter, :too_close(other.device))
-    }
+    if show.in_range(@device.area, other.area) { @keep_away_from(show, other) }
   }
 }
 
