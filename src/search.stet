@@ -17,12 +17,13 @@ type Search { show: read Show, on_air: List<Carrier>, tries: Size, rng: random.R
 pub fn propose(show: Show, take locked: List<Carrier>, tries: Size) -> List<Carrier> {
   // The seed is fixed, so that reprinting a show gives the same sheets.
   var search = Search { show, on_air: locked, tries, rng: random.new(0) }
-  everyone = show.off_air(search.on_air)
-  commentators = everyone.filter(id => show.devices[id].is_commentator)
+  unlocked = show.off_air(search.on_air)
+  commentators = unlocked.filter(id => show.devices[id].is_commentator)
+  others = unlocked.filter(id => not show.devices[id].is_commentator)
 
-  search.place(commentators)
+  search.place(commentators, commentators)
   loop {
-    search.place(everyone)
+    search.place(others, unlocked)
 
     // That may have moved commentators, and so made room for one more if the others give way.
     var with_priority = search.on_air.filter(carrier => show.devices[carrier.device].has_priority())
@@ -33,17 +34,21 @@ pub fn propose(show: Show, take locked: List<Carrier>, tries: Size) -> List<Carr
   }
 }
 
-fn Search.place(edit self, wanted: [DeviceId]) {
-  fill(@show, edit @on_air, wanted)
+// Keeps trying while one of `wanted` is off the air. A try may bring in any of `candidates`, since
+// which commentators are on can decide whether there's room for someone else.
+fn Search.place(edit self, wanted: [DeviceId], candidates: [DeviceId]) {
+  fill(@show, edit @on_air, candidates)
 
   // Moving the others can't help a device that the venue and the locks already shut out.
   locked = @on_air.filter(carrier => @show.devices[carrier.device].lock is not none)
-  hopeful = wanted.filter(id => not Survey(@show, locked, id).clear.is_empty())
+  hopeful = candidates.filter(id => not Survey(@show, locked, id).clear.is_empty())
   for _ in 0..@tries {
-    @try_to_make_room(@rng.choice(waiting(hopeful, @on_air)) else break)
+    off_air = waiting(hopeful, @on_air)
+    if not off_air.any(id => wanted.has(id)) { break }
+    @try_to_make_room(off_air[@rng.below(off_air.size)])
   }
 
-  fill(@show, edit @on_air, wanted)
+  fill(@show, edit @on_air, candidates)
 }
 
 fn waiting(wanted: [DeviceId], on_air: [Carrier]) -> List<DeviceId> {

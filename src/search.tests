@@ -19,6 +19,15 @@ test "a commentator isn't traded for two other devices" {
 }
 
 test "other unlocked equipment never lowers the number of commentators placed" (seed: u32) {
+  expect costs_no_commentator(seed)
+}
+
+// Here the commentators once got a second round of tries, but only when nobody else was waiting.
+test "commentators get as many tries with other equipment as without it" {
+  expect costs_no_commentator(2_097_162)
+}
+
+fn costs_no_commentator(seed: u32) -> Bool {
   var rng = random.new(seed)
   show = crowded_show_with_locks(edit rng)
   alone = Show {
@@ -26,7 +35,7 @@ test "other unlocked equipment never lowers the number of commentators placed" (
     devices: show.devices.filter(device => device.is_commentator or device.lock is not none),
   }
 
-  expect commentators_placed(show) >= commentators_placed(alone)
+  commentators_placed(show) >= commentators_placed(alone)
 }
 
 fn commentators_placed(show: Show) -> Int {
