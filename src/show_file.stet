@@ -25,7 +25,7 @@ data TuningEntry { from_mhz: Megahertz, to_mhz: Megahertz, step_khz: PositiveDis
 data DeviceEntry {
   name: Name,
   kind: Kind,
-  area: Text,
+  area: Name,
   tuning: TuningEntry,
   commentator: Bool = false,
   locked_mhz: Megahertz?,
@@ -38,7 +38,7 @@ data ShowFile {
   occupied: List<OccupiedEntry>,
   spacing_khz: Spacing,
   areas: List<Name>,
-  in_range: List<List<Text>>,
+  in_range: List<List<Name>>,
   devices: List<DeviceEntry>,
 }
 

@@ -77,6 +77,12 @@ test "a mistake is refused, with where it is" {
   expect complaint(`"area": "Booth"`, `"area": "Box"`) == `Lead: "Box" isn't one of the areas`
 }
 
+test "a control character in the file never reaches a message" {
+  before = each(`"area": "Booth`, `["Truck`, `"locked_mhz`, `"earpiece`)
+  message = complaint(before, before + `\u001b[31m`)
+  expect message.starts_with("line ") and not message.has(27)
+}
+
 test "a damaged file is read or refused, without a panic" (position: u16, new_byte: u8?) {
   var source = copy valid.bytes
   index = Int(position) % source.size
