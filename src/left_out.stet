@@ -6,7 +6,7 @@ import ./survey { Blocked, Conflict, Survey }
 import ./wording { band_text, conflict_text, tuning_text }
 
 // A full band can hold hundreds of conflicts for one device.
-const summary_size = 10
+const listed_per_cause = 4
 
 pub type Detail = widest_conflicts | all_conflicts
 
@@ -22,16 +22,22 @@ pub fn explain(plan: Plan, id: DeviceId, detail: Detail) -> Text {
   survey = Survey(show, on_air, id)
   if not survey.clear.is_empty() { panic("the search left out a device that has room") }
 
-  var listed = survey.blocked.sorted_by(blocked => -device.step_count(blocked.run))
-  unlisted = listed.split_off(match detail {
-    :widest_conflicts => min(summary_size, listed.size)
-    :all_conflicts => listed.size
-  })
+  by_cause = survey.blocked.group_by(blocked => cause(blocked.conflict))
+  var listed = List<Blocked>(), unlisted = List<Blocked>()
+  for _, alike in by_cause {
+    for rank, blocked in alike.sorted_by(each => -device.step_count(each.run)) {
+      if detail is :all_conflicts or rank < listed_per_cause {
+        listed.push(blocked)
+      } else {
+        unlisted.push(blocked)
+      }
+    }
+  }
 
   rows = listed.sorted_by(blocked => blocked.run.low).map(blocked => row(show, on_air, blocked))
 
   "{device.name} ({show.areas[device.area]}) tunes {tuning_text(device)}.\n"
-    + "Every frequency is blocked: {tally(device, survey.blocked)}.\n"
+    + "Every frequency is blocked: {tally(device, by_cause)}.\n"
     + unicode.format_table(rows, [])
     + unlisted_note(device, unlisted)
 }
@@ -40,16 +46,17 @@ fn row(show: Show, on_air: [Carrier], blocked: Blocked) -> List<Text> {
   ["  {band_text(blocked.run)}", conflict_text(show, on_air, blocked.conflict)]
 }
 
-fn tally(device: Device, all_blocked: [Blocked]) -> Text {
-  var counts = Map<Text, Int>()
-  for blocked in all_blocked {
-    counts.get_or_insert(cause(blocked.conflict), 0) += device.step_count(blocked.run)
-  }
-
-  counts.map((words, count) => "{count.with_commas()} {words}").join(", ")
+fn tally(device: Device, by_cause: Map<Text, List<Blocked>>) -> Text {
+  by_cause
+    .map((words, alike) => "{frequency_count(device, alike).with_commas()} {words}")
+    .join(", ")
 }
 
-table cause(conflict: Conflict) -> Str {
+fn frequency_count(device: Device, runs: [Blocked]) -> Int {
+  runs.sum(blocked => device.step_count(blocked.run))
+}
+
+table cause(conflict: Conflict) -> Text {
   :outside_bands => "out of band"
   :occupied(_)   => "by occupied channels"
   :too_close(_)  => "by transmitters"
@@ -58,7 +65,6 @@ table cause(conflict: Conflict) -> Str {
 
 fn unlisted_note(device: Device, unlisted: [Blocked]) -> Text {
   if unlisted.is_empty() { return "" }
-  rest =
-    unlisted.sum(blocked => device.step_count(blocked.run)).with_noun("frequency", "frequencies")
+  rest = frequency_count(device, unlisted).with_noun("frequency", "frequencies")
   "  Run with --all-conflicts to see the other {rest}.\n"
 }

@@ -41,8 +41,8 @@ test "a long list is cut to its widest conflicts, unless all are asked for" {
   }
 
   brief = explain(Plan(show), 0, :widest_conflicts)
-  expect brief.lines().size == 13 and brief.contains("461 by occupied channels")
-  expect brief.ends_with("Run with --all-conflicts to see the other 61 frequencies.\n")
+  expect brief.lines().size == 7 and brief.contains("461 by occupied channels")
+  expect brief.ends_with("Run with --all-conflicts to see the other 301 frequencies.\n")
 
   full = explain(Plan(show), 0, :all_conflicts)
   expect full.lines().size == 14
