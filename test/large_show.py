@@ -1,0 +1,110 @@
+#!/usr/bin/env python3
+"""Plans an overfull show of 200 devices with the built program, and checks the printed sheets."""
+import itertools
+import json
+import os
+import re
+import subprocess
+
+DEVICES, AREAS, STEP = 200, 10, 25
+RANGES = [(470, 534), (516, 558), (554, 608), (470, 620)]
+TELEVISION = [476, 512, 542, 566, 590]
+LOCKS = {1: 530_000, 50: 600_025}
+
+
+def area(device):
+    return device * AREAS // DEVICES
+
+
+def dial(device):
+    low, high = RANGES[device % 4]
+    return range(low * 1000, high * 1000 + 1, STEP)
+
+
+def device_entry(device):
+    low, high = RANGES[device % 4]
+    return {
+        "name": f"Mic{device}",
+        "kind": "microphone",
+        "area": f"Area{area(device)}",
+        "commentator": device % 9 == 0,
+        "locked_mhz": LOCKS[device] / 1000 if device in LOCKS else None,
+        "tuning": {"from_mhz": low, "to_mhz": high, "step_khz": STEP},
+    }
+
+
+SHOW = {
+    "bands": [{"from_mhz": 470, "to_mhz": 608}],
+    "occupied": [{"name": "TV", "from_mhz": low, "to_mhz": low + 6} for low in TELEVISION],
+    "spacing_khz": {
+        "transmitter": 350, "occupied": 250, "third_order": 100, "three_way": 50, "fifth_order": 75
+    },
+    "areas": [f"Area{index}" for index in range(AREAS)],
+    "in_range": [[f"Area{index}", f"Area{index + 1}"] for index in range(AREAS - 1)],
+    "devices": [device_entry(device) for device in range(DEVICES)],
+}
+
+# The multiples of its sources that make up each kind of signal, and its limit.
+SIGNALS = [((1,), 350), ((2, -1), 100), ((3, -2), 75), ((1, 1, -1), 50)]
+
+
+def check_frequency(plan, device, frequency):
+    assert frequency in dial(device) and 470_000 <= frequency <= 608_000
+    assert not any(low * 1000 - 250 < frequency < low * 1000 + 6250 for low in TELEVISION)
+
+    plan = {**plan, device: frequency}
+    nearby = [other for other in plan if other != device and abs(area(other) - area(device)) <= 2]
+    for multiples, limit in SIGNALS:
+        weights = multiples + (-1,)  # The last is for the victim.
+        for own_weight in set(weights):
+            rest = list(weights)
+            rest.remove(own_weight)
+            for group in groups_that_cancel(plan, nearby, own_weight * frequency, rest, limit):
+                areas = [area(member) for member in group + (device,)]
+                can_mix = any(all(abs(mixer - other) <= 1 for other in areas) for mixer in areas)
+                assert not can_mix, (device, frequency, multiples, group)
+
+
+def groups_that_cancel(plan, devices, start, weights, limit):
+    """Yields each group whose weighted frequencies bring `start` to less than `limit` from 0."""
+    last_members = {}
+    for device in devices:
+        for offset in range(STEP - limit, limit, STEP):
+            last_members.setdefault(offset - weights[-1] * plan[device], []).append(device)
+
+    for group in itertools.permutations(devices, len(weights) - 1):
+        total = start + sum(weight * plan[member] for weight, member in zip(weights, group))
+        yield from (group + (last,) for last in last_members.get(total, []) if last not in group)
+
+
+def kilohertz(text):
+    return [int(number.replace(".", "")) for number in re.findall(r"\d+\.\d{3}", text)]
+
+
+run = subprocess.run(
+    [os.environ["PROGRAM"], "-", "--tries", "300", "--all-conflicts"],
+    input=json.dumps(SHOW), capture_output=True, text=True,
+)
+assert (run.returncode, run.stderr) == (1, ""), run.stderr
+sheets, explanations = run.stdout.split("== Left out ==\n")
+
+rows = {}
+for sheet in sheets.split("== Area")[1:]:
+    for device, text in re.findall(r"^Mic(\d+) (.*)", sheet, re.M):
+        assert sheet.startswith(f"{area(int(device))} ==") and int(device) not in rows
+        rows[int(device)] = kilohertz(text)
+
+plan = {device: frequencies[0] for device, frequencies in rows.items() if frequencies}
+assert len(rows) == DEVICES and len(plan) >= 120, len(plan)
+assert all(device in plan for device in range(0, DEVICES, 9))
+assert all(rows[device] == [lock] for device, lock in LOCKS.items())
+assert any(len(frequencies) > 1 for frequencies in rows.values())
+for device, frequencies in rows.items():
+    for frequency in frequencies:
+        check_frequency(plan, device, frequency)
+
+left_out = sorted(set(rows) - set(plan))
+for device, explanation in zip(left_out, explanations.split("\n\n"), strict=True):
+    assert explanation.startswith(f"Mic{device} ")
+    runs = [kilohertz(line.split()[0]) for line in explanation.splitlines()[2:]]
+    assert [f for ends in runs for f in range(ends[0], ends[-1] + 1, STEP)] == list(dial(device))
