@@ -63,3 +63,17 @@ test "--spares sets how many spares are listed" with scenarios {
     expect run_command("show.json --spares -1").exit_code == 2
   })
 }
+
+test "--all-conflicts lists what the summary leaves out" with scenarios {
+  slivers = List.filled_by(5, n => "\{ \"from_mhz\": 554.{n}, \"to_mhz\": 554.{n} }").join(", ")
+  input = cup_final.replace(
+    `{ "from_mhz": 470.1, "to_mhz": 607.9 }`,
+    slivers + `, { "from_mhz": 518.5, "to_mhz": 519.05 }`,
+  )
+
+  with_tool(() => {
+    narrow_gap = "554.325-554.375  outside the permitted bands"
+    expect not run_command("-", input: input).stdout.contains(narrow_gap)
+    expect run_command("- --all-conflicts", input: input).stdout.contains(narrow_gap)
+  })
+}

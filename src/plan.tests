@@ -26,6 +26,15 @@ test "the check refuses a conflict, a moved lock and a missing lock" {
 }
 
 test "a plan is clean, keeps its locks, and leaves out nobody who has room" (seed: u32, tries: u8) {
+  check_plan(seed, tries)
+}
+
+// Few generated shows do this.
+test "a commentator gets room that opens up while the others are being placed" {
+  check_plan(28_847, 2)
+}
+
+fn check_plan(seed: u32, tries: u8) {
   var rng = random.new(seed)
   show = crowded_show_with_locks(edit rng)
   carriers = Plan(show, tries).carriers
