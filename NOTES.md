@@ -9,6 +9,9 @@
   victim, is in range of all the others. That's stricter than counting only what the victim hears.
 - **Which products count?** The spec gives 2A - B as an example. A + B - C and 3A - 2B count too, as
   is usual in this trade. Harmonics, plain sums and even orders don't.
+- **Should a locked device have spares?** Locked frequencies never change, so it gets none.
+- **Which matters more, one more device or a spare?** Devices come first, so in a full band even a
+  commentator may have no spare.
 
 ## Rules that must always hold
 1. Every frequency on my sheet is a whole number of kilohertz that the device can tune to, inside a
@@ -23,6 +26,7 @@
 ## Other rules
 - A product that works out below zero counts at its size: 2 x 200 - 610 is a signal at 210 MHz.
 - A product isn't counted against one of its own sources.
+- Commentators' devices all rank equally, and so do the rest. If only one of two fits, either may win.
 - Occupied channels apply in every area, and take no part in mixing.
 - Microphones and earpieces follow the same rules. The kind is only a label on the sheet.
 - A device's frequency and its spares are all at least the transmitter spacing apart, and are spread
