@@ -1,4 +1,4 @@
-// freqplan SHOW
+// freqplan [options] SHOW
 //
 // This is the only module that reads or prints anything.
 import cli

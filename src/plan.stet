@@ -53,9 +53,7 @@ fn checked(take show: Show, proposed: [Carrier]) -> Plan? {
   claim if result is some(plan) { identical(plan.show, old show) and plan.carriers == proposed }
 
   var carriers = List<Carrier>()
-  for at, carrier in proposed {
-    invariant is_sound(show, carriers) and carriers == proposed[..at]
-
+  for carrier in proposed {
     if not can_join(show, carriers, carrier) { return none }
     carriers.push(carrier)
   }

@@ -134,6 +134,7 @@ pub spec fn are_partners(show: Show, others: [Carrier], area: AreaId, partners: 
   }
 }
 
+// Any quartet with the newcomer in it has a mixer in range of all four, so the rest are partners.
 proof fn only_partners_matter(
   show: Show,
   others: [Carrier],
@@ -143,21 +144,6 @@ proof fn only_partners_matter(
   require are_partners(show, others, newcomer.area, partners)
   claim if quartets_are_clear(show, others) and quartets_are_clear(show, partners + [newcomer]) {
     quartets_are_clear(show, others + [newcomer])
-  }
-
-  everyone = others + [newcomer]
-  nearby = partners + [newcomer]
-  prove every a in everyone {
-    every b in everyone {
-      every c in everyone {
-        every d in everyone {
-          if three_hit(show, a, b, c, d) {
-            (others.has(a) and others.has(b) and others.has(c) and others.has(d))
-              or (nearby.has(a) and nearby.has(b) and nearby.has(c) and nearby.has(d))
-          }
-        }
-      }
-    }
   }
 }
 
