@@ -33,4 +33,7 @@
   over its range. Devices in range of each other share a spare only when there's no other.
 - Where locks conflict with each other, the one that's later in the file is reported.
 - A blocked frequency is listed with just one conflict, the plainest. It may have others too.
-- An area with no devices gets no sheet. Two names that differ only in case count as the same.
+- An area with no devices gets no sheet.
+- Two names count as the same if they differ only in case, in spaces at either end, or in how an
+  accent was typed. So "tunnel" in a device or in `in_range` means the area "Tunnel", and no two areas
+  or two devices may have such names. A sheet spells its area as `areas` does.

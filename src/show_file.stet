@@ -52,8 +52,8 @@ pub fn parse(source: [u8]) -> Show {
   text = source.utf8() else fail InvalidShow { message: "the file isn't UTF-8 text" }
   file = json.decode_strict<ShowFile>(text) catch e { fail json_mistake(text, e) }
 
-  check_unique("areas", file.areas)
-  check_unique("devices", file.devices.map(device => device.name))
+  areas = NameIndex("areas", file.areas)
+  _ = NameIndex("devices", file.devices.map(device => device.name))
 
   Show {
     title: file.title,
@@ -63,8 +63,8 @@ pub fn parse(source: [u8]) -> Show {
     }),
     spacing: file.spacing_khz,
     areas: file.areas.map(name => "{name}"),
-    neighbors: neighbors(file),
-    devices: file.devices.map(entry => device(file, entry)),
+    neighbors: neighbors(areas, file.in_range),
+    devices: file.devices.map(entry => device(areas, entry)),
   }
 }
 
@@ -78,26 +78,34 @@ fn json_mistake(text: Str, error: json.Error) -> InvalidShow {
 
 fn band(low: Megahertz, high: Megahertz) -> Band { Band { low: low.units, high: high.units } }
 
-fn check_unique(what: Str, names: [Name]) {
-  var seen = Set<Text>()
-  for name in names {
-    if not seen.add(unicode.name_key(name)) {
+// Each name's position in its list. Every comparison of names goes through this type, so that names
+// which clash in a list also find each other.
+type NameIndex { positions: Map<Text, Size> }
+
+fn NameIndex.new(what: Str, names: [Name]) -> NameIndex {
+  var positions = Map<Text, Size>()
+  for position, name in names {
+    if positions.put(unicode.name_key(name), position) is not none {
       fail InvalidShow { message: "two {what} are named \"{name}\"" }
     }
   }
+
+  NameIndex { positions }
 }
 
-fn find_area(file: ShowFile, name: Str, named_by: Str) -> AreaId {
-  file.areas.find_where(area => area == name)
+fn NameIndex.find(self, name: Str) -> Size? { @positions.get(unicode.name_key(name)) }
+
+fn find_area(areas: NameIndex, name: Str, named_by: Str) -> AreaId {
+  areas.find(name)
     else fail InvalidShow { message: "{named_by}: \"{name}\" isn't one of the areas" }
 }
 
-fn neighbors(file: ShowFile) -> Set<(AreaId, AreaId)> {
+fn neighbors(areas: NameIndex, groups: [List<Name>]) -> Set<(AreaId, AreaId)> {
   var pairs = Set<(AreaId, AreaId)>()
-  for group in file.in_range {
-    areas = group.map(name => find_area(file, name, "in_range"))
-    for a in areas {
-      for b in areas {
+  for group in groups {
+    ids = group.map(name => find_area(areas, name, "in_range"))
+    for a in ids {
+      for b in ids {
         if a < b { pairs.add((a, b)) }
       }
     }
@@ -106,11 +114,11 @@ fn neighbors(file: ShowFile) -> Set<(AreaId, AreaId)> {
   pairs
 }
 
-fn device(file: ShowFile, entry: DeviceEntry) -> Device {
+fn device(areas: NameIndex, entry: DeviceEntry) -> Device {
   Device {
     name: entry.name,
     kind: entry.kind,
-    area: find_area(file, entry.area, entry.name),
+    area: find_area(areas, entry.area, entry.name),
     tuning: band(entry.tuning.from_mhz, entry.tuning.to_mhz),
     step: entry.tuning.step_khz,
     is_commentator: entry.commentator,

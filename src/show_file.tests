@@ -17,8 +17,8 @@ const valid = `
   }
   `
 
-fn complaint(before: Str, after: Str) -> Text {
-  _ = parse(valid.replace(before, after)) catch e { return e.message }
+fn complaint(before: Str, after: Str, source: Str = valid) -> Text {
+  _ = parse(source.replace(before, after)) catch e { return e.message }
   "accepted"
 }
 
@@ -75,6 +75,36 @@ test "a mistake is refused, with where it is" {
   expect complaint(`"Truck"]`, `"Pitch"]`) == `two areas are named "Pitch"`
   expect complaint(`["Truck"`, `["Van"`) == `in_range: "Van" isn't one of the areas`
   expect complaint(`"area": "Booth"`, `"area": "Box"`) == `Lead: "Box" isn't one of the areas`
+}
+
+test "an area is found however its name is capitalized, and keeps its own spelling" {
+  (before, after) = each(
+    (`"area": "Tunnel"`, `"area": "tunnel"`),
+    (`"area": "Tunnel"`, `"area": " TUNNEL "`),
+    (`["Truck", "Tunnel"]`, `["TRUCK", "tunnel"]`),
+  )
+  expect valid.contains(before)
+  expect parse(valid.replace(before, after)) == parse(valid)
+}
+
+test "a name finds an area just when the two would clash as names" {
+  (other, is_same) = each(
+    ("Café", true),
+    ("CAFÉ", true),
+    (" café ", true),
+    (`Cafe\u0301`, true),
+    ("Cafe", false),
+    ("Ca fé", false),
+    ("Café 2", false),
+  )
+  source = valid.replace("Pitch", "Café").replace("Lead", "Café")
+
+  expect complaint(`"area": "Booth"`, "\"area\": \"{other}\"", source)
+    == if is_same { "accepted" } else { "Café: \"{other}\" isn't one of the areas" }
+  expect complaint("Truck", other, source)
+    .starts_with(if is_same { "two areas are named" } else { "accepted" })
+  expect complaint("Zoë", other, source)
+    .starts_with(if is_same { "two devices are named" } else { "accepted" })
 }
 
 test "a control character in the file never reaches a message" {
