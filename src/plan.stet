@@ -1,8 +1,9 @@
 // A finished plan. Its claims hold whatever the search does.
 import ./locks
+import ./rules { is_replacement, is_sound, keeps_locks, switching_off_is_safe }
 import ./search
 import ./show { Carrier, Show }
-import ./soundness { can_join, is_sound, switching_off_is_safe }
+import ./soundness { can_join }
 import ./spares
 
 pub type Plan {
@@ -13,25 +14,6 @@ pub type Plan {
   claim is_sound(@show, @carriers)
   claim keeps_locks(@show, @carriers)
   claim every spare in @spares { is_replacement(@show, @carriers, spare) }
-
-pub spec fn keeps_locks(show: Show, carriers: [Carrier]) -> Bool {
-  every id, device in show.devices {
-    if device.lock is some(lock) {
-      any carrier in carriers { carrier.device == id and carrier.frequency == lock }
-    }
-  }
-}
-
-// The spare is a new frequency for a placed device, and the whole plan still holds after the move.
-pub spec fn is_replacement(show: Show, carriers: [Carrier], spare: Carrier) -> Bool {
-  after_move = carriers.filter(carrier => carrier.device != spare.device) + [spare]
-
-  (any carrier in carriers {
-    carrier.device == spare.device and carrier.frequency != spare.frequency
-  })
-    and is_sound(show, after_move)
-    and keeps_locks(show, after_move)
-}
 
 pub fn Plan.new(
   take show: Show,

@@ -12,6 +12,8 @@ pub type PositiveDistance = Int where 1 <= it <= max_khz
 pub type AreaId = Size
 pub type DeviceId = Size
 
+pub type AreaPair = (AreaId, AreaId) where it.0 < it.1
+
 // Both ends are included.
 pub data Band { low: Frequency, high: Frequency } where low <= high
 
@@ -60,7 +62,7 @@ pub data Show {
   occupied: List<OccupiedChannel>,
   spacing: Spacing,
   areas: List<Text>,
-  neighbors: Set<(AreaId, AreaId)>,  // Each pair has its lower id first.
+  neighbors: Set<AreaPair>,
   devices: List<Device>,
 }
 

@@ -3,7 +3,7 @@ import json { Json }
 import scan
 import unicode
 import ./show {
-  AreaId, Band, Device, Distance, Kind, OccupiedChannel, PositiveDistance, Show, Spacing,
+  AreaId, AreaPair, Band, Device, Distance, Kind, OccupiedChannel, PositiveDistance, Show, Spacing,
 }
 
 pub data InvalidShow { message: Text }
@@ -100,8 +100,8 @@ fn find_area(areas: NameIndex, name: Str, named_by: Str) -> AreaId {
     else fail InvalidShow { message: "{named_by}: \"{name}\" isn't one of the areas" }
 }
 
-fn neighbors(areas: NameIndex, groups: [List<Name>]) -> Set<(AreaId, AreaId)> {
-  var pairs = Set<(AreaId, AreaId)>()
+fn neighbors(areas: NameIndex, groups: [List<Name>]) -> Set<AreaPair> {
+  var pairs = Set<AreaPair>()
   for group in groups {
     ids = group.map(name => find_area(areas, name, "in_range"))
     for a in ids {

@@ -1,63 +1,22 @@
-// What makes a plan sound, and the check that every planned or spare frequency has to pass.
+// The check that every planned or spare frequency has to pass. It's proved to match rules.stet.
+import ./rules {
+  is_allowed, is_sound, one_disturbs, pairs_are_clear, quartets_are_clear, switching_off_is_safe,
+  three_disturb, trios_are_clear, two_disturb,
+}
 import ./show { AreaId, Carrier, Show }
 
-// The whole rule for a set of carriers that are on the air together.
-pub spec fn is_sound(show: Show, carriers: [Carrier]) -> Bool {
-  (every a in carriers { is_allowed(show, a) })
-    and (every a in carriers {
-      every b in carriers { a.device != b.device or a == b }
-    })
-    and pairs_are_clear(show, carriers)
-    and trios_are_clear(show, carriers)
-    and quartets_are_clear(show, carriers)
-}
+fn too_close(show: Show, a: Carrier, b: Carrier) -> Bool {
+  claim result == one_disturbs(show, a, b)
 
-pub spec fn is_allowed(show: Show, carrier: Carrier) -> Bool {
-  device = show.devices.get(carrier.device) else return false
-  frequency = carrier.frequency
-  margin = max(show.spacing.occupied, 1)
-
-  carrier.area == device.area
-    and device.tuning.low <= frequency <= device.tuning.high
-    and (frequency - device.tuning.low) % device.step == 0
-    and (any band in show.bands { band.low <= frequency <= band.high })
-    and every channel in show.occupied {
-      frequency <= channel.band.low - margin or frequency >= channel.band.high + margin
-    }
-}
-
-pub spec fn pairs_are_clear(show: Show, carriers: [Carrier]) -> Bool {
-  every a in carriers {
-    every b in carriers { not too_close(show, a, b) }
-  }
-}
-
-pub spec fn trios_are_clear(show: Show, carriers: [Carrier]) -> Bool {
-  every a in carriers {
-    every b in carriers {
-      every victim in carriers { not two_hit(show, a, b, victim) }
-    }
-  }
-}
-
-pub spec fn quartets_are_clear(show: Show, carriers: [Carrier]) -> Bool {
-  every a in carriers {
-    every b in carriers {
-      every c in carriers {
-        every victim in carriers { not three_hit(show, a, b, c, victim) }
-      }
-    }
-  }
-}
-
-pub fn too_close(show: Show, a: Carrier, b: Carrier) -> Bool {
   (a.frequency - b.frequency).abs() < show.spacing.transmitter
     and a.device != b.device
     and show.in_range(a.area, b.area)
 }
 
 // Whether 2a - b or 3a - 2b disturbs the victim.
-pub fn two_hit(show: Show, a: Carrier, b: Carrier, victim: Carrier) -> Bool {
+fn two_hit(show: Show, a: Carrier, b: Carrier, victim: Carrier) -> Bool {
+  claim result == two_disturb(show, a, b, victim)
+
   (lands_on(2 * a.frequency - b.frequency, victim, show.spacing.third_order)
       or lands_on(3 * a.frequency - 2 * b.frequency, victim, show.spacing.fifth_order))
     and are_different(a, b, victim)
@@ -65,7 +24,9 @@ pub fn two_hit(show: Show, a: Carrier, b: Carrier, victim: Carrier) -> Bool {
 }
 
 // Whether a + b - c disturbs the victim.
-pub fn three_hit(show: Show, a: Carrier, b: Carrier, c: Carrier, victim: Carrier) -> Bool {
+fn three_hit(show: Show, a: Carrier, b: Carrier, c: Carrier, victim: Carrier) -> Bool {
+  claim result == three_disturb(show, a, b, c, victim)
+
   lands_on(a.frequency + b.frequency - c.frequency, victim, show.spacing.three_way)
     and are_different(a, b, c)
     and are_different(a, b, victim)
@@ -108,9 +69,17 @@ pub fn can_join(show: Show, others: [Carrier], newcomer: Carrier) -> Bool {
 
   partners = mixing_partners(show, others, newcomer.area)
   proof only_partners_matter(show, others, partners, newcomer)
+  prove if is_sound(show, others) { is_sound(show, partners) } by {
+    switching_off_is_safe(show, others, partners)
+  }
+
+  prove if is_sound(show, others + [newcomer]) { is_sound(show, partners + [newcomer]) } by {
+    switching_off_is_safe(show, others + [newcomer], partners + [newcomer])
+  }
 
   may_use(show, newcomer)
-    and others.all(a => a.device != newcomer.device and not too_close(show, a, newcomer))
+    and others.all(a => a.device != newcomer.device)
+    and keeps_pairs_clear(show, others, newcomer)
     and keeps_trios_clear(show, partners, newcomer)
     and keeps_quartets_clear(show, partners, newcomer)
 }
@@ -134,7 +103,7 @@ pub spec fn are_partners(show: Show, others: [Carrier], area: AreaId, partners: 
   }
 }
 
-// Any quartet with the newcomer in it has a mixer in range of all four, so the rest are partners.
+// Any group with the newcomer in it has a mixer in range of them all, so the rest are partners.
 proof fn only_partners_matter(
   show: Show,
   others: [Carrier],
@@ -142,6 +111,10 @@ proof fn only_partners_matter(
   newcomer: Carrier,
 ) {
   require are_partners(show, others, newcomer.area, partners)
+  claim if trios_are_clear(show, others) and trios_are_clear(show, partners + [newcomer]) {
+    trios_are_clear(show, others + [newcomer])
+  }
+
   claim if quartets_are_clear(show, others) and quartets_are_clear(show, partners + [newcomer]) {
     quartets_are_clear(show, others + [newcomer])
   }
@@ -160,6 +133,12 @@ fn may_use(show: Show, carrier: Carrier) -> Bool {
       distance = max(channel.band.low - frequency, frequency - channel.band.high)
       distance > 0 and distance >= show.spacing.occupied
     })
+}
+
+fn keeps_pairs_clear(show: Show, others: [Carrier], newcomer: Carrier) -> Bool {
+  claim if pairs_are_clear(show, others) { result == pairs_are_clear(show, others + [newcomer]) }
+
+  others.all(a => not too_close(show, a, newcomer))
 }
 
 fn keeps_trios_clear(show: Show, others: [Carrier], newcomer: Carrier) -> Bool {
@@ -184,24 +163,4 @@ fn keeps_quartets_clear(show: Show, others: [Carrier], newcomer: Carrier) -> Boo
       and not three_hit(show, a, b, newcomer, c)
       and not three_hit(show, newcomer, a, b, c)
   })))
-}
-
-// These two hold however low the engineer sets the limits.
-pub proof fn nobody_shares_a_frequency(show: Show, carriers: [Carrier], a: Carrier, b: Carrier) {
-  require is_sound(show, carriers), carriers.has(a), carriers.has(b), a.device != b.device
-  require a.area == b.area or (a.area < b.area and show.neighbors.has((a.area, b.area)))
-  claim a.frequency != b.frequency
-}
-
-pub proof fn nobody_transmits_over_television(show: Show, carriers: [Carrier]) {
-  require is_sound(show, carriers)
-  claim every carrier in carriers {
-    every channel in show.occupied { not channel.band.has(carrier.frequency) }
-  }
-}
-
-// Not everyone is on the air all the time, and that can't spoil the plan for the rest.
-pub proof fn switching_off_is_safe(show: Show, carriers: [Carrier], still_on: [Carrier]) {
-  require is_sound(show, carriers), every carrier in still_on { carriers.has(carrier) }
-  claim is_sound(show, still_on)
 }

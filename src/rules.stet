@@ -1,0 +1,170 @@
+// The rules in NOTES.md, as definitions for claims. None of this is ever run.
+//
+// These read the show's fields and call none of the program's functions. Keep it that way, or a
+// slip in a shared function would change a rule along with the code that's proved to keep it.
+import ./show { AreaId, Band, Carrier, Device, Show }
+
+// Rules 1 and 2, for a set of carriers that are on the air together.
+pub spec fn is_sound(show: Show, carriers: [Carrier]) -> Bool {
+  (every a in carriers { is_allowed(show, a) })
+    and (every a in carriers {
+      every b in carriers { a.device != b.device or a == b }
+    })
+    and pairs_are_clear(show, carriers)
+    and trios_are_clear(show, carriers)
+    and quartets_are_clear(show, carriers)
+}
+
+pub spec fn is_allowed(show: Show, carrier: Carrier) -> Bool {
+  device = show.devices.get(carrier.device) else return false
+
+  carrier.area == device.area
+    and is_tunable(device, carrier.frequency)
+    and is_permitted(show, carrier.frequency)
+    and every channel in show.occupied { not touches(show, channel.band, carrier.frequency) }
+}
+
+pub spec fn is_tunable(device: Device, frequency: Int) -> Bool {
+  device.tuning.low <= frequency <= device.tuning.high
+    and (frequency - device.tuning.low) % device.step == 0
+}
+
+pub spec fn is_permitted(show: Show, frequency: Int) -> Bool {
+  any band in show.bands { band.low <= frequency <= band.high }
+}
+
+// Whether the frequency is in an occupied channel, or too near its edge.
+pub spec fn touches(show: Show, channel: Band, frequency: Int) -> Bool {
+  margin = max(show.spacing.occupied, 1)
+  channel.low - margin < frequency < channel.high + margin
+}
+
+pub spec fn pairs_are_clear(show: Show, carriers: [Carrier]) -> Bool {
+  every a in carriers {
+    every victim in carriers { not one_disturbs(show, a, victim) }
+  }
+}
+
+pub spec fn trios_are_clear(show: Show, carriers: [Carrier]) -> Bool {
+  every a in carriers {
+    every b in carriers {
+      every victim in carriers { not two_disturb(show, a, b, victim) }
+    }
+  }
+}
+
+pub spec fn quartets_are_clear(show: Show, carriers: [Carrier]) -> Bool {
+  every a in carriers {
+    every b in carriers {
+      every c in carriers {
+        every victim in carriers { not three_disturb(show, a, b, c, victim) }
+      }
+    }
+  }
+}
+
+pub spec fn one_disturbs(show: Show, a: Carrier, victim: Carrier) -> Bool {
+  is_near(a.frequency, victim, show.spacing.transmitter)
+    and a.device != victim.device
+    and are_in_range(show, a.area, victim.area)
+}
+
+pub spec fn two_disturb(show: Show, a: Carrier, b: Carrier, victim: Carrier) -> Bool {
+  opaque
+  third_order_disturbs(show, a, b, victim) or fifth_order_disturbs(show, a, b, victim)
+}
+
+pub spec fn third_order_disturbs(show: Show, a: Carrier, b: Carrier, victim: Carrier) -> Bool {
+  is_near(2 * a.frequency - b.frequency, victim, show.spacing.third_order)
+    and can_interfere(show, [a, b, victim])
+}
+
+pub spec fn fifth_order_disturbs(show: Show, a: Carrier, b: Carrier, victim: Carrier) -> Bool {
+  is_near(3 * a.frequency - 2 * b.frequency, victim, show.spacing.fifth_order)
+    and can_interfere(show, [a, b, victim])
+}
+
+pub spec fn three_disturb(show: Show, a: Carrier, b: Carrier, c: Carrier, victim: Carrier) -> Bool {
+  opaque
+  is_near(a.frequency + b.frequency - c.frequency, victim, show.spacing.three_way)
+    and can_interfere(show, [a, b, c, victim])
+}
+
+// A signal that works out below zero counts at its size.
+pub spec fn is_near(signal: Int, victim: Carrier, limit: Int) -> Bool {
+  victim.frequency - limit < signal < victim.frequency + limit
+    or victim.frequency - limit < -signal < victim.frequency + limit
+}
+
+// They're all different devices, and one of them is in range of all the rest.
+pub spec fn can_interfere(show: Show, involved: [Carrier]) -> Bool {
+  (every j in 0..involved.size {
+    every i in 0..j { involved[i].device != involved[j].device }
+  })
+    and any mixer in involved {
+      every other in involved { are_in_range(show, mixer.area, other.area) }
+    }
+}
+
+pub spec fn are_in_range(show: Show, a: AreaId, b: AreaId) -> Bool {
+  a == b or show.neighbors.has((a, b)) or show.neighbors.has((b, a))
+}
+
+// Rule 3.
+pub spec fn keeps_locks(show: Show, carriers: [Carrier]) -> Bool {
+  every id, device in show.devices {
+    if device.lock is some(lock) {
+      any carrier in carriers { carrier.device == id and carrier.frequency == lock }
+    }
+  }
+}
+
+// Rule 4. The spare is a new frequency for a placed device, and the plan still holds after the
+// move.
+pub spec fn is_replacement(show: Show, carriers: [Carrier], spare: Carrier) -> Bool {
+  after_move = carriers.filter(carrier => carrier.device != spare.device) + [spare]
+
+  (any carrier in carriers {
+    carrier.device == spare.device and carrier.frequency != spare.frequency
+  })
+    and is_sound(show, after_move)
+    and keeps_locks(show, after_move)
+}
+
+// These two hold however low the engineer sets the limits.
+pub proof fn nobody_shares_a_frequency(show: Show, carriers: [Carrier], a: Carrier, b: Carrier) {
+  require is_sound(show, carriers), carriers.has(a), carriers.has(b), a.device != b.device
+  require a.area == b.area or show.neighbors.has((a.area, b.area))
+  claim a.frequency != b.frequency
+}
+
+pub proof fn nobody_transmits_over_television(show: Show, carriers: [Carrier]) {
+  require is_sound(show, carriers)
+  claim every carrier in carriers {
+    every channel in show.occupied {
+      carrier.frequency < channel.band.low or carrier.frequency > channel.band.high
+    }
+  }
+}
+
+// Not everyone is on the air all the time, and that can't spoil the plan for the rest.
+pub proof fn switching_off_is_safe(show: Show, carriers: [Carrier], still_on: [Carrier]) {
+  require is_sound(show, carriers), every carrier in still_on { carriers.has(carrier) }
+  claim is_sound(show, still_on)
+}
+
+// The spec's own example, for three devices in one area.
+pub proof fn no_false_signal_lands_on_anyone(
+  show: Show,
+  carriers: [Carrier],
+  a: Carrier,
+  b: Carrier,
+  victim: Carrier,
+) {
+  require is_sound(show, carriers), carriers.has(a), carriers.has(b), carriers.has(victim)
+  require a.device != b.device,
+    a.area == b.area,
+    b.area == victim.area,
+    show.spacing.third_order > 0
+  claim 2 * a.frequency - b.frequency != victim.frequency
+}
