@@ -2,7 +2,8 @@
 //
 // These read the show's fields and call none of the program's functions. Keep it that way, or a
 // slip in a shared function would change a rule along with the code that's proved to keep it.
-import ./show { AreaId, Band, Carrier, Device, Show }
+import ./show { AreaId, Band, Carrier, Device, DeviceId, Frequency, Show }
+import ./survey { Blocked, Conflict, Product }
 
 // Rules 1 and 2, for a set of carriers that are on the air together.
 pub spec fn is_sound(show: Show, carriers: [Carrier]) -> Bool {
@@ -98,12 +99,9 @@ pub spec fn is_near(signal: Int, victim: Carrier, limit: Int) -> Bool {
 
 // They're all different devices, and one of them is in range of all the rest.
 pub spec fn can_interfere(show: Show, involved: [Carrier]) -> Bool {
-  (every j in 0..involved.size {
-    every i in 0..j { involved[i].device != involved[j].device }
-  })
-    and any mixer in involved {
-      every other in involved { are_in_range(show, mixer.area, other.area) }
-    }
+  has_no_repeats(involved) and any mixer in involved {
+    every other in involved { are_in_range(show, mixer.area, other.area) }
+  }
 }
 
 pub spec fn are_in_range(show: Show, a: AreaId, b: AreaId) -> Bool {
@@ -129,6 +127,100 @@ pub spec fn is_replacement(show: Show, carriers: [Carrier], spare: Carrier) -> B
   })
     and is_sound(show, after_move)
     and keeps_locks(show, after_move)
+}
+
+// No frequency on the device's dial is missing from both lists.
+pub spec fn covers_dial(device: Device, clear: [Band], blocked: [Blocked]) -> Bool {
+  every frequency: Frequency {
+    if is_tunable(device, frequency) { is_listed(clear, blocked, frequency) }
+  }
+}
+
+pub spec fn is_listed(clear: [Band], blocked: [Blocked], frequency: Int) -> Bool {
+  (any run in clear { run.low <= frequency <= run.high })
+    or any entry in blocked { entry.run.low <= frequency <= entry.run.high }
+}
+
+// Whether the conflict arises on every frequency of the run, if the device joins the others there.
+pub spec fn really_blocks(show: Show, others: [Carrier], id: DeviceId, blocked: Blocked) -> Bool {
+  opaque
+  device = show.devices.get(id) else return false
+
+  every frequency in blocked.run.low..=blocked.run.high {
+    is_real(show, others, Carrier { device: id, area: device.area, frequency }, blocked.conflict)
+  }
+}
+
+// Whether the conflict names a rule that's broken, and that the newcomer has a part in breaking.
+pub spec fn is_real(show: Show, others: [Carrier], newcomer: Carrier, conflict: Conflict) -> Bool {
+  match conflict {
+    :outside_bands => not is_permitted(show, newcomer.frequency)
+    :occupied(index) => {
+      show.occupied.get(index) is some(channel) and touches(show, channel.band, newcomer.frequency)
+    }
+    :too_close(id) => named(others, newcomer, id) is some(a) and one_disturbs(show, a, newcomer)
+    :mixing(product, id) => {
+      named(others, newcomer, id) is some(victim)
+        and really_hits(show, others, newcomer, product, victim)
+    }
+  }
+}
+
+pub spec fn really_hits(
+  show: Show,
+  others: [Carrier],
+  newcomer: Carrier,
+  product: Product,
+  victim: Carrier,
+) -> Bool {
+  match product {
+    :third_order(a_id, b_id) => {
+      named(others, newcomer, a_id) is some(a)
+        and named(others, newcomer, b_id) is some(b)
+        and (newcomer == a or newcomer == b or newcomer == victim)
+        and third_order_disturbs(show, a, b, victim)
+    }
+    :fifth_order(a_id, b_id) => {
+      named(others, newcomer, a_id) is some(a)
+        and named(others, newcomer, b_id) is some(b)
+        and (newcomer == a or newcomer == b or newcomer == victim)
+        and fifth_order_disturbs(show, a, b, victim)
+    }
+    :three_way(a_id, b_id, c_id) => {
+      named(others, newcomer, a_id) is some(a)
+        and named(others, newcomer, b_id) is some(b)
+        and named(others, newcomer, c_id) is some(c)
+        and (newcomer == a or newcomer == b or newcomer == c or newcomer == victim)
+        and three_disturb(show, a, b, c, victim)
+    }
+  }
+}
+
+// This is none if a conflict names a device that's off the air.
+pub spec fn named(others: [Carrier], newcomer: Carrier, id: DeviceId) -> Carrier? {
+  if id == newcomer.device { newcomer } else { carrier_of(others, id) }
+}
+
+pub spec fn carrier_of(carriers: [Carrier], id: DeviceId) -> Carrier? {
+  opaque
+
+  claim if result is some(found) {
+    found.device == id and carriers.has(found)
+  } else {
+    is_off_air(carriers, id)
+  }
+
+  carriers.first_where(carrier => carrier.device == id)
+}
+
+pub spec fn has_no_repeats(carriers: [Carrier]) -> Bool {
+  every j in 0..carriers.size {
+    every i in 0..j { carriers[i].device != carriers[j].device }
+  }
+}
+
+pub spec fn is_off_air(carriers: [Carrier], id: DeviceId) -> Bool {
+  every carrier in carriers { carrier.device != id }
 }
 
 // These two hold however low the engineer sets the limits.

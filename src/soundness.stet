@@ -1,7 +1,7 @@
 // The check that every planned or spare frequency has to pass. It's proved to match rules.stet.
 import ./rules {
-  is_allowed, is_sound, one_disturbs, pairs_are_clear, quartets_are_clear, switching_off_is_safe,
-  three_disturb, trios_are_clear, two_disturb,
+  has_no_repeats, is_allowed, is_sound, one_disturbs, pairs_are_clear, quartets_are_clear,
+  switching_off_is_safe, three_disturb, trios_are_clear, two_disturb,
 }
 import ./show { AreaId, Carrier, Show }
 
@@ -87,6 +87,7 @@ pub fn can_join(show: Show, others: [Carrier], newcomer: Carrier) -> Bool {
 // A device can only mix with those in range of it, and with those in range of one of them.
 pub fn mixing_partners(show: Show, others: [Carrier], area: AreaId) -> List<Carrier> {
   claim are_partners(show, others, area, result)
+  claim if has_no_repeats(others) { has_no_repeats(result) }
 
   areas = Set.of(others.map(other => other.area))
   mixers = areas.keys().filter(mixer => show.in_range(area, mixer))

@@ -2,13 +2,34 @@
 //
 // Testing every frequency in turn would be too slow for a search. So this solves each rule for the
 // device's frequency, and strikes the resulting interval off the dial.
-import ./show { Band, Carrier, Device, DeviceId, Frequency, Show }
+import ./rules { covers_dial, has_no_repeats, is_listed, is_off_air, is_tunable, really_blocks }
+import ./show { AreaId, Band, Carrier, Device, DeviceId, Frequency, Show }
 import ./soundness { mixing_partners, quartet_can_mix, trio_can_mix }
 
 pub type Product =
   | third_order(DeviceId, DeviceId)          // 2A - B
   | fifth_order(DeviceId, DeviceId)          // 3A - 2B
   | three_way(DeviceId, DeviceId, DeviceId)  // A + B - C
+
+// The products of two signals, each of which is `plus` A - `minus` B.
+table Order | plus: Int | minus: Int {
+  third     | 2         | 1
+  fifth     | 3         | 2
+}
+
+fn Order.limit(self, show: Show) -> Int {
+  match self {
+    :third => show.spacing.third_order
+    :fifth => show.spacing.fifth_order
+  }
+}
+
+fn Order.product(self, a: DeviceId, b: DeviceId) -> Product {
+  match self {
+    :third => :third_order(a, b)
+    :fifth => :fifth_order(a, b)
+  }
+}
 
 pub type Conflict =
   | outside_bands
@@ -27,13 +48,20 @@ pub type Survey {
   device: Device,
   pub readonly clear: List<Run>,             // These are in rising order.
   pub readonly blocked: List<Blocked> = [],  // The plainest kinds of conflict come first.
+  on_air: ProofOnly<List<Carrier>>,
 }
+  claim covers_dial(@device, @clear, @blocked)
 
 // `others` are on the air, and the device isn't among them.
 pub fn Survey.new(show: Show, others: [Carrier], id: DeviceId) -> Survey {
+  claim covers_dial(show.devices[id], result.clear, result.blocked)
+  claim if has_no_repeats(others) and is_off_air(others, id) {
+    every blocked in result.blocked { really_blocks(show, others, id, blocked) }
+  }
+
   device = show.devices[id]
   dial = Run { low: device.tuning.low, high: device.step_at_or_below(device.tuning.high) }
-  var survey = Survey { id, device, clear: [dial] }
+  var survey = Survey { id, device, clear: [dial], on_air: proof_only(others) }
 
   survey.block_outside_bands(show)
   survey.block_occupied(show)
@@ -56,8 +84,16 @@ pub fn Survey.keep_away_from(edit self, show: Show, other: Carrier) {
 }
 
 fn Survey.block_outside_bands(edit self, show: Show) {
+  proved require @is_truthful(show)
+  claim @is_truthful(show)
+
   var gap_start = 0
-  for band in show.bands.sorted_by(band => band.low) {
+  bands = show.bands.sorted_by(band => band.low)
+  for index, band in bands {
+    invariant @is_truthful(show)
+    invariant every earlier in bands[..index] { earlier.high < gap_start }
+
+    prove every other in show.bands { other.high < gap_start or other.low >= band.low }
     @block(gap_start, band.low - 1, :outside_bands)
     gap_start = max(gap_start, band.high + 1)
   }
@@ -66,6 +102,9 @@ fn Survey.block_outside_bands(edit self, show: Show) {
 }
 
 fn Survey.block_occupied(edit self, show: Show) {
+  proved require @is_truthful(show)
+  claim @is_truthful(show)
+
   reach = max(show.spacing.occupied - 1, 0)  // Even a limit of 0 rules out the channel itself.
   for index, channel in show.occupied {
     @block(channel.band.low - reach, channel.band.high + reach, :occupied(index))
@@ -73,48 +112,58 @@ fn Survey.block_occupied(edit self, show: Show) {
 }
 
 fn Survey.block_transmitters(edit self, show: Show, others: [Carrier]) {
+  proved require @is_truthful(show), every other in others { @on_air.has(other) }
+  claim @is_truthful(show)
+
   for other in others {
     if show.in_range(@device.area, other.area) { @keep_away_from(show, other) }
   }
 }
 
 fn Survey.block_two_way_products(edit self, show: Show, others: [Carrier]) {
+  proved require @is_truthful(show), every other in others { @on_air.has(other) }
+  claim @is_truthful(show)
+
   if show.spacing.third_order == 0 and show.spacing.fifth_order == 0 { return }
 
   for a in others {
     for b in others {
       if a.device == b.device or not trio_can_mix(show, @device.area, a.area, b.area) { continue }
-      @block_two_way(2, 1, a, b, show.spacing.third_order, (x, y) => :third_order(x, y))
-      @block_two_way(3, 2, a, b, show.spacing.fifth_order, (x, y) => :fifth_order(x, y))
+      @block_two_way(show, :third, a, b)
+      @block_two_way(show, :fifth, a, b)
     }
   }
 }
 
-// Covers the product `plus` A - `minus` B, with the device as its victim, as A and as B.
-fn Survey.block_two_way(
-  edit self,
-  plus: Int,
-  minus: Int,
-  a: Carrier,
-  b: Carrier,
-  limit: Int,
-  product: fn(DeviceId, DeviceId) -> Product,
-) {
+// Covers one kind of product, with the device as its victim, as A and as B.
+inline fn Survey.block_two_way(edit self, show: Show, order: Order, a: Carrier, b: Carrier) {
+  proved require @is_truthful(show), @on_air.has(a), @on_air.has(b), a.device != b.device
+  proved require trio_can_mix(show, @device.area, a.area, b.area)
+  claim @is_truthful(show)
+
+  (plus, minus, limit) = (order.plus, order.minus, order.limit(show))
   landing = (plus * a.frequency - minus * b.frequency).abs()
-  @block_near(1, landing, limit, :mixing(product(a.device, b.device), @id))
+  @block_near(1, landing, limit, :mixing(order.product(a.device, b.device), @id))
 
   // A product lands on b when it equals b's frequency or the negative of it.
   for target in [Int(b.frequency), -b.frequency] {
-    as_a = Conflict.mixing(product(@id, a.device), b.device)
+    invariant @is_truthful(show)
+
+    as_a = Conflict.mixing(order.product(@id, a.device), b.device)
     @block_near(plus, minus * a.frequency + target, limit, as_a)
-    as_b = Conflict.mixing(product(a.device, @id), b.device)
+    prove @is_truthful(show) by { cases order }
+    as_b = Conflict.mixing(order.product(a.device, @id), b.device)
     @block_near(minus, plus * a.frequency - target, limit, as_b)
+    prove @is_truthful(show) by { cases order }
   }
 }
 
 fn Survey.block_three_way_products(edit self, show: Show, others: [Carrier]) {
-  limit = show.spacing.three_way
-  if limit == 0 { return }
+  proved require @is_truthful(show), every other in others { @on_air.has(other) }
+  proved require if has_no_repeats(@on_air) { has_no_repeats(others) }
+  claim @is_truthful(show)
+
+  if show.spacing.three_way == 0 { return }
 
   // Asking about range once for each area, and not for each device, saves most of the time.
   groups = others.group_by(other => other.area)
@@ -124,13 +173,16 @@ fn Survey.block_three_way_products(edit self, show: Show, others: [Carrier]) {
 
       var thirds = List<Carrier>()
       for c_area, c_group in groups {
+        invariant @mixes_with_each(show, a_area, b_area, thirds)
+
+        prove every c in c_group { others.has(c) and c.area == c_area }
         if quartet_can_mix(show, @device.area, a_area, b_area, c_area) { thirds.extend(c_group) }
       }
 
       for index, a in a_group {
         if @clear.is_empty() { return }
         seconds = if a_area == b_area { b_group[..index] } else { b_group[..] }
-        for b in seconds { @block_three_way(a, b, thirds, limit) }
+        for b in seconds { @block_three_way(show, a, b, thirds) }
       }
     }
   }
@@ -138,7 +190,13 @@ fn Survey.block_three_way_products(edit self, show: Show, others: [Carrier]) {
 
 // With x for the device, x + c - a lands on b just when a + b - c lands on x, and likewise for each
 // other order. The only new case is a + b - x falling below zero and landing on c.
-fn Survey.block_three_way(edit self, a: Carrier, b: Carrier, thirds: [Carrier], limit: Int) {
+fn Survey.block_three_way(edit self, show: Show, a: Carrier, b: Carrier, thirds: [Carrier]) {
+  proved require @is_truthful(show), @on_air.has(a), @on_air.has(b)
+  proved require if has_no_repeats(@on_air) { a.device != b.device }
+  proved require @mixes_with_each(show, a.area, b.area, thirds)
+  claim @is_truthful(show)
+
+  limit = show.spacing.three_way
   sum = a.frequency + b.frequency
   for c in thirds {
     if c.device == a.device or c.device == b.device { continue }
@@ -152,11 +210,21 @@ fn Survey.block_three_way(edit self, a: Carrier, b: Carrier, thirds: [Carrier], 
 
 // Blocks each frequency f for which `times` * f is less than `limit` from `center`.
 inline fn Survey.block_near(edit self, times: Int, center: Int, limit: Int, conflict: Conflict) {
+  claim every blocked in @blocked {
+    (old @blocked).has(blocked)
+      or (blocked.conflict == conflict
+        and if times > 0 {
+          center - limit < times * blocked.run.low and times * blocked.run.high < center + limit
+        })
+  }
+
   @block((center - limit + 1).ceil_div(times), (center + limit - 1).floor_div(times), conflict)
 }
 
 // Blocks whatever is still clear from `low` to `high`.
 inline fn Survey.block(edit self, low: Int, high: Int, conflict: Conflict) {
+  claim adds_only(old @blocked, @blocked, low, high, conflict)
+
   if high < @device.tuning.low or low > @device.tuning.high { return }
 
   at = @clear.partition_point(run => run.high < low)
@@ -165,6 +233,8 @@ inline fn Survey.block(edit self, low: Int, high: Int, conflict: Conflict) {
 
 // `start` is the first clear run that the interval overlaps.
 fn Survey.strike_off(edit self, start: Size, low: Int, high: Int, conflict: Conflict) {
+  claim adds_only(old @blocked, @blocked, low, high, conflict)
+
   below = @device.step_at_or_below(low - 1)
   first = below + @device.step
   last = @device.step_at_or_below(high)
@@ -172,6 +242,11 @@ fn Survey.strike_off(edit self, start: Size, low: Int, high: Int, conflict: Conf
 
   var at = start
   while at < @clear.size and @clear[at].low <= last {
+    invariant covers_dial(@device, @clear, @blocked)
+    invariant adds_only(old @blocked, @blocked, low, high, conflict)
+
+    spec before = self
+    spec struck = at
     run = @clear.remove(at)
     overlap = Run { low: max(run.low, first), high: min(run.high, last) }
     @blocked.push(Blocked { run: overlap, conflict })
@@ -184,5 +259,66 @@ fn Survey.strike_off(edit self, start: Size, low: Int, high: Int, conflict: Conf
     if run.high > last {
       @clear.insert(at, Run { low: last + @device.step, high: run.high })
     }
+
+    spec growth = @clear.size - before.clear.size
+    prove every index, other in before.clear { index == struck or @clear.has(other) } by {
+      prove index == struck or @clear[if index < struck { index } else { index + growth }] == other
+    }
+
+    prove every other in before.blocked { @blocked.has(other) }
+    prove @blocked[@blocked.size - 1].run == overlap
+    prove if run.low < first {
+      @clear[at - 1].low == run.low and @clear[at - 1].high == below
+    }
+
+    prove if run.high > last {
+      @clear[at].low == last + @device.step and @clear[at].high == run.high
+    }
+
+    prove every frequency: Frequency {
+      if is_tunable(@device, frequency) { is_listed(@clear, @blocked, frequency) }
+    } by {
+      no_step_is_skipped(@device, low - 1, frequency)
+      no_step_is_skipped(@device, high, frequency)
+      prove is_listed(before.clear, before.blocked, frequency)
+      cases run.low <= frequency <= run.high
+    }
+  }
+}
+
+// Every conflict so far is real, provided that `on_air` is as `Survey.new` expects.
+spec fn Survey.is_truthful(self, show: Show) -> Bool {
+  show.devices.get(@id) == @device
+    and if has_no_repeats(@on_air) and is_off_air(@on_air, @id) {
+      every blocked in @blocked { really_blocks(show, @on_air, @id, blocked) }
+    }
+}
+
+// Whatever is new in `after` has this conflict, and lies from `low` to `high`.
+spec fn adds_only(
+  before: [Blocked],
+  after: [Blocked],
+  low: Int,
+  high: Int,
+  conflict: Conflict,
+) -> Bool {
+  every blocked in after {
+    before.has(blocked)
+      or (blocked.conflict == conflict and low <= blocked.run.low and blocked.run.high <= high)
+  }
+}
+
+proof fn no_step_is_skipped(device: Device, point: Int, frequency: Frequency) {
+  require is_tunable(device, frequency)
+
+  spec below = point - (point - device.tuning.low).floor_mod(device.step)
+  claim frequency <= below or frequency >= below + device.step
+}
+
+// Each of `thirds` is on the air, and near enough to mix with the device and sources in `a` and
+// `b`.
+spec fn Survey.mixes_with_each(self, show: Show, a: AreaId, b: AreaId, thirds: [Carrier]) -> Bool {
+  every c in thirds {
+    @on_air.has(c) and quartet_can_mix(show, @device.area, a, b, c.area)
   }
 }
