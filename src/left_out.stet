@@ -1,8 +1,8 @@
 // Explains why a device has no frequency.
 import unicode
-import ./plan { Plan }
-import ./show { Carrier, Device, DeviceId, Show }
-import ./survey { Blocked, Conflict, Survey }
+import ./plan { LeftOut, Plan }
+import ./show { Device }
+import ./survey { Blocked, Conflict }
 import ./wording { band_text, conflict_text, tuning_text }
 
 // A full band can hold hundreds of conflicts for one device.
@@ -10,19 +10,11 @@ const listed_per_cause = 4
 
 pub type Detail = widest_conflicts | all_conflicts
 
-pub fn explain(plan: Plan, id: DeviceId, detail: Detail) -> Text {
+pub fn explain(plan: Plan, entry: LeftOut, detail: Detail) -> Text {
   show = plan.show
-  device = show.devices[id]
+  device = show.devices[entry.device]
 
-  // Other equipment would have given way to a commentator, so blaming it would mislead.
-  on_air = plan.carriers.filter(other => {
-    not device.is_commentator or show.devices[other.device].has_priority()
-  })
-
-  survey = Survey(show, on_air, id)
-  if not survey.clear.is_empty() { panic("the search left out a device that has room") }
-
-  by_cause = survey.blocked.group_by(blocked => cause(blocked.conflict))
+  by_cause = entry.conflicts.group_by(blocked => cause(blocked.conflict))
   var listed = List<Blocked>(), unlisted = List<Blocked>()
   for _, alike in by_cause {
     for rank, blocked in alike.sorted_by(each => -device.step_count(each.run)) {
@@ -34,7 +26,7 @@ pub fn explain(plan: Plan, id: DeviceId, detail: Detail) -> Text {
     }
   }
 
-  rows = listed.sorted_by(blocked => blocked.run.low).map(blocked => row(show, on_air, blocked))
+  rows = listed.sorted_by(blocked => blocked.run.low).map(blocked => row(plan, blocked))
 
   "{device.name} ({show.areas[device.area]}) tunes {tuning_text(device)}.\n"
     + "Every frequency is blocked: {tally(device, by_cause)}.\n"
@@ -42,8 +34,8 @@ pub fn explain(plan: Plan, id: DeviceId, detail: Detail) -> Text {
     + unlisted_note(device, unlisted)
 }
 
-fn row(show: Show, on_air: [Carrier], blocked: Blocked) -> List<Text> {
-  ["  {band_text(blocked.run)}", conflict_text(show, on_air, blocked.conflict)]
+fn row(plan: Plan, blocked: Blocked) -> List<Text> {
+  ["  {band_text(blocked.run)}", conflict_text(plan.show, plan.carriers, blocked.conflict)]
 }
 
 fn tally(device: Device, by_cause: Map<Text, List<Blocked>>) -> Text {

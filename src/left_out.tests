@@ -4,7 +4,10 @@ import ./show { Band, Device, OccupiedChannel }
 // Explains the last of the devices, which are named A, B, C and so on.
 fn explain_last(take devices: List<Device>, detail: Detail = :widest_conflicts) -> Text {
   for id in 0..devices.size { devices[id].name = "{Char(u8(65 + id))}" }
-  explain(Plan(stadium(devices)), devices.size - 1, detail)
+  plan = Plan(stadium(devices))
+  entry =
+    plan.left_out.first_where(each => each.device == devices.size - 1) else panic("it was placed")
+  explain(plan, entry, detail)
 }
 
 test "each kind of product is spelled out, with its victim" {
@@ -40,11 +43,12 @@ test "a long list is cut to its widest conflicts, unless all are asked for" {
     show.occupied.push(OccupiedChannel { name: "TV {index}", band: Band { low, high: low + 750 } })
   }
 
-  brief = explain(Plan(show), 0, :widest_conflicts)
+  plan = Plan(show)
+  brief = explain(plan, plan.left_out[0], :widest_conflicts)
   expect brief.lines().size == 7 and brief.contains("461 by occupied channels")
   expect brief.ends_with("Run with --all-conflicts to see the other 301 frequencies.\n")
 
-  full = explain(Plan(show), 0, :all_conflicts)
+  full = explain(plan, plan.left_out[0], :all_conflicts)
   expect full.lines().size == 14
   expect full.ends_with("511.000-511.500  in or beside TV 11 (511.000-511.750)\n")
 }

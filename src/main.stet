@@ -50,11 +50,6 @@ fn main() -> u8 {
     return complain(:output_lost, "the sheets are incomplete: {e}")
   }
 
-  outcome: Outcome = if show.off_air(plan.carriers).is_empty() {
-    :all_placed
-  } else {
-    :some_left_out
-  }
-
+  outcome: Outcome = if plan.left_out.is_empty() { :all_placed } else { :some_left_out }
   outcome.exit_code
 }

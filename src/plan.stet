@@ -1,19 +1,33 @@
 // A finished plan. Its claims hold whatever the search does.
 import ./locks
-import ./rules { is_replacement, is_sound, keeps_locks, switching_off_is_safe }
+import ./rules {
+  an_explained_device_has_no_room, an_explanation_still_holds, explains, has_no_repeats, has_room,
+  is_off_air, is_replacement, is_sound, keeps_locks, locks_and_commentators,
+  places_everyone_who_fits, puts_commentators_first, switching_off_is_safe,
+}
 import ./search
-import ./show { Carrier, Show }
+import ./show { Carrier, DeviceId, Show }
 import ./soundness { can_join }
 import ./spares
+import ./survey { Blocked, Survey }
+
+pub data LeftOut { device: DeviceId, conflicts: List<Blocked> }
 
 pub type Plan {
   pub readonly show: Show,
   pub readonly carriers: List<Carrier>,
+  pub readonly left_out: List<LeftOut>,
   pub readonly spares: List<Carrier> = [],
 }
-  claim is_sound(@show, @carriers)
+  claim is_sound(@show, @carriers) and has_no_repeats(@carriers)
   claim keeps_locks(@show, @carriers)
   claim every spare in @spares { is_replacement(@show, @carriers, spare) }
+  claim puts_commentators_first(@show, @carriers)
+  claim places_everyone_who_fits(@show, @carriers)
+  claim every id in 0..@show.devices.size {
+    is_off_air(@carriers, id) == any entry in @left_out { entry.device == id }
+  }
+  claim every entry in @left_out { explains(@show, @carriers, entry.device, entry.conflicts) }
 
 pub fn Plan.new(
   take show: Show,
@@ -35,7 +49,11 @@ fn checked(take show: Show, proposed: [Carrier]) -> Plan? {
   claim if result is some(plan) { identical(plan.show, old show) and plan.carriers == proposed }
 
   var carriers = List<Carrier>()
-  for carrier in proposed {
+  for index, carrier in proposed {
+    invariant carriers == proposed[..index]
+      and is_sound(show, carriers)
+      and has_no_repeats(carriers)
+
     if not can_join(show, carriers, carrier) { return none }
     carriers.push(carrier)
   }
@@ -44,7 +62,56 @@ fn checked(take show: Show, proposed: [Carrier]) -> Plan? {
     if device.lock is some(lock) and not carriers.has(show.carrier(id, lock)) { return none }
   }
 
-  Plan { show, carriers }
+  off_air = show.off_air(carriers)
+  var left_out = List<LeftOut>()
+  for index, id in off_air {
+    invariant left_out.size == index
+    invariant every at in 0..index {
+      left_out[at].device == off_air[at] and is_justified(show, carriers, left_out[at])
+    }
+
+    left_out.push(try justify(show, carriers, id))
+  }
+
+  prove every id in 0..show.devices.size {
+    is_off_air(carriers, id) == any entry in left_out { entry.device == id }
+  }
+
+  prove every entry in left_out { is_justified(show, carriers, entry) }
+
+  Plan { show, carriers, left_out }
+}
+
+// Finds the conflicts that keep a device off the air, or returns none if it should have been
+// placed.
+fn justify(show: Show, carriers: [Carrier], id: DeviceId) -> LeftOut? {
+  proved require has_no_repeats(carriers), is_off_air(carriers, id)
+  claim if result is some(entry) { entry.device == id and is_justified(show, carriers, entry) }
+
+  // Other equipment has to give way to a commentator, so it's no excuse for leaving one out.
+  in_the_way = if show.devices[id].is_commentator {
+    show.with_priority(carriers)
+  } else {
+    copy carriers
+  }
+
+  survey = Survey(show, in_the_way, id)
+  if not survey.clear.is_empty() { return none }
+
+  proof an_explained_device_has_no_room(show, in_the_way, id, survey.blocked)
+  proof an_explanation_still_holds(show, in_the_way, carriers, id, survey.blocked)
+  proof an_explained_device_has_no_room(show, carriers, id, survey.blocked)
+  LeftOut { device: id, conflicts: survey.blocked }
+}
+
+spec fn is_justified(show: Show, carriers: [Carrier], entry: LeftOut) -> Bool {
+  device = show.devices.get(entry.device) else return false
+
+  explains(show, carriers, entry.device, entry.conflicts)
+    and not has_room(show, carriers, entry.device)
+    and if device.is_commentator {
+      not has_room(show, locks_and_commentators(show, carriers), entry.device)
+    }
 }
 
 fn Plan.add_spare(edit self, spare: Carrier) -> Bool {

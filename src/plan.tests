@@ -25,6 +25,37 @@ test "the check refuses a conflict, a moved lock and a missing lock" {
   expect checked(show, []) is none
 }
 
+test "the check refuses a device that's placed twice" {
+  show = stadium([microphone()])
+  expect checked(show, [show.carrier(0, 500_000), show.carrier(0, each(500_000, 510_000))]) is none
+}
+
+test "the check refuses a plan with only the locks, unless nobody else has a single frequency" {
+  with_room = stadium([locked(500_000), microphone(500_000, 500_350)])
+  expect checked(with_room, tuned(with_room, [500_000])) is none
+
+  full = stadium([locked(500_000), microphone(500_000, 500_325)])
+  plan = checked(full, tuned(full, [500_000])) else panic("nobody else fits")
+  blocked = Blocked { run: full.devices[1].tuning, conflict: :too_close(0) }
+  expect plan.left_out == [LeftOut { device: 1, conflicts: [blocked] }]
+}
+
+test "the check refuses a plan that leaves a commentator out for other equipment" {
+  show = stadium([
+    microphone(500_000, 500_000),
+    commentator(500_000, 500_000),
+    commentator(500_000, 500_000),
+  ])
+  expect checked(show, [show.carrier(0, 500_000)]) is none
+  expect checked(show, [show.carrier(each(1, 2), 500_000)]) is not none
+}
+
+test "the check refuses other equipment that shuts a commentator out by mixing with a lock" {
+  show = stadium([locked(500_000), microphone(501_000, 501_000), commentator(502_000, 502_000)])
+  expect checked(show, tuned(show, [500_000, 501_000])) is none
+  expect placed(show) == [(0, 500_000), (2, 502_000)]
+}
+
 test "a plan is clean, keeps its locks, and leaves out nobody who has room" (seed: u32, tries: u8) {
   check_plan(seed, tries)
 }
@@ -56,13 +87,13 @@ fn check_plan(seed: u32, tries: u8) {
 }
 
 test "the check refuses a spare that conflicts, changes nothing, or is for the wrong device" {
-  show = stadium([locked(500_000), microphone(), microphone()])
+  show = stadium([locked(500_000), microphone(), microphone(501_000, 501_000)])
   var plan = checked(show, tuned(show, [500_000, 501_000])) else panic("that plan is sound")
 
   expect not plan.add_spare(show.carrier(1, 500_100))
   expect not plan.add_spare(show.carrier(1, 501_000))
   expect not plan.add_spare(show.carrier(0, 510_000))
-  expect not plan.add_spare(show.carrier(2, 510_000))
+  expect not plan.add_spare(show.carrier(2, each(501_000, 510_000)))
   expect plan.add_spare(show.carrier(1, 510_000))
   expect plan.spares == [show.carrier(1, 510_000)]
 }

@@ -13,7 +13,7 @@ pub fn render(plan: Plan, detail: Detail) -> Text {
     }
   }
 
-  explanations = plan.show.off_air(plan.carriers).map(id => left_out.explain(plan, id, detail))
+  explanations = plan.left_out.map(entry => left_out.explain(plan, entry, detail))
   if not explanations.is_empty() { sections.push("== Left out ==\n" + explanations.join("\n")) }
 
   sections.join("\n")

@@ -5,6 +5,8 @@
 import ./show { AreaId, Band, Carrier, Device, DeviceId, Frequency, Show }
 import ./survey { Blocked, Conflict, Product }
 
+part rule_proofs
+
 // Rules 1 and 2, for a set of carriers that are on the air together.
 pub spec fn is_sound(show: Show, carriers: [Carrier]) -> Bool {
   (every a in carriers { is_allowed(show, a) })
@@ -129,6 +131,44 @@ pub spec fn is_replacement(show: Show, carriers: [Carrier], spare: Carrier) -> B
     and keeps_locks(show, after_move)
 }
 
+// Rule 5. A commentator who is left out wouldn't fit even if all other unlocked equipment went off.
+pub spec fn puts_commentators_first(show: Show, carriers: [Carrier]) -> Bool {
+  every id, device in show.devices {
+    if device.is_commentator and is_off_air(carriers, id) {
+      not has_room(show, locks_and_commentators(show, carriers), id)
+    }
+  }
+}
+
+pub spec fn locks_and_commentators(show: Show, carriers: [Carrier]) -> [Carrier] {
+  carriers.filter(carrier => {
+    show.devices.get(carrier.device) is some(device)
+      and (device.is_commentator or device.lock is not none)
+  })
+}
+
+// Rule 6. A device that's left out has no clear frequency.
+pub spec fn places_everyone_who_fits(show: Show, carriers: [Carrier]) -> Bool {
+  every id in 0..show.devices.size {
+    if is_off_air(carriers, id) { not has_room(show, carriers, id) }
+  }
+}
+
+pub spec fn has_room(show: Show, others: [Carrier], id: DeviceId) -> Bool {
+  opaque
+  any newcomer: Carrier {
+    newcomer.device == id and is_sound(show, others + [newcomer])
+  }
+}
+
+// Rule 6. Every frequency that the device can tune to is given a conflict, and each one is real.
+pub spec fn explains(show: Show, others: [Carrier], id: DeviceId, conflicts: [Blocked]) -> Bool {
+  opaque
+  show.devices.get(id) is some(device)
+    and covers_dial(device, [], conflicts)
+    and every blocked in conflicts { really_blocks(show, others, id, blocked) }
+}
+
 // No frequency on the device's dial is missing from both lists.
 pub spec fn covers_dial(device: Device, clear: [Band], blocked: [Blocked]) -> Bool {
   every frequency: Frequency {
@@ -221,42 +261,4 @@ pub spec fn has_no_repeats(carriers: [Carrier]) -> Bool {
 
 pub spec fn is_off_air(carriers: [Carrier], id: DeviceId) -> Bool {
   every carrier in carriers { carrier.device != id }
-}
-
-// These two hold however low the engineer sets the limits.
-pub proof fn nobody_shares_a_frequency(show: Show, carriers: [Carrier], a: Carrier, b: Carrier) {
-  require is_sound(show, carriers), carriers.has(a), carriers.has(b), a.device != b.device
-  require a.area == b.area or show.neighbors.has((a.area, b.area))
-  claim a.frequency != b.frequency
-}
-
-pub proof fn nobody_transmits_over_television(show: Show, carriers: [Carrier]) {
-  require is_sound(show, carriers)
-  claim every carrier in carriers {
-    every channel in show.occupied {
-      carrier.frequency < channel.band.low or carrier.frequency > channel.band.high
-    }
-  }
-}
-
-// Not everyone is on the air all the time, and that can't spoil the plan for the rest.
-pub proof fn switching_off_is_safe(show: Show, carriers: [Carrier], still_on: [Carrier]) {
-  require is_sound(show, carriers), every carrier in still_on { carriers.has(carrier) }
-  claim is_sound(show, still_on)
-}
-
-// The spec's own example, for three devices in one area.
-pub proof fn no_false_signal_lands_on_anyone(
-  show: Show,
-  carriers: [Carrier],
-  a: Carrier,
-  b: Carrier,
-  victim: Carrier,
-) {
-  require is_sound(show, carriers), carriers.has(a), carriers.has(b), carriers.has(victim)
-  require a.device != b.device,
-    a.area == b.area,
-    b.area == victim.area,
-    show.spacing.third_order > 0
-  claim 2 * a.frequency - b.frequency != victim.frequency
 }

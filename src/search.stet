@@ -26,7 +26,7 @@ pub fn propose(show: Show, take locked: List<Carrier>, tries: Size) -> List<Carr
     search.place(others, unlocked)
 
     // That may have moved commentators, and so made room for one more if the others give way.
-    var with_priority = search.on_air.filter(carrier => show.devices[carrier.device].has_priority())
+    var with_priority = show.with_priority(search.on_air)
     count = with_priority.size
     fill(show, edit with_priority, commentators)
     if with_priority.size == count { return search.on_air }

@@ -78,7 +78,12 @@ pub fn Show.carrier(self, device: DeviceId, frequency: Frequency) -> Carrier {
   Carrier { device, area: @devices[device].area, frequency }
 }
 
+pub fn Show.with_priority(self, on_air: [Carrier]) -> List<Carrier> {
+  on_air.filter(carrier => @devices[carrier.device].has_priority())
+}
+
 pub fn Show.off_air(self, on_air: [Carrier]) -> List<DeviceId> {
+  claim every id in result { id < @devices.size }
   claim every id in 0..@devices.size {
     result.has(id) != on_air.any(carrier => carrier.device == id)
   }
