@@ -1,9 +1,9 @@
 // A finished plan. Its claims hold whatever the search does.
 import ./locks
 import ./rules {
-  an_explained_device_has_no_room, an_explanation_still_holds, explains, has_no_repeats, has_room,
-  is_off_air, is_replacement, is_sound, keeps_locks, locks_and_commentators,
-  places_everyone_who_fits, puts_commentators_first, switching_off_is_safe,
+  an_explained_device_has_no_room, an_explanation_still_holds, commentators_on_air, explains,
+  has_no_repeats, has_room, is_off_air, is_replacement, is_sound, keeps_locks,
+  locks_and_commentators, places_everyone_who_fits, puts_commentators_first, switching_off_is_safe,
 }
 import ./search
 import ./show { Carrier, DeviceId, Show }
@@ -35,6 +35,12 @@ pub fn Plan.new(
   spares_each: Size = spares.default_count,
 ) -> Plan {
   claim if succeeds { identical(result.show, old show) }
+
+  // Rule 5 again. Moving commentators around for other equipment never costs one of them a place.
+  claim if succeeds {
+    commentators_on_air(old show, result.carriers)
+      >= search.commentators_that_fit_alone(old show, locks.locked_carriers(old show), tries)
+  }
 
   proposed = search.propose(show, locks.locked_carriers(show), tries)
   var plan = checked(show, proposed) else panic("the search proposed a plan that breaks a rule")

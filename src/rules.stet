@@ -147,6 +147,12 @@ pub spec fn locks_and_commentators(show: Show, carriers: [Carrier]) -> [Carrier]
   })
 }
 
+pub spec fn commentators_on_air(show: Show, carriers: [Carrier]) -> Int {
+  carriers.count(
+    carrier => show.devices.get(carrier.device) is some(device) and device.is_commentator
+  )
+}
+
 // Rule 6. A device that's left out has no clear frequency.
 pub spec fn places_everyone_who_fits(show: Show, carriers: [Carrier]) -> Bool {
   every id in 0..show.devices.size {
