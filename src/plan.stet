@@ -3,7 +3,8 @@ import ./locks
 import ./rules {
   an_explained_device_has_no_room, an_explanation_still_holds, commentators_on_air, explains,
   has_no_repeats, has_room, is_off_air, is_replacement, is_sound, keeps_locks,
-  locks_and_commentators, places_everyone_who_fits, puts_commentators_first, switching_off_is_safe,
+  locks_and_commentators, locks_can_be_kept, places_everyone_who_fits, puts_commentators_first,
+  switching_off_is_safe,
 }
 import ./search
 import ./show { Carrier, DeviceId, Show }
@@ -34,7 +35,7 @@ pub fn Plan.new(
   tries: Size = search.default_tries,
   spares_each: Size = spares.default_count,
 ) -> Plan {
-  claim if succeeds { identical(result.show, old show) }
+  claim if succeeds { identical(result.show, old show) } else { not locks_can_be_kept(old show) }
 
   // Rule 5 again. Moving commentators around for other equipment never costs one of them a place.
   claim if succeeds {

@@ -119,6 +119,11 @@ pub spec fn keeps_locks(show: Show, carriers: [Carrier]) -> Bool {
   }
 }
 
+pub spec fn locks_can_be_kept(show: Show) -> Bool {
+  opaque
+  any carriers: List<Carrier> { is_sound(show, carriers) and keeps_locks(show, carriers) }
+}
+
 // Rule 4. The spare is a new frequency for a placed device, and the plan still holds after the
 // move.
 pub spec fn is_replacement(show: Show, carriers: [Carrier], spare: Carrier) -> Bool {
