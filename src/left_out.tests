@@ -1,5 +1,7 @@
-import ./samples { commentator, locked, microphone, stadium }
-import ./show { Band, Device, OccupiedChannel }
+import random
+import ./model
+import ./samples { commentator, crowded_show_with_locks, locked, microphone, stadium }
+import ./show { Band, Carrier, Device, OccupiedChannel }
 
 // Explains the last of the devices, which are named A, B, C and so on.
 fn explain_last(take devices: List<Device>, detail: Detail = :widest_conflicts) -> Text {
@@ -51,4 +53,70 @@ test "a long list is cut to its widest conflicts, unless all are asked for" {
   full = explain(plan, plan.left_out[0], :all_conflicts)
   expect full.lines().size == 14
   expect full.ends_with("511.000-511.500  in or beside TV 11 (511.000-511.750)\n")
+}
+
+fn number(digits: Str) -> Int {
+  digits.replace(".", "").to_int() else panic("expected a number")
+}
+
+// Understands a printed conflict, if it only blames `others`, and gives their true frequencies.
+fn read_conflict(plan: Plan, others: [Carrier], id: Int, text: Str) -> Conflict {
+  for index, channel in plan.show.occupied {
+    edges = "{model.printed(channel.band.low)}-{model.printed(channel.band.high)}"
+    band = if channel.band.low == channel.band.high {
+      model.printed(channel.band.low)
+    } else {
+      edges
+    }
+
+    if text == "in or beside {channel.name} ({band})" { return :occupied(index) }
+  }
+
+  var with_ids = text.replace("this device", "{id}")
+  for other in others {
+    name = "{plan.show.devices[other.device].name} ({model.printed(other.frequency)})"
+    with_ids = with_ids.replace(name, "{other.device}")
+  }
+
+  match with_ids.words().list() {
+    ["outside", "the", "permitted", "bands"] => :outside_bands
+    ["too", "close", "to", a] => :too_close(number(a))
+    ["2", "x", a, "-", b, "hits", victim] =>
+      :mixing(:third_order(number(a), number(b)), number(victim))
+    ["3", "x", a, "-", "2", "x", b, "hits", victim] =>
+      :mixing(:fifth_order(number(a), number(b)), number(victim))
+    [a, "+", b, "-", c, "hits", victim] =>
+      :mixing(:three_way(number(a), number(b), number(c)), number(victim))
+    else => panic("expected a conflict")
+  }
+}
+
+test "as printed, each frequency of a left-out device has one conflict, which is real" (seed: u32) {
+  var rng = random.new(seed)
+  show = crowded_show_with_locks(edit rng)
+  plan = Plan(show, 20)
+
+  for entry in plan.left_out {
+    device = show.devices[entry.device]
+    dial = model.dial(show, entry.device)
+    to_blame = if device.is_commentator {
+      model.with_priority(show, plan.carriers)
+    } else {
+      copy plan.carriers
+    }
+
+    var explained = List<Int>()
+    text = explain(plan, entry, :all_conflicts)
+    for line in text.lines()[2..] {
+      (run, some(reason)) = line.trim().cut(' ') else panic("expected a run and its conflict")
+      (low, high) = run.cut('-')
+      conflict = read_conflict(plan, to_blame, entry.device, reason.trim())
+      for frequency in number(low)..=number(high else low) by device.step {
+        expect model.is_real(show, to_blame, model.at(show, entry.device, frequency), conflict)
+        explained.push(frequency)
+      }
+    }
+
+    expect explained == dial
+  }
 }

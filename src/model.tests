@@ -68,6 +68,12 @@ pub fn at(show: Show, device: Int, frequency: Int) -> Carrier {
   Carrier { device, area: show.devices[device].area, frequency }
 }
 
+pub fn with_priority(show: Show, carriers: [Carrier]) -> List<Carrier> {
+  carriers.filter(carrier => {
+    show.devices[carrier.device].is_commentator or show.devices[carrier.device].lock is not none
+  })
+}
+
 // Every frequency on which the device could join the others.
 pub fn clear_frequencies(show: Show, others: [Carrier], device: Int) -> List<Int> {
   dial(show, device).filter(frequency => is_clean(show, others + [at(show, device, frequency)]))
@@ -91,3 +97,5 @@ pub fn is_real(show: Show, others: [Carrier], newcomer: Carrier, conflict: Confl
   (victim == newcomer.device or terms.any(term => term.1 == newcomer.device))
     and disturbs(show, sources, on_air.get(victim) else panic("the victim is off the air"), limit)
 }
+
+pub fn printed(kilohertz: Int) -> Text { (F64(kilohertz) / 1000.0).to_fixed(3) }

@@ -71,10 +71,7 @@ fn check_plan(seed: u32, tries: u8) {
   carriers = Plan(show, tries).carriers
   expect model.is_clean(show, carriers)
 
-  with_priority = carriers.filter(carrier => {
-    show.devices[carrier.device].is_commentator or show.devices[carrier.device].lock is not none
-  })
-
+  with_priority = model.with_priority(show, carriers)
   for id, device in show.devices {
     if device.lock is some(lock) { expect carriers.has(model.at(show, id, lock)) }
     if carriers.any(carrier => carrier.device == id) { continue }

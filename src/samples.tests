@@ -68,7 +68,7 @@ pub fn crowded_show(edit rng: random.Rng) -> Show {
 
   show.devices = List.filled_by(rng.below(11), id => Device {
     name: "Mic {id}",
-    kind: :microphone,
+    kind: if id % 3 == 2 { :earpiece } else { :microphone },
     area: rng.below(4),
     tuning: random_band(edit rng, 80),
     step: 1 + rng.below(3),
