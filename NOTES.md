@@ -32,7 +32,8 @@
 - A device's frequency and its spares are all at least the transmitter spacing apart, and are spread
   over its range. Devices in range of each other share a spare only when there's no other.
 - Where locks conflict with each other, the one that's later in the file is reported.
-- A blocked frequency is listed with just one conflict, the plainest. It may have others too.
+- A blocked frequency is listed with just one conflict, the plainest: the bands, then an occupied
+  channel, then a transmitter, then mixing. It may have others too.
 - An area with no devices gets no sheet.
 - Two names count as the same if they differ only in case, in spaces at either end, or in how an
   accent was typed. So "tunnel" in a device or in `in_range` means the area "Tunnel", and no two areas

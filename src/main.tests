@@ -77,3 +77,39 @@ test "--all-conflicts lists what the summary leaves out" with scenarios {
     expect run_command("- --all-conflicts", input: input).stdout.contains(narrow_gap)
   })
 }
+
+// The commentator's lowest frequency is the only one that the guest has.
+const tight_fit = `
+  {
+    "bands": [{ "from_mhz": 500, "to_mhz": 501 }],
+    "occupied": [],
+    "spacing_khz": {
+      "transmitter": 350, "occupied": 350, "third_order": 350, "three_way": 350, "fifth_order": 350
+    },
+    "areas": ["Booth"],
+    "in_range": [],
+    "devices": [
+      { "name": "Guest", "kind": "microphone", "area": "booth",
+        "tuning": { "from_mhz": 500, "to_mhz": 500, "step_khz": 1 } },
+      { "name": "Lead", "kind": "microphone", "area": "BOOTH", "commentator": true,
+        "tuning": { "from_mhz": 500, "to_mhz": 501, "step_khz": 1 } }
+    ]
+  }
+  `
+
+test "--tries sets whether a plan is rearranged" with scenarios {
+  with_tool(() => {
+    expect run_command("- --tries 0", input: tight_fit).exit_code == 1
+    run = run_command("-", input: tight_fit)
+    expect run.exit_code == 0 and run.stdout.contains("== Booth ==")
+  })
+}
+
+test "a dial and limits as wide as all of radio are planned without a panic" with scenarios {
+  (limit, placed) = each(("1", 2), ("2999999999", 2), ("3000000000", 1))
+  input = tight_fit.replace("500", "0.001").replace("501", "3000000").replace("350", limit)
+  with_tool(() => {
+    run = run_command("-", input: input)
+    expect run.stderr == "" and run.stdout.contains("{placed} of 2 devices placed")
+  })
+}

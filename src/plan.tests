@@ -120,3 +120,36 @@ test "each spare works with the whole plan, and a device is only short when none
     expect listed.size == wanted or (listed.size < wanted and unused.is_empty())
   }
 }
+
+test "a spare is only shared with a device in range when there's no other" (seed: u32) {
+  var rng = random.new(seed)
+  show = crowded_show_with_locks(edit rng)
+  plan = Plan(show, 20, 3)
+
+  for index, spare in plan.spares {
+    taken = plan.spares[..index].filter(earlier => model.hears(show, earlier, spare))
+      + plan.carriers.filter(carrier => carrier.device == spare.device)
+    others = plan.carriers.filter(carrier => carrier.device != spare.device)
+    if is_apart(show, spare.frequency, taken) { continue }
+
+    expect not model.clear_frequencies(show, others, spare.device)
+      .any(frequency => is_apart(show, frequency, taken))
+  }
+}
+
+fn is_apart(show: Show, frequency: Int, taken: [Carrier]) -> Bool {
+  taken.all(carrier => (carrier.frequency - frequency).abs() >= show.spacing.transmitter)
+}
+
+test "a device's kind makes no difference to the plan" (seed: u32) {
+  var rng = random.new(seed)
+  var show = crowded_show_with_locks(edit rng)
+  before = Plan(show, 20)
+  for edit device in show.devices {
+    device.kind = if device.kind is :earpiece { :microphone } else { :earpiece }
+  }
+
+  after = Plan(show, 20)
+  expect (after.carriers, after.spares, after.left_out)
+    == (before.carriers, before.spares, before.left_out)
+}

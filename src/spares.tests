@@ -27,3 +27,8 @@ test "neighbors get different spares where there's room, and a commentator choos
   expect listed([microphone(500_000, 500_700), commentator(500_000, 500_700)], frequencies, 2)
     == [(1, 500_700), (0, 500_700)]
 }
+
+test "devices out of range of each other may have the same spare" {
+  devices = [microphone(500_000, 520_000), microphone(500_000, 520_000, area: 2)]
+  expect listed(devices, [500_000, 500_000], 1) == [(0, 520_000), (1, 520_000)]
+}

@@ -27,6 +27,16 @@ test "a three-way product below zero is found" {
   expect survey.blocked.map(blocked => blocked.conflict) == [:mixing(:three_way(1, 0, 3), 2)]
 }
 
+fn is_plainest(show: Show, others: [Carrier], newcomer: Carrier, conflict: Conflict) -> Bool {
+  if not model.is_in_a_band(show, newcomer.frequency) { return conflict is :outside_bands }
+  for channel in 0..show.occupied.size {
+    if model.touches_channel(show, channel, newcomer.frequency) { return conflict is :occupied(_) }
+  }
+
+  others.any(other => model.disturbs(show, [(1, other)], newcomer, show.spacing.transmitter))
+    == (conflict is :too_close(_))
+}
+
 test "each frequency is clear just when the model says, or else has one real conflict" (seed: u32) {
   var rng = random.new(seed), on_air = List<Carrier>()
   show = crowded_show(edit rng)
@@ -39,7 +49,9 @@ test "each frequency is clear just when the model says, or else has one real con
     expect survey.frequencies(all_runs).sorted() == model.dial(show, device)
     for blocked in survey.blocked {
       for frequency in survey.frequencies([blocked.run]) {
-        expect model.is_real(show, on_air, model.at(show, device, frequency), blocked.conflict)
+        newcomer = model.at(show, device, frequency)
+        expect model.is_real(show, on_air, newcomer, blocked.conflict)
+        expect is_plainest(show, on_air, newcomer, blocked.conflict)
       }
     }
 
