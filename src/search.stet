@@ -77,7 +77,10 @@ fn Search.place(edit self, wanted: [DeviceId], candidates: [DeviceId]) {
 
     off_air = waiting(hopeful, @on_air)
     if not off_air.any(id => wanted.has(id)) { break }
-    @try_to_make_room(off_air[@rng.below(off_air.size)])
+
+    newcomer = off_air[@rng.below(off_air.size)]
+    prove candidates.has(newcomer)  // It's hopeful, and only candidates are.
+    @try_to_make_room(newcomer)
   }
 
   fill(@show, edit @on_air, candidates)
