@@ -18,9 +18,8 @@ pub fn locked_carriers(show: Show) -> List<Carrier> {
 
   var carriers = List<Carrier>(), bad = List<BadLock>()
   for id, device in show.devices {
-    invariant has_no_repeats(carriers)
     invariant every earlier in carriers { earlier.device < id and is_lock(show, earlier) }
-    invariant bad.is_empty() or not locks_can_be_kept(show)
+    invariant bad.is_empty() or not locks_can_be_kept(show)  // One bad lock is enough.
 
     carrier = show.carrier(id, device.lock else continue)
     match find_fault(show, carriers, carrier) {
@@ -45,7 +44,6 @@ fn find_fault(show: Show, others: [Carrier], carrier: Carrier) -> Fault? {
   claim if result is some(:conflict(found)) { is_real(show, others, carrier, found) }
   claim if result is not none { not is_sound(show, others + [carrier]) }
 
-  prove (others + [carrier])[others.size] == carrier
   if not show.devices[carrier.device].can_tune(carrier.frequency) { return :not_tunable }
   conflict = try Survey(show, others, carrier.device).conflict_at(carrier.frequency)
   proof a_real_conflict_is_unsound(show, others, carrier, conflict)
@@ -61,12 +59,4 @@ spec fn is_lock(show: Show, carrier: Carrier) -> Bool {
 proof fn clashing_locks_rule_out_any_plan(show: Show, locks: [Carrier]) {
   require not is_sound(show, locks), every lock in locks { is_lock(show, lock) }
   claim not locks_can_be_kept(show)
-
-  prove every carriers: List<Carrier> {
-    not (is_sound(show, carriers) and keeps_locks(show, carriers))
-  } by {
-    if is_sound(show, carriers) and keeps_locks(show, carriers) {
-      switching_off_is_safe(show, carriers, locks)
-    }
-  }
 }

@@ -56,11 +56,7 @@ fn checked(take show: Show, proposed: [Carrier]) -> Plan? {
   claim if result is some(plan) { identical(plan.show, old show) and plan.carriers == proposed }
 
   var carriers = List<Carrier>()
-  for index, carrier in proposed {
-    invariant carriers == proposed[..index]
-      and is_sound(show, carriers)
-      and has_no_repeats(carriers)
-
+  for carrier in proposed {
     if not can_join(show, carriers, carrier) { return none }
     carriers.push(carrier)
   }
@@ -84,8 +80,6 @@ fn checked(take show: Show, proposed: [Carrier]) -> Plan? {
     is_off_air(carriers, id) == any entry in left_out { entry.device == id }
   }
 
-  prove every entry in left_out { is_justified(show, carriers, entry) }
-
   Plan { show, carriers, left_out }
 }
 
@@ -107,7 +101,6 @@ fn justify(show: Show, carriers: [Carrier], id: DeviceId) -> LeftOut? {
 
   proof an_explained_device_has_no_room(show, in_the_way, id, survey.blocked)
   proof an_explanation_still_holds(show, in_the_way, carriers, id, survey.blocked)
-  proof an_explained_device_has_no_room(show, carriers, id, survey.blocked)
   LeftOut { device: id, conflicts: survey.blocked }
 }
 

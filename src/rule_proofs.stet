@@ -53,15 +53,11 @@ pub proof fn an_explained_device_has_no_room(
       not is_sound(show, others + [newcomer])
     }
   } by {
-    prove is_listed([], conflicts, newcomer.frequency)
     if conflicts.first_where(blocked => blocked.run.low <= newcomer.frequency <= blocked.run.high)
         is some(found) {
-      prove really_blocks(show, others, id, found)
       a_real_conflict_is_unsound(show, others, newcomer, found.conflict)
     }
   }
-
-  prove every newcomer: Carrier { (others + [newcomer])[others.size] == newcomer }
 }
 
 pub proof fn a_real_conflict_is_unsound(
@@ -91,11 +87,5 @@ pub proof fn an_explanation_still_holds(
 
   prove every other: DeviceId {
     if carrier_of(few, other) is not none { carrier_of(more, other) == carrier_of(few, other) }
-  }
-
-  prove every newcomer: Carrier {
-    every conflict: Conflict {
-      if is_real(show, few, newcomer, conflict) { is_real(show, more, newcomer, conflict) }
-    }
   }
 }

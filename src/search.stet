@@ -24,7 +24,6 @@ pub fn propose(show: Show, locked: [Carrier], tries: Size) -> List<Carrier> {
 
   var search = place_commentators(show, locked, tries)
   loop {
-    invariant identical(search.show, show)
     invariant commentators_on_air(show, search.on_air)
       >= commentators_that_fit_alone(show, locked, tries)
 

@@ -33,7 +33,7 @@ pub data Device {
   lock: Frequency? = none,
 }
 
-pub fn Device.has_priority(self) -> Bool { @is_commentator or @lock is not none }
+fn Device.has_priority(self) -> Bool { @is_commentator or @lock is not none }
 
 pub fn Device.can_tune(self, frequency: Frequency) -> Bool {
   @tuning.has(frequency) and (frequency - @tuning.low) % @step == 0

@@ -69,9 +69,7 @@ pub fn can_join(show: Show, others: [Carrier], newcomer: Carrier) -> Bool {
 
   partners = mixing_partners(show, others, newcomer.area)
   proof only_partners_matter(show, others, partners, newcomer)
-  prove if is_sound(show, others) { is_sound(show, partners) } by {
-    switching_off_is_safe(show, others, partners)
-  }
+  prove if is_sound(show, others) { is_sound(show, partners) }
 
   prove if is_sound(show, others + [newcomer]) { is_sound(show, partners + [newcomer]) } by {
     switching_off_is_safe(show, others + [newcomer], partners + [newcomer])

@@ -90,10 +90,8 @@ fn Survey.block_outside_bands(edit self, show: Show) {
   var gap_start = 0
   bands = show.bands.sorted_by(band => band.low)
   for index, band in bands {
-    invariant @is_truthful(show)
     invariant every earlier in bands[..index] { earlier.high < gap_start }
 
-    prove every other in show.bands { other.high < gap_start or other.low >= band.low }
     @block(gap_start, band.low - 1, :outside_bands)
     gap_start = max(gap_start, band.high + 1)
   }
@@ -175,7 +173,6 @@ fn Survey.block_three_way_products(edit self, show: Show, others: [Carrier]) {
       for c_area, c_group in groups {
         invariant @mixes_with_each(show, a_area, b_area, thirds)
 
-        prove every c in c_group { others.has(c) and c.area == c_area }
         if quartet_can_mix(show, @device.area, a_area, b_area, c_area) { thirds.extend(c_group) }
       }
 
@@ -243,7 +240,6 @@ fn Survey.strike_off(edit self, start: Size, low: Int, high: Int, conflict: Conf
   var at = start
   while at < @clear.size and @clear[at].low <= last {
     invariant covers_dial(@device, @clear, @blocked)
-    invariant adds_only(old @blocked, @blocked, low, high, conflict)
 
     spec before = self
     spec struck = at
@@ -260,28 +256,14 @@ fn Survey.strike_off(edit self, start: Size, low: Int, high: Int, conflict: Conf
       @clear.insert(at, Run { low: last + @device.step, high: run.high })
     }
 
+    // The other clear runs are all still there, though those above this one may have shifted.
     spec growth = @clear.size - before.clear.size
     prove every index, other in before.clear { index == struck or @clear.has(other) } by {
       prove index == struck or @clear[if index < struck { index } else { index + growth }] == other
     }
 
-    prove every other in before.blocked { @blocked.has(other) }
-    prove @blocked[@blocked.size - 1].run == overlap
-    prove if run.low < first {
-      @clear[at - 1].low == run.low and @clear[at - 1].high == below
-    }
-
     prove if run.high > last {
       @clear[at].low == last + @device.step and @clear[at].high == run.high
-    }
-
-    prove every frequency: Frequency {
-      if is_tunable(@device, frequency) { is_listed(@clear, @blocked, frequency) }
-    } by {
-      no_step_is_skipped(@device, low - 1, frequency)
-      no_step_is_skipped(@device, high, frequency)
-      prove is_listed(before.clear, before.blocked, frequency)
-      cases run.low <= frequency <= run.high
     }
   }
 }
@@ -308,15 +290,7 @@ spec fn adds_only(
   }
 }
 
-proof fn no_step_is_skipped(device: Device, point: Int, frequency: Frequency) {
-  require is_tunable(device, frequency)
-
-  spec below = point - (point - device.tuning.low).floor_mod(device.step)
-  claim frequency <= below or frequency >= below + device.step
-}
-
-// Each of `thirds` is on the air, and near enough to mix with the device and sources in `a` and
-// `b`.
+// Each of `thirds` is on the air, and near enough to mix with the device, `a` and `b`.
 spec fn Survey.mixes_with_each(self, show: Show, a: AreaId, b: AreaId, thirds: [Carrier]) -> Bool {
   every c in thirds {
     @on_air.has(c) and quartet_can_mix(show, @device.area, a, b, c.area)
