@@ -1,7 +1,7 @@
 // Locked devices go on the air before anything else is planned.
 import ./rules {
   a_real_conflict_is_unsound, has_no_repeats, is_off_air, is_real, is_sound, is_tunable,
-  keeps_locks, locks_can_be_kept, really_blocks, switching_off_is_safe,
+  locks_can_be_kept,
 }
 import ./show { Carrier, Show }
 import ./survey { Conflict, Survey }

@@ -1,4 +1,5 @@
-// A finished plan. Its claims hold whatever the search does.
+// A finished plan. The claims on its type are the six rules in NOTES.md, and they hold whatever the
+// search does.
 import ./locks
 import ./rules {
   an_explained_device_has_no_room, an_explanation_still_holds, commentators_on_air, explains,
@@ -83,8 +84,7 @@ fn checked(take show: Show, proposed: [Carrier]) -> Plan? {
   Plan { show, carriers, left_out }
 }
 
-// Finds the conflicts that keep a device off the air, or returns none if it should have been
-// placed.
+// The conflicts that keep a device off the air, or none if it should have been placed.
 fn justify(show: Show, carriers: [Carrier], id: DeviceId) -> LeftOut? {
   proved require has_no_repeats(carriers), is_off_air(carriers, id)
   claim if result is some(entry) { entry.device == id and is_justified(show, carriers, entry) }

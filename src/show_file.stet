@@ -3,7 +3,7 @@ import json { Json }
 import scan
 import unicode
 import ./show {
-  AreaId, AreaPair, Band, Device, Distance, Kind, OccupiedChannel, PositiveDistance, Show, Spacing,
+  AreaId, AreaPair, Band, Device, Kind, OccupiedChannel, PositiveDistance, Show, Spacing,
 }
 
 pub data InvalidShow { message: Text }

@@ -2,7 +2,7 @@
 //
 // Testing every frequency in turn would be too slow for a search. So this solves each rule for the
 // device's frequency, and strikes the resulting interval off the dial.
-import ./rules { covers_dial, has_no_repeats, is_listed, is_off_air, is_tunable, really_blocks }
+import ./rules { covers_dial, has_no_repeats, is_off_air, really_blocks }
 import ./show { AreaId, Band, Carrier, Device, DeviceId, Frequency, Show }
 import ./soundness { mixing_partners, quartet_can_mix, trio_can_mix }
 
