@@ -12,6 +12,7 @@
 - **Should a locked device have spares?** Locked frequencies never change, so it gets none.
 - **Which matters more, one more device or a spare?** Devices come first, so in a full band even a
   commentator may have no spare.
+- **Is "tunnel" the area "Tunnel"?** Yes. Two areas can't differ only in case, so it can mean no other.
 
 ## Rules that must always hold
 1. Every frequency on my sheet is a whole number of kilohertz that the device can tune to, inside a
@@ -19,7 +20,8 @@
 2. No device is too close to a transmitter in range of it, or to a product of nearby transmitters.
 3. A frequency that I locked is in the plan, exactly as I locked it.
 4. I can move any one device to any spare listed under it, and rules 1 to 3 still hold for everyone.
-5. A commentator's device is never left out to make room for other unlocked equipment.
+5. A commentator's device is never left out to make room for other unlocked equipment. It wouldn't
+   fit with all of that switched off, and adding such equipment never leaves fewer of them placed.
 6. Every device is either on a sheet or listed as left out. One that's left out has no clear
    frequency, and the conflicts given for it are real.
 

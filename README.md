@@ -48,7 +48,7 @@ input. Frequencies are in MHz with at most three decimal places, and ranges incl
 | `bands` | Where the venue permits a device's center frequency. Leave any margin that you need at the edges. |
 | `occupied` | Television channels and other signals to avoid, each with a name. |
 | `spacing_khz` | The least distance from a device to a `transmitter` in range, to the edge of an `occupied` channel, and to each product: `third_order` (2A - B), `three_way` (A + B - C) and `fifth_order` (3A - 2B). A product whose limit is 0 is ignored. |
-| `areas` | The areas' names, in the order of their sheets. |
+| `areas` | The areas' names, in the order of their sheets. The other fields may write them in any case. |
 | `in_range` | Groups of areas that are all in range of each other. Range doesn't carry on from one group to the next. |
 | `devices` | Each has a `name`, a `kind` (`microphone` or `earpiece`), an `area`, and a `tuning` range whose `step_khz` counts from its low end. It may also have `"commentator": true` and a `locked_mhz`. |
 
@@ -56,28 +56,46 @@ A product counts whenever one of the devices involved, source or victim, is in r
 
 ## How sure you can be
 
+The rules are stated in src/rules.stet, which calls none of the program's code. Its formulas for
+spacing, products and range are its own, and the program's are proved to match them. Every proof
+starts from the show as it was read, and stops at the plan, before it's printed.
+
 **Checked on every run, by a check that's proved.** The search only proposes. If a proposal broke one
-of these rules, the program would stop without printing it. They're stated in src/soundness.stet and
-src/plan.stet.
+of these rules, the program would stop without printing it. The claims are in src/plan.stet.
 
 - Every frequency is tunable, in a permitted band, and clear of the occupied channels, of
   transmitters in range and of the three kinds of product.
 - Every locked device is in the plan, on its locked frequency.
 - Both still hold after any one device moves to any of its spares.
+- Every device is either placed once or listed as left out.
+- A device that's left out has no clear frequency while the others stay where they are. Each
+  frequency that it can tune to is given a conflict, and every one of those is real.
+- A commentator's device that's left out would have no clear frequency even if all but the locked
+  and commentators' devices were switched off.
 
-It's also proved that in such a plan, however low the limits, no two devices in range share a
-frequency and nobody is inside an occupied channel, and that switching devices off leaves the rest
-clear.
+**Proved for every show.**
+
+- Locks are only refused when no plan at all could keep them.
+- The search first places the commentators' devices with only the locks on the air. The finished plan
+  has at least as many of them as that stage placed, though maybe not the same ones.
+- However low the limits, no two devices in range share a frequency, and nobody is inside an occupied
+  channel. Unless its limit is 0, 2A - B from one area never lands exactly on a device there.
+- Switching devices off leaves the rest clear.
 
 **Only tested,** mostly against a slow model on generated shows:
 
-- The formulas for spacing, products and range, which the check shares with the rules as stated.
-- The search's proposals pass that check, and locks are only refused when they break a rule.
-- A device that's left out has no clear frequency in the plan, and its conflicts are real.
-- Other unlocked equipment never lowers the number of commentators' devices that are placed.
-- The file is read correctly, and the sheets show the plan that was checked. A separate script
+- The search ends without a panic, and its proposals and spares pass the check.
+- Every bad lock is reported with its true fault. One that was missed would be stopped by the check.
+- Deleting the other unlocked equipment from the file doesn't get more commentators placed.
+- A blocked frequency is given just one conflict, the plainest, and a commentator's conflicts never
+  blame other unlocked equipment.
+- A device gets as many spares as were asked for, if there's room. They're spread out, and only shared
+  nearby when there's no other.
+- The file is read correctly, which includes matching names and turning `in_range` into pairs.
+- The sheets, the conflicts and the exit code show the plan that was checked. A separate script
   rechecks the printed sheets of a 200-device show.
 
-**Not promised:** the largest possible plan. The search matches an exhaustive one on 200 small shows,
-but in a crowded band more `--tries` may fit a few more devices. Thirty devices that fit take a
-fraction of a second, and an overfull show of 200 in ten areas takes about eight seconds.
+**Not promised:** the largest possible plan, even for commentators. The search matches an exhaustive
+one on 200 small shows, but in a crowded band more `--tries` may fit a few more devices. Thirty
+devices that fit take a fraction of a second, and an overfull show of 200 in ten areas takes about
+eight seconds.
