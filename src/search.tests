@@ -27,6 +27,17 @@ test "commentators get as many tries with other equipment as without it" {
   expect costs_no_commentator(2_097_162)
 }
 
+test "a second guest doesn't cost a commentator the place that they had beside the first" {
+  booth = List.filled(10, commentator(470_000, 475_200))
+  guest = microphone(470_000, 475_200)
+  var show = stadium(booth + [guest])
+  show.spacing.fifth_order = 50
+
+  before = commentators_placed(show, default_tries)
+  show.devices.push(guest)
+  expect commentators_placed(show, default_tries) >= before
+}
+
 fn costs_no_commentator(seed: u32) -> Bool {
   var rng = random.new(seed)
   show = crowded_show_with_locks(edit rng)
@@ -35,11 +46,11 @@ fn costs_no_commentator(seed: u32) -> Bool {
     devices: show.devices.filter(device => device.is_commentator or device.lock is not none),
   }
 
-  commentators_placed(show) >= commentators_placed(alone)
+  commentators_placed(show, 50) >= commentators_placed(alone, 50)
 }
 
-fn commentators_placed(show: Show) -> Int {
-  propose(show, locked_carriers(show), 50)
+fn commentators_placed(show: Show, tries: Size) -> Int {
+  propose(show, locked_carriers(show), tries)
     .count(carrier => show.devices[carrier.device].is_commentator)
 }
 
