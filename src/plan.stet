@@ -38,10 +38,10 @@ pub fn Plan.new(
 ) -> Plan {
   claim if succeeds { identical(result.show, old show) } else { not locks_can_be_kept(old show) }
 
-  // Rule 5 again. Moving commentators around for other equipment never costs one of them a place.
+  // Rule 5 again. The number of commentators is settled before other equipment is looked at.
   claim if succeeds {
     commentators_on_air(old show, result.carriers)
-      >= search.commentators_that_fit_alone(old show, locks.locked_carriers(old show), tries)
+      == search.commentators_that_fit_alone(old show, locks.locked_carriers(old show), tries)
   }
 
   proposed = search.propose(show, locks.locked_carriers(show), tries)

@@ -90,3 +90,11 @@ pub fn crowded_show_with_locks(edit rng: random.Rng) -> Show {
 
   show
 }
+
+// Commentators and guests with overlapping dials compete for a band that can't hold them all.
+pub fn overfull_booth(edit rng: random.Rng) -> Show {
+  stadium(List.filled_by(8 + rng.below(8), _ => {
+    low = 470_000 + 25 * rng.below(100)
+    Device { ..microphone(low, low + rng.below(1500)), is_commentator: rng.chance(0.7) }
+  }))
+}

@@ -16,7 +16,7 @@ type Search { show: read Show, on_air: List<Carrier>, tries: Size, rng: random.R
 // Whoever is left out has no clear frequency. A commentator who is left out has none even with
 // only the locks and the other commentators on the air.
 pub fn propose(show: Show, locked: [Carrier], tries: Size) -> List<Carrier> {
-  claim commentators_on_air(show, result) >= commentators_that_fit_alone(show, locked, tries)
+  claim commentators_on_air(show, result) == commentators_that_fit_alone(show, locked, tries)
 
   unlocked = show.off_air(locked)
   commentators = unlocked_commentators(show, locked)

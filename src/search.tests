@@ -1,6 +1,8 @@
 import ./locks { locked_carriers }
 import ./model
-import ./samples { commentator, crowded_show, crowded_show_with_locks, microphone, stadium }
+import ./samples {
+  commentator, crowded_show, crowded_show_with_locks, microphone, overfull_booth, stadium,
+}
 import ./show { Band }
 
 test "a commentator moves over for a device with only one frequency" {
@@ -18,13 +20,16 @@ test "a commentator isn't traded for two other devices" {
   expect propose(show, [], default_tries) == [show.carrier(2, 500_000)]
 }
 
-test "other unlocked equipment never lowers the number of commentators placed" (seed: u32) {
-  expect costs_no_commentator(seed)
+test "other unlocked equipment never changes the number of commentators placed" (seed: u32) {
+  var rng = random.new(seed)
+  check_commentator_count(crowded_show_with_locks(edit rng), 50)
+  check_commentator_count(overfull_booth(edit rng), rng.below(20))
 }
 
 // Here the commentators once got a second round of tries, but only when nobody else was waiting.
 test "commentators get as many tries with other equipment as without it" {
-  expect costs_no_commentator(2_097_162)
+  var rng = random.new(2_097_162)
+  check_commentator_count(crowded_show_with_locks(edit rng), 50)
 }
 
 test "a second guest doesn't cost a commentator the place that they had beside the first" {
@@ -38,15 +43,15 @@ test "a second guest doesn't cost a commentator the place that they had beside t
   expect commentators_placed(show, default_tries) >= before
 }
 
-fn costs_no_commentator(seed: u32) -> Bool {
-  var rng = random.new(seed)
-  show = crowded_show_with_locks(edit rng)
-  alone = Show {
-    ..show,
-    devices: show.devices.filter(device => device.is_commentator or device.lock is not none),
-  }
+// Deletes the other unlocked devices from the show, one at a time.
+fn check_commentator_count(take show: Show, tries: Size) {
+  with_everyone = commentators_placed(show, tries)
 
-  commentators_placed(show, 50) >= commentators_placed(alone, 50)
+  for id in reverse 0..show.devices.size {
+    if show.devices[id].is_commentator or show.devices[id].lock is not none { continue }
+    _ = show.devices.remove(id)
+    expect commentators_placed(show, tries) == with_everyone
+  }
 }
 
 fn commentators_placed(show: Show, tries: Size) -> Int {
