@@ -21,7 +21,7 @@
 3. A frequency that I locked is in the plan, exactly as I locked it.
 4. I can move any one device to any spare listed under it, and rules 1 to 3 still hold for everyone.
 5. A commentator's device is never left out to make room for other unlocked equipment. It wouldn't
-   fit with all of that switched off, and adding such equipment never leaves fewer of them placed.
+   fit with all of that switched off, and such equipment never changes how many of them are placed.
 6. Every device is either on a sheet or listed as left out. One that's left out has no clear
    frequency, and the conflicts given for it are real.
 

@@ -77,7 +77,7 @@ of these rules, the program would stop without printing it. The claims are in sr
 
 - Locks are only refused when no plan at all could keep them.
 - The search first places the commentators' devices with only the locks on the air. The finished plan
-  has at least as many of them as that stage placed, though maybe not the same ones.
+  has exactly as many of them as that stage placed, though maybe not the same ones.
 - However low the limits, no two devices in range share a frequency, and nobody is inside an occupied
   channel. Unless its limit is 0, 2A - B from one area never lands exactly on a device there.
 - Switching devices off leaves the rest clear.
@@ -86,7 +86,7 @@ of these rules, the program would stop without printing it. The claims are in sr
 
 - The search ends without a panic, and its proposals and spares pass the check.
 - Every bad lock is reported with its true fault. One that was missed would be stopped by the check.
-- Deleting the other unlocked equipment from the file doesn't get more commentators placed.
+- Adding or deleting other unlocked equipment doesn't change how many commentators are placed.
 - A blocked frequency is given just one conflict, the plainest, and a commentator's conflicts never
   blame other unlocked equipment.
 - A device gets as many spares as were asked for, if there's room. They're spread out, and only shared

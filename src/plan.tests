@@ -1,6 +1,8 @@
 import random
 import ./model
-import ./samples { commentator, crowded_show_with_locks, locked, microphone, stadium, tuned }
+import ./samples {
+  commentator, crowded_show_with_locks, locked, microphone, overfull_booth, stadium, tuned,
+}
 
 fn placed(show: Show) -> List<(Int, Int)> {
   Plan(show).carriers.map(carrier => (Int(carrier.device), Int(carrier.frequency))).sorted()
@@ -57,17 +59,18 @@ test "the check refuses other equipment that shuts a commentator out by mixing w
 }
 
 test "a plan is clean, keeps its locks, and leaves out nobody who has room" (seed: u32, tries: u8) {
-  check_plan(seed, tries)
-}
-
-// Few generated shows do this.
-test "a commentator gets room that opens up while the others are being placed" {
-  check_plan(28_847, 2)
-}
-
-fn check_plan(seed: u32, tries: u8) {
   var rng = random.new(seed)
-  show = crowded_show_with_locks(edit rng)
+  check_plan(crowded_show_with_locks(edit rng), tries)
+}
+
+test "placing the others never leaves room for a commentator who is left out" {
+  var rng = random.new(28_847)
+  check_plan(crowded_show_with_locks(edit rng), 2)
+
+  for _ in 0..100 { check_plan(overfull_booth(edit rng), 5) }
+}
+
+fn check_plan(show: Show, tries: Size) {
   carriers = Plan(show, tries).carriers
   expect model.is_clean(show, carriers)
 

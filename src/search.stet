@@ -11,36 +11,24 @@ pub const default_tries = 2000
 // The most devices that one try takes off the air to make room.
 const max_moved = 4
 
-type Search { show: read Show, on_air: List<Carrier>, tries: Size, rng: random.Rng }
+// Commentators matter most, and their count is final once their own stage ends.
+const commentator_rounds = 2
+
+type Search { show: read Show, on_air: List<Carrier>, rng: random.Rng }
 
 // Whoever is left out has no clear frequency. A commentator who is left out has none even with
 // only the locks and the other commentators on the air.
 pub fn propose(show: Show, locked: [Carrier], tries: Size) -> List<Carrier> {
   claim commentators_on_air(show, result) == commentators_that_fit_alone(show, locked, tries)
 
-  unlocked = show.off_air(locked)
-  commentators = unlocked_commentators(show, locked)
-  others = unlocked.filter(id => not show.devices[id].is_commentator)
-
   var search = place_commentators(show, locked, tries)
-  loop {
-    invariant commentators_on_air(show, search.on_air)
-      >= commentators_that_fit_alone(show, locked, tries)
-
-    search.place(others, unlocked)
-
-    // That may have moved commentators, and so made room for one more if the others give way.
-    var with_priority = show.with_priority(search.on_air)
-    count = with_priority.size
-    fill(show, edit with_priority, commentators)
-    if with_priority.size == count { return search.on_air }
-    search.on_air = with_priority
-  }
+  search.place_others(locked, tries)
+  search.on_air
 }
 
 // How many commentators the search places before any other unlocked equipment goes on the air.
-pub fn commentators_that_fit_alone(show: Show, locked: [Carrier], tries: Size) -> Int {
-  score(show, place_commentators(show, locked, tries).on_air).0
+pub spec fn commentators_that_fit_alone(show: Show, locked: [Carrier], tries: Size) -> Int {
+  commentators_on_air(show, place_commentators(show, locked, tries).on_air)
 }
 
 fn place_commentators(show: Show, locked: [Carrier], tries: Size) -> Search {
@@ -50,9 +38,23 @@ fn place_commentators(show: Show, locked: [Carrier], tries: Size) -> Search {
   }
 
   // The seed is fixed, so that reprinting a show gives the same sheets.
-  var search = Search { show, on_air: locked, tries, rng: random.new(0) }
+  var search = Search { show, on_air: locked, rng: random.new(0) }
   commentators = unlocked_commentators(show, locked)
-  search.place(commentators, commentators)
+  fill(show, edit search.on_air, commentators)
+
+  hopeful = with_room(show, locked, commentators)
+  for _ in 0..commentator_rounds * tries {
+    invariant brings_in_only(locked, search.on_air, commentators)
+
+    newcomer = search.rng.choice(waiting(hopeful, search.on_air)) else break
+    prove commentators.has(newcomer)  // It's hopeful, and only commentators are.
+    trial = search.rearranged_for(newcomer)
+
+    // A result that's only as good is kept too, which lets the search wander out of a dead end.
+    if trial.size >= search.on_air.size { search.on_air = trial }
+  }
+
+  fill(show, edit search.on_air, commentators)
   search
 }
 
@@ -60,29 +62,44 @@ fn unlocked_commentators(show: Show, locked: [Carrier]) -> List<DeviceId> {
   show.off_air(locked).filter(id => show.devices[id].is_commentator)
 }
 
-// Keeps trying while one of `wanted` is off the air. A try may bring in any of `candidates`, since
-// which commentators are on can decide whether there's room for someone else.
-fn Search.place(edit self, wanted: [DeviceId], candidates: [DeviceId]) {
-  claim brings_in_only(old @on_air, @on_air, candidates)
-  claim commentators_on_air(@show, @on_air) >= commentators_on_air(@show, old @on_air)
+// A try may move or swap commentators, since which of them are on can decide whether there's room
+// for someone else. But it may not lose one, gain one or leave room for one. A place that was won
+// here would depend on the other equipment, so adding a guest's microphone could take it away.
+fn Search.place_others(edit self, locked: [Carrier], tries: Size) {
+  claim commentators_on_air(@show, @on_air) == commentators_on_air(@show, old @on_air)
 
-  fill(@show, edit @on_air, candidates)
+  unlocked = @show.off_air(locked)
+  others = unlocked.filter(id => not @show.devices[id].is_commentator)
+  fill(@show, edit @on_air, others)
 
-  // Moving the others can't help a device that the venue and the locks already shut out.
-  locked = @on_air.filter(carrier => @show.devices[carrier.device].lock is not none)
-  hopeful = candidates.filter(id => not Survey(@show, locked, id).clear.is_empty())
-  for _ in 0..@tries {
-    invariant brings_in_only(old @on_air, @on_air, candidates)
-
+  hopeful = with_room(@show, locked, unlocked)
+  for _ in 0..tries {
     off_air = waiting(hopeful, @on_air)
-    if not off_air.any(id => wanted.has(id)) { break }
+    if off_air.all(id => @show.devices[id].is_commentator) { break }
 
-    newcomer = off_air[@rng.below(off_air.size)]
-    prove candidates.has(newcomer)  // It's hopeful, and only candidates are.
-    @try_to_make_room(newcomer)
+    trial = @rearranged_for(off_air[@rng.below(off_air.size)])
+    if trial.size >= @on_air.size
+        and commentator_count(@show, trial) == commentator_count(@show, @on_air)
+        and not leaves_room_for_a_commentator(@show, trial, hopeful) {
+      @on_air = trial
+    }
   }
 
-  fill(@show, edit @on_air, candidates)
+  fill(@show, edit @on_air, others)
+}
+
+// Moving the others can't help a device that the venue and the locks already shut out.
+fn with_room(show: Show, locked: [Carrier], ids: [DeviceId]) -> List<DeviceId> {
+  claim every id in result { ids.has(id) }
+
+  ids.filter(id => not Survey(show, locked, id).clear.is_empty())
+}
+
+fn leaves_room_for_a_commentator(show: Show, on_air: [Carrier], hopeful: [DeviceId]) -> Bool {
+  with_priority = show.with_priority(on_air)
+  waiting(hopeful, on_air).any(id => {
+    show.devices[id].is_commentator and not Survey(show, with_priority, id).clear.is_empty()
+  })
 }
 
 fn waiting(wanted: [DeviceId], on_air: [Carrier]) -> List<DeviceId> {
@@ -92,27 +109,26 @@ fn waiting(wanted: [DeviceId], on_air: [Carrier]) -> List<DeviceId> {
   wanted.filter(id => not placed.has(id))
 }
 
-// Gives each waiting device its lowest clear frequency, if it has one. Commentators go first, and
-// then whoever has the fewest to choose from.
+// Gives each waiting device its lowest clear frequency, if it has one. Whoever has the fewest to
+// choose from goes first.
 fn fill(show: Show, edit on_air: List<Carrier>, wanted: [DeviceId]) {
   claim brings_in_only(old on_air, on_air, wanted)
-  claim commentators_on_air(show, on_air) >= commentators_on_air(show, old on_air)
+  claim if every id in wanted {
+    id < show.devices.size and not show.devices[id].is_commentator
+  } {
+    commentators_on_air(show, on_air) == commentators_on_air(show, old on_air)
+  }
 
-  queue = waiting(wanted, on_air).map(id => {
-    (not show.devices[id].is_commentator, Survey(show, on_air, id).clear_count(), id)
-  })
-
-  for (_, _, id) in queue.sorted() {
+  queue = waiting(wanted, on_air).map(id => (Survey(show, on_air, id).clear_count(), id))
+  for (_, id) in queue.sorted() {
     survey = Survey(show, on_air, id)
     if survey.clear.first() is some(run) { on_air.push(show.carrier(id, run.low)) }
   }
 }
 
 // Takes a few devices off the air, places the newcomer, and puts them back wherever they still fit.
-// A result that's only as good is kept too, which lets the search wander out of a dead end.
-fn Search.try_to_make_room(edit self, newcomer: DeviceId) {
-  claim brings_in_only(old @on_air, @on_air, [newcomer])
-  claim commentators_on_air(@show, @on_air) >= commentators_on_air(@show, old @on_air)
+fn Search.rearranged_for(edit self, newcomer: DeviceId) -> List<Carrier> {
+  claim @on_air == old @on_air and brings_in_only(@on_air, result, [newcomer])
 
   movable = mixing_partners(@show, @on_air, @show.devices[newcomer].area)
     .map(carrier => carrier.device)
@@ -130,14 +146,13 @@ fn Search.try_to_make_room(edit self, newcomer: DeviceId) {
     trial.push(@show.carrier(id, frequency))
   }
 
-  if score(@show, trial) >= score(@show, @on_air) { @on_air = trial }
+  trial
 }
 
-// One commentator's device outweighs any number of others.
-fn score(show: Show, on_air: [Carrier]) -> (Int, Int) {
-  claim result.0 == commentators_on_air(show, on_air)
+fn commentator_count(show: Show, on_air: [Carrier]) -> Int {
+  claim result == commentators_on_air(show, on_air)
 
-  (on_air.count(carrier => show.devices[carrier.device].is_commentator), on_air.size)
+  on_air.count(carrier => show.devices[carrier.device].is_commentator)
 }
 
 spec fn brings_in_only(before: [Carrier], after: [Carrier], ids: [DeviceId]) -> Bool {

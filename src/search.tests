@@ -55,15 +55,17 @@ fn check_commentator_count(take show: Show, tries: Size) {
 }
 
 fn commentators_placed(show: Show, tries: Size) -> Int {
-  propose(show, locked_carriers(show), tries)
-    .count(carrier => show.devices[carrier.device].is_commentator)
+  score(show, propose(show, locked_carriers(show), tries)).0
+}
+
+// One commentator's device outweighs any number of others.
+fn score(show: Show, on_air: [Carrier]) -> (Int, Int) {
+  (on_air.count(carrier => show.devices[carrier.device].is_commentator), on_air.size)
 }
 
 // The most commentators, and then the most devices, in any clean plan.
 fn best_possible(show: Show, on_air: [Carrier], next: Int) -> (Int, Int) {
-  if next == show.devices.size {
-    return (on_air.count(carrier => show.devices[carrier.device].is_commentator), on_air.size)
-  }
+  if next == show.devices.size { return score(show, on_air) }
 
   var best = best_possible(show, on_air, next + 1)
   for frequency in model.clear_frequencies(show, on_air, next) {
