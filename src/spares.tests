@@ -10,6 +10,11 @@ test "a device's spares are spread over its range" {
   expect listed([microphone(500_000, 520_000)], [500_000], 2) == [(0, 520_000), (0, 510_000)]
 }
 
+test "spreading the spares out doesn't cost one that there's room for" {
+  expect listed([microphone(500_000, 501_050)], [500_000], 3).sorted()
+    == [(0, 500_350), (0, 500_700), (0, 501_050)]
+}
+
 test "a locked device has no spares" { expect listed([locked(500_000)], [500_000], 2).is_empty() }
 
 test "a spare may conflict with the frequency that it replaces" {
