@@ -79,6 +79,21 @@ pub fn clear_frequencies(show: Show, others: [Carrier], device: Int) -> List<Int
   dial(show, device).filter(frequency => is_clean(show, others + [at(show, device, frequency)]))
 }
 
+// The size of the largest set of these rising frequencies that are all at least `gap` apart.
+pub fn most_apart(frequencies: [Int], gap: Int) -> Int {
+  var most_ending_at = List<Int>()
+  for index, frequency in frequencies {
+    var most = 1
+    for earlier in 0..index {
+      if frequency - frequencies[earlier] >= gap { most = max(most, most_ending_at[earlier] + 1) }
+    }
+
+    most_ending_at.push(most)
+  }
+
+  most_ending_at.max() else 0
+}
+
 // Whether this conflict really arises, and involves the newcomer, when it joins the others.
 pub fn is_real(show: Show, others: [Carrier], newcomer: Carrier, conflict: Conflict) -> Bool {
   on_air = Map.of(others + [newcomer], carrier => (carrier.device, carrier))

@@ -98,12 +98,12 @@ test "the check refuses a spare that conflicts, changes nothing, or is for the w
   expect plan.spares == [show.carrier(1, 510_000)]
 }
 
-test "each spare works with the whole plan, and a device is only short when none is left" (
+test "each spare works with the whole plan, and a device gets as many as there's room for" (
   seed: u32,
 ) {
   var rng = random.new(seed)
   show = crowded_show_with_locks(edit rng)
-  wanted = rng.below(4)
+  wanted = rng.below(10)
   plan = Plan(show, 20, wanted)
 
   for carrier in plan.carriers {
@@ -115,12 +115,13 @@ test "each spare works with the whole plan, and a device is only short when none
 
     others = plan.carriers.filter(other => other != carrier)
     var unused = model.clear_frequencies(show, others, carrier.device)
+    room = unused.filter(frequency => is_apart(show, frequency, [carrier]))
+    expect listed.size == min(wanted, model.most_apart(room, show.spacing.transmitter))
+
     for used in listed + [carrier] {
       expect unused.has(used.frequency)
       unused.retain(frequency => (frequency - used.frequency).abs() >= show.spacing.transmitter)
     }
-
-    expect listed.size == wanted or (listed.size < wanted and unused.is_empty())
   }
 }
 
