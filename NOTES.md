@@ -32,7 +32,8 @@
 - Occupied channels apply in every area, and take no part in mixing.
 - Microphones and earpieces follow the same rules. The kind is only a label on the sheet.
 - A device's frequency and its spares are all at least the transmitter spacing apart, and are spread
-  over its range. Devices in range of each other share a spare only when there's no other.
+  over its range. Devices in range of each other share a spare only when one of them would otherwise
+  get fewer.
 - Where locks conflict with each other, the one that's later in the file is reported.
 - A blocked frequency is listed with just one conflict, the plainest: the bands, then an occupied
   channel, then a transmitter, then mixing. It may have others too.

@@ -90,7 +90,7 @@ of these rules, the program would stop without printing it. The claims are in sr
 - A blocked frequency is given just one conflict, the plainest, and a commentator's conflicts never
   blame other unlocked equipment.
 - A device gets as many spares as were asked for, if there's room. They're spread out, and only shared
-  nearby when there's no other.
+  nearby when the device would otherwise get fewer.
 - The file is read correctly, which includes matching names and turning `in_range` into pairs.
 - The sheets, the conflicts and the exit code show the plan that was checked. A separate script
   rechecks the printed sheets of a 200-device show.

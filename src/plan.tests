@@ -125,19 +125,32 @@ test "each spare works with the whole plan, and a device gets as many as there's
   }
 }
 
-test "a spare is only shared with a device in range when there's no other" (seed: u32) {
+test "a spare is only shared nearby when the device would otherwise get fewer" (seed: u32) {
+  check_sharing(seed)
+}
+
+test "a device shares spares when its one unshared frequency would crowd out two" {
+  check_sharing(1_368_976_807)
+}
+
+fn check_sharing(seed: u32) {
   var rng = random.new(seed)
   show = crowded_show_with_locks(edit rng)
   plan = Plan(show, 20, 3)
 
   for index, spare in plan.spares {
-    taken = plan.spares[..index].filter(earlier => model.hears(show, earlier, spare))
-      + plan.carriers.filter(carrier => carrier.device == spare.device)
-    others = plan.carriers.filter(carrier => carrier.device != spare.device)
+    own = (plan.carriers + plan.spares[..index]).filter(carrier => carrier.device == spare.device)
+    taken = own + plan.spares[..index].filter(earlier => model.hears(show, earlier, spare))
     if is_apart(show, spare.frequency, taken) { continue }
 
-    expect not model.clear_frequencies(show, others, spare.device)
-      .any(frequency => is_apart(show, frequency, taken))
+    others = plan.carriers.filter(carrier => carrier.device != spare.device)
+    clear = model.clear_frequencies(show, others, spare.device)
+    still_to_come = plan.spares[index + 1..].count(later => later.device == spare.device)
+    expect clear.filter(frequency => is_apart(show, frequency, taken)).all(unshared => {
+      instead = own + [model.at(show, spare.device, unshared)]
+      room = clear.filter(frequency => is_apart(show, frequency, instead))
+      model.most_apart(room, show.spacing.transmitter) < still_to_come
+    })
   }
 }
 

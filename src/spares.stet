@@ -1,5 +1,5 @@
 // Chooses spare frequencies. These are only proposals, which Plan checks.
-import ./show { Carrier, Device, Frequency, Show }
+import ./show { Carrier, Device, Frequency, Show, max_khz }
 import ./survey { Run, Survey }
 
 pub const default_count = 2
@@ -27,14 +27,18 @@ fn spares_for(
   var usable = Survey(show, on_air.filter(other => other.device != carrier.device), carrier.device)
   usable.keep_away_from(show, carrier)
 
-  // Neighbors only share a spare when there's nothing else.
+  // Neighbors only share a spare when the device would otherwise get fewer.
   var unshared = copy usable
   for spare in listed_nearby { unshared.keep_away_from(show, spare) }
 
+  device = show.devices[carrier.device]
+  gap = show.spacing.transmitter.round_up(device.step)
   var chosen: List<Carrier> = [carrier]
-  for _ in 0..count {
-    choices = if unshared.clear.is_empty() { usable.clear } else { unshared.clear }
-    frequency = farthest(show.devices[carrier.device], choices, chosen) else break
+  for listed in 0..count {
+    windows = windows_that_leave_room(usable.clear, gap, count - listed)
+    frequency = farthest(device, overlaps(unshared.clear, windows), chosen)
+      else farthest(device, overlaps(usable.clear, windows), chosen)
+      else break
 
     spare = show.carrier(carrier.device, frequency)
     usable.keep_away_from(show, spare)
@@ -43,6 +47,63 @@ fn spares_for(
   }
 
   chosen.split_off(1)
+}
+
+// Where one of `count` spares can go without crowding out another. Each can be no lower than when
+// they're all packed at the bottom of the dial, and no higher than when they're packed at the top.
+// `gap` is a whole number of steps.
+fn windows_that_leave_room(clear: [Run], gap: Int, count: Int) -> List<Run> {
+  lowest = packed_upward(clear, gap, count)
+  highest = packed_downward(clear, gap, count).reversed()
+
+  var windows = List<Run>()
+  for index, low in lowest {
+    if edit windows.last() is some(previous) and low <= previous.high {
+      previous.high = highest[index]
+    } else {
+      windows.push(Run { low, high: highest[index] })
+    }
+  }
+
+  windows
+}
+
+fn packed_upward(clear: [Run], gap: Int, count: Int) -> List<Frequency> {
+  var packed = List<Frequency>(), next = 0
+  for run in clear {
+    next = max(next, run.low)
+    while next <= run.high and packed.size < count {
+      packed.push(next)
+      next += gap
+    }
+  }
+
+  packed
+}
+
+fn packed_downward(clear: [Run], gap: Int, count: Int) -> List<Frequency> {
+  var packed = List<Frequency>(), next: Int = max_khz
+  for run in reverse clear {
+    next = min(next, run.high)
+    while next >= run.low and packed.size < count {
+      packed.push(next)
+      next -= gap
+    }
+  }
+
+  packed
+}
+
+fn overlaps(runs: [Run], windows: [Run]) -> List<Run> {
+  var parts = List<Run>()
+  for run in runs {
+    for window in windows {
+      (low, high) = (max(run.low, window.low), min(run.high, window.high))
+      if low <= high { parts.push(Run { low, high }) }
+    }
+  }
+
+  parts
 }
 
 // Whatever spoils one of a device's frequencies may well spoil those beside it, so spread them out.
