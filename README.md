@@ -49,10 +49,11 @@ input. Frequencies are in MHz with at most three decimal places, and ranges incl
 | `occupied` | Television channels and other signals to avoid, each with a name. |
 | `spacing_khz` | The least distance from a device to a `transmitter` in range, to the edge of an `occupied` channel, and to each product: `third_order` (2A - B), `three_way` (A + B - C) and `fifth_order` (3A - 2B). A product whose limit is 0 is ignored. |
 | `areas` | The areas' names, in the order of their sheets. The other fields may write them in any case. |
-| `in_range` | Groups of areas that are all in range of each other. Range doesn't carry on from one group to the next. |
+| `in_range` | Groups of areas that are all in range of each other. Range doesn't carry on from one group to the next, and areas that share no group may be given the same frequencies. |
 | `devices` | Each has a `name`, a `kind` (`microphone` or `earpiece`), an `area`, and a `tuning` range whose `step_khz` counts from its low end. It may also have `"commentator": true` and a `locked_mhz`. |
 
 A product counts whenever one of the devices involved, source or victim, is in range of all the rest.
+It isn't counted against one of its own sources, and occupied channels take no part in mixing.
 
 ## How sure you can be
 
@@ -85,7 +86,8 @@ of these rules, the program would stop without printing it. The claims are in sr
 **Only tested,** mostly against a slow model on generated shows:
 
 - The search ends without a panic, and its proposals and spares pass the check.
-- Every bad lock is reported with its true fault. One that was missed would be stopped by the check.
+- Every lock that breaks a rule alone, or with the good locks before it, is reported with its true
+  fault. One that was missed would be stopped by the check.
 - Adding or deleting other unlocked equipment doesn't change how many commentators are placed.
 - A blocked frequency is given just one conflict, the plainest, and a commentator's conflicts never
   blame other unlocked equipment.
@@ -96,6 +98,9 @@ of these rules, the program would stop without printing it. The claims are in sr
   rechecks the printed sheets of a 200-device show.
 
 **Not promised:** the largest possible plan, even for commentators. The search matches an exhaustive
-one on 200 small shows, but in a crowded band more `--tries` may fit a few more devices. Thirty
-devices that fit take a fraction of a second, and an overfull show of 200 in ten areas takes about
-eight seconds.
+one on 200 small shows, but in a crowded band more `--tries` may fit a few more devices. So may
+locking any device that has only one frequency.
+
+Thirty devices that fit take a fraction of a second, and an overfull show of 200 in ten areas takes
+about eight seconds. The time grows steeply with how many can mix: with one area in range of all the
+rest, 200 devices that fit take about ten seconds, and 300 take a minute.
