@@ -113,3 +113,81 @@ test "a dial and limits as wide as all of radio are planned without a panic" wit
     expect run.stderr == "" and run.stdout.contains("{placed} of 2 devices placed")
   })
 }
+
+fn range(from_mhz: Str, to_mhz: Str) -> Text { "\"from_mhz\": {from_mhz}, \"to_mhz\": {to_mhz}" }
+
+// `more` is any further fields, each after a comma.
+fn microphone(name: Str, tuning: Str, step_khz: Int = 25, more: Str = "") -> Text {
+  """
+    \{ "name": "{name}", "kind": "microphone", "area": "Booth",
+      "tuning": \{ {tuning}, "step_khz": {step_khz} }{more} }
+    """
+}
+
+fn commentator(name: Str, tuning: Str, step_khz: Int = 25) -> Text {
+  microphone(name, tuning, step_khz, `, "commentator": true`)
+}
+
+fn derby(bands: [Text], devices: [Text]) -> Text {
+  band_list = bands.map(band => "\{ {band} }").join(", ")
+  """
+    \{
+      "title": "Derby", "bands": [{band_list}], "occupied": [],
+      "spacing_khz": \{
+        "transmitter": 350, "occupied": 250, "third_order": 100, "three_way": 50, "fifth_order": 50
+      },
+      "areas": ["Booth"], "in_range": [], "devices": [{devices.join(", ")}]
+    }
+    """
+}
+
+fn check_sheets(input: Str, exit_code: u8, sheets: Str) {
+  expect run_command("-", input: input) == CommandResult { exit_code, stdout: "{sheets}\n" }
+}
+
+test "a guest doesn't change which of two clashing commentators is on" with scenarios {
+  bands = [range("470", "608")]
+  lead = commentator("Lead", range("500", "500"))
+  analyst = commentator("Analyst", range("500.2", "500.2"))
+  guest = microphone("Guest", range("499.8", "499.8"))
+
+  alone = """
+    Derby
+    1 of 2 devices placed. Frequencies are in MHz.
+
+    == Booth ==
+    Device   Kind                    Tune to  Spares
+    Lead     commentary microphone   500.000  none
+    Analyst  commentary microphone  KEEP OFF
+
+    == Left out ==
+    Analyst (Booth) tunes 500.200 in steps of 25 kHz.
+    Every frequency is blocked: 1 by transmitters.
+      500.200  too close to Lead (500.000)
+    """
+
+  with_guest = """
+    Derby
+    1 of 3 devices placed. Frequencies are in MHz.
+
+    == Booth ==
+    Device   Kind                    Tune to  Spares
+    Lead     commentary microphone   500.000  none
+    Analyst  commentary microphone  KEEP OFF
+    Guest    microphone             KEEP OFF
+
+    == Left out ==
+    Analyst (Booth) tunes 500.200 in steps of 25 kHz.
+    Every frequency is blocked: 1 by transmitters.
+      500.200  too close to Lead (500.000)
+
+    Guest (Booth) tunes 499.800 in steps of 25 kHz.
+    Every frequency is blocked: 1 by transmitters.
+      499.800  too close to Lead (500.000)
+    """
+
+  with_tool(() => {
+    check_sheets(derby(bands, [lead, analyst]), 1, alone)
+    check_sheets(derby(bands, [lead, analyst, guest]), 1, with_guest)
+  })
+}
