@@ -5,9 +5,6 @@
   hears two others that reuse a frequency: with the booth on 500.000 and the tunnel on 500.025, a
   pitch microphone P has P + tunnel - booth 25 kHz away, wherever it's tuned. The example's plan has
   such a pair on 470.100. Counting it would stop that reuse, and fit fewer devices.
-- **May one commentator's device replace another to fit other equipment?** It may, since they all
-  rank equally. If only one of Lead and Analyst fits, adding a guest can change which. Locking a
-  device keeps it on. Forbidding the swap would sometimes leave the guest out.
 - **Do the permitted bands limit the whole signal, or its center?** Its center, as the file gives no
   width. The search favors the ends of a range, so a band of 470-608 gets devices on 470.000 and
   spares on 608.000, with half of the signal outside. A margin in `spacing_khz` would prevent that.
@@ -32,14 +29,17 @@
 2. No device is too close to a transmitter in range of it, or to a product of nearby transmitters.
 3. A frequency that I locked is in the plan, exactly as I locked it.
 4. I can move any one device to any spare listed under it, and rules 1 to 3 still hold for everyone.
-5. Other unlocked equipment never changes how many commentators' devices are placed. One that's left
-   out wouldn't fit even with all of that equipment switched off.
+5. Adding, changing or deleting other unlocked equipment never changes which commentators' devices
+   are placed, with the same options. One that's left out wouldn't fit even with all of that
+   equipment switched off.
 6. Every device is either on a sheet or listed as left out. One that's left out has no clear
    frequency, and the conflicts given for it are real.
 
 ## Other rules
 - A product that works out below zero counts at its size: 2 x 200 - 610 is a signal at 210 MHz.
 - Commentators' devices all rank equally, and so do the rest. If only one of two fits, either may win.
+- A commentator's device may move to another frequency to let other equipment in. It's never swapped
+  for another commentator's, even if that leaves the other equipment out.
 - Occupied channels apply in every area.
 - Microphones and earpieces follow the same rules. The kind is only a label on the sheet.
 - A device's frequency and its spares are all at least the transmitter spacing apart, and are spread

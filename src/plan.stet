@@ -2,8 +2,8 @@
 // search does.
 import ./locks
 import ./rules {
-  an_explained_device_has_no_room, an_explanation_still_holds, commentators_on_air, explains,
-  has_no_repeats, has_room, is_off_air, is_replacement, is_sound, keeps_locks,
+  an_explained_device_has_no_room, an_explanation_still_holds, explains,
+  has_no_repeats, has_room, have_same_commentators, is_off_air, is_replacement, is_sound, keeps_locks,
   locks_and_commentators, locks_can_be_kept, places_everyone_who_fits, puts_commentators_first,
   switching_off_is_safe,
 }
@@ -38,10 +38,13 @@ pub fn Plan.new(
 ) -> Plan {
   claim if succeeds { identical(result.show, old show) } else { not locks_can_be_kept(old show) }
 
-  // Rule 5 again. The number of commentators is settled before other equipment is looked at.
+  // Rule 5 again. Which commentators are on is settled before other equipment is looked at.
   claim if succeeds {
-    commentators_on_air(old show, result.carriers)
-      == search.commentators_that_fit_alone(old show, locks.locked_carriers(old show), tries)
+    have_same_commentators(
+      old show,
+      result.carriers,
+      search.placed_first(old show, locks.locked_carriers(old show), tries),
+    )
   }
 
   proposed = search.propose(show, locks.locked_carriers(show), tries)

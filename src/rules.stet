@@ -152,10 +152,11 @@ pub spec fn locks_and_commentators(show: Show, carriers: [Carrier]) -> [Carrier]
   })
 }
 
-pub spec fn commentators_on_air(show: Show, carriers: [Carrier]) -> Int {
-  carriers.count(
-    carrier => show.devices.get(carrier.device) is some(device) and device.is_commentator
-  )
+// Rule 5. The same commentators' devices are on the air in both, on whatever frequencies.
+pub spec fn have_same_commentators(show: Show, a: [Carrier], b: [Carrier]) -> Bool {
+  every id, device in show.devices {
+    if device.is_commentator { is_off_air(a, id) == is_off_air(b, id) }
+  }
 }
 
 // Rule 6. A device that's left out has no clear frequency.

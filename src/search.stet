@@ -1,7 +1,7 @@
 // Looks for frequencies for as many devices as it can. What it finds is only a proposal, which
 // Plan checks.
 import random
-import ./rules { commentators_on_air, is_off_air }
+import ./rules { have_same_commentators, is_off_air }
 import ./show { Carrier, DeviceId, Show }
 import ./soundness { mixing_partners }
 import ./survey { Survey }
@@ -19,16 +19,16 @@ type Search { show: read Show, on_air: List<Carrier>, rng: random.Rng }
 // Whoever is left out has no clear frequency. A commentator who is left out has none even with
 // only the locks and the other commentators on the air.
 pub fn propose(show: Show, locked: [Carrier], tries: Size) -> List<Carrier> {
-  claim commentators_on_air(show, result) == commentators_that_fit_alone(show, locked, tries)
+  claim have_same_commentators(show, result, placed_first(show, locked, tries))
 
   var search = place_commentators(show, locked, tries)
   search.place_others(locked, tries)
   search.on_air
 }
 
-// How many commentators the search places before any other unlocked equipment goes on the air.
-pub spec fn commentators_that_fit_alone(show: Show, locked: [Carrier], tries: Size) -> Int {
-  commentators_on_air(show, place_commentators(show, locked, tries).on_air)
+// What the search has placed before any other unlocked equipment goes on the air.
+pub spec fn placed_first(show: Show, locked: [Carrier], tries: Size) -> [Carrier] {
+  place_commentators(show, locked, tries).on_air
 }
 
 fn place_commentators(show: Show, locked: [Carrier], tries: Size) -> Search {
@@ -66,7 +66,7 @@ fn unlocked_commentators(show: Show, locked: [Carrier]) -> List<DeviceId> {
 // for someone else. But it may not lose one, gain one or leave room for one. A place that was won
 // here would depend on the other equipment, so adding a guest's microphone could take it away.
 fn Search.place_others(edit self, locked: [Carrier], tries: Size) {
-  claim commentators_on_air(@show, @on_air) == commentators_on_air(@show, old @on_air)
+  claim have_same_commentators(@show, @on_air, old @on_air)
 
   unlocked = @show.off_air(locked)
   others = unlocked.filter(id => not @show.devices[id].is_commentator)
@@ -113,11 +113,7 @@ fn waiting(wanted: [DeviceId], on_air: [Carrier]) -> List<DeviceId> {
 // choose from goes first.
 fn fill(show: Show, edit on_air: List<Carrier>, wanted: [DeviceId]) {
   claim brings_in_only(old on_air, on_air, wanted)
-  claim if every id in wanted {
-    id < show.devices.size and not show.devices[id].is_commentator
-  } {
-    commentators_on_air(show, on_air) == commentators_on_air(show, old on_air)
-  }
+  claim every carrier in old on_air { on_air.has(carrier) }
 
   queue = waiting(wanted, on_air).map(id => (Survey(show, on_air, id).clear_count(), id))
   for (_, id) in queue.sorted() {
@@ -150,8 +146,6 @@ fn Search.rearranged_for(edit self, newcomer: DeviceId) -> List<Carrier> {
 }
 
 fn commentator_count(show: Show, on_air: [Carrier]) -> Int {
-  claim result == commentators_on_air(show, on_air)
-
   on_air.count(carrier => show.devices[carrier.device].is_commentator)
 }
 

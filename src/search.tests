@@ -3,7 +3,7 @@ import ./model
 import ./samples {
   commentator, crowded_show, crowded_show_with_locks, microphone, overfull_booth, stadium,
 }
-import ./show { Band }
+import ./show { Band, Device }
 
 test "a commentator moves over for a device with only one frequency" {
   show = stadium([commentator(500_000, 501_000), microphone(500_000, 500_000)])
@@ -20,16 +20,16 @@ test "a commentator isn't traded for two other devices" {
   expect propose(show, [], default_tries) == [show.carrier(2, 500_000)]
 }
 
-test "other unlocked equipment never changes the number of commentators placed" (seed: u32) {
+test "other unlocked equipment never changes which commentators are placed" (seed: u32) {
   var rng = random.new(seed)
-  check_commentator_count(crowded_show_with_locks(edit rng), 50)
-  check_commentator_count(overfull_booth(edit rng), rng.below(20))
+  check_same_commentators(crowded_show_with_locks(edit rng), 50, edit rng)
+  check_same_commentators(overfull_booth(edit rng), rng.below(20), edit rng)
 }
 
 // Here the commentators once got a second round of tries, but only when nobody else was waiting.
 test "commentators get as many tries with other equipment as without it" {
   var rng = random.new(2_097_162)
-  check_commentator_count(crowded_show_with_locks(edit rng), 50)
+  check_same_commentators(crowded_show_with_locks(edit rng), 50, edit rng)
 }
 
 test "a second guest doesn't cost a commentator the place that they had beside the first" {
@@ -40,22 +40,36 @@ test "a second guest doesn't cost a commentator the place that they had beside t
 
   before = commentators_placed(show, default_tries)
   show.devices.push(guest)
-  expect commentators_placed(show, default_tries) >= before
+  expect commentators_placed(show, default_tries) == before
 }
 
-// Deletes the other unlocked devices from the show, one at a time.
-fn check_commentator_count(take show: Show, tries: Size) {
-  with_everyone = commentators_placed(show, tries)
+// Deletes the other unlocked devices one at a time, and then adds new ones anywhere in the list.
+// Each of those competes for another device's dial.
+fn check_same_commentators(take show: Show, tries: Size, edit rng: random.Rng) {
+  at_first = commentators_placed(show, tries)
 
   for id in reverse 0..show.devices.size {
     if show.devices[id].is_commentator or show.devices[id].lock is not none { continue }
     _ = show.devices.remove(id)
-    expect commentators_placed(show, tries) == with_everyone
+    expect commentators_placed(show, tries) == at_first
+  }
+
+  for rival in rng.sample(show.devices, 3) {
+    guest = Device { ..rival, is_commentator: false, lock: none }
+    show.devices.insert(rng.below(show.devices.size + 1), guest)
+    expect commentators_placed(show, tries) == at_first
   }
 }
 
-fn commentators_placed(show: Show, tries: Size) -> Int {
-  score(show, propose(show, locked_carriers(show), tries)).0
+// Whether each commentator's device is placed, in the show's order.
+fn commentators_placed(show: Show, tries: Size) -> List<Bool> {
+  on_air = propose(show, locked_carriers(show), tries)
+  var placed = List<Bool>()
+  for id, device in show.devices {
+    if device.is_commentator { placed.push(on_air.any(carrier => carrier.device == id)) }
+  }
+
+  placed
 }
 
 // One commentator's device outweighs any number of others.
