@@ -78,7 +78,7 @@ of these rules, the program would stop without printing it. The claims are in sr
 
 - Locks are only refused when no plan at all could keep them.
 - The search first places the commentators' devices with only the locks on the air. The finished plan
-  has exactly as many of them as that stage placed, though maybe not the same ones.
+  has exactly the ones that this stage placed, though maybe on other frequencies.
 - However low the limits, no two devices in range share a frequency, and nobody is inside an occupied
   channel. Unless its limit is 0, 2A - B from one area never lands exactly on a device there.
 - Switching devices off leaves the rest clear.
@@ -88,7 +88,8 @@ of these rules, the program would stop without printing it. The claims are in sr
 - The search ends without a panic, and its proposals and spares pass the check.
 - Every lock that breaks a rule alone, or with the good locks before it, is reported with its true
   fault. One that was missed would be stopped by the check.
-- Adding or deleting other unlocked equipment doesn't change how many commentators are placed.
+- That first stage takes no notice of other unlocked equipment in the file, so adding, changing or
+  deleting any doesn't change which commentators' devices are placed.
 - A blocked frequency is given just one conflict, the plainest, and a commentator's conflicts never
   blame other unlocked equipment.
 - A device gets as many spares as were asked for, if there's room. They're spread out, and only shared
@@ -97,9 +98,10 @@ of these rules, the program would stop without printing it. The claims are in sr
 - The sheets, the conflicts and the exit code show the plan that was checked. A separate script
   rechecks the printed sheets of a 200-device show.
 
-**Not promised:** the largest possible plan, even for commentators. The search matches an exhaustive
-one on 200 small shows, but in a crowded band more `--tries` may fit a few more devices. So may
-locking any device that has only one frequency.
+**Not promised:** the largest possible plan, even for commentators. On 200 small shows the search
+fits as many commentators as an exhaustive one, and as many other devices as fit beside those it
+chose. But in a crowded band more `--tries` may fit a few more devices. So may locking any device
+that has only one frequency.
 
 Thirty devices that fit take a fraction of a second, and an overfull show of 200 in ten areas takes
 about eight seconds. The time grows steeply with how many can mix: with one area in range of all the

@@ -2,10 +2,9 @@
 // search does.
 import ./locks
 import ./rules {
-  an_explained_device_has_no_room, an_explanation_still_holds, explains,
-  has_no_repeats, has_room, have_same_commentators, is_off_air, is_replacement, is_sound, keeps_locks,
-  locks_and_commentators, locks_can_be_kept, places_everyone_who_fits, puts_commentators_first,
-  switching_off_is_safe,
+  an_explained_device_has_no_room, an_explanation_still_holds, explains, has_no_repeats, has_room,
+  have_same_commentators, is_off_air, is_replacement, is_sound, keeps_locks, locks_and_commentators,
+  locks_can_be_kept, places_everyone_who_fits, puts_commentators_first, switching_off_is_safe,
 }
 import ./search
 import ./show { Carrier, DeviceId, Show }

@@ -11,7 +11,7 @@ pub const default_tries = 2000
 // The most devices that one try takes off the air to make room.
 const max_moved = 4
 
-// Commentators matter most, and their count is final once their own stage ends.
+// Commentators matter most, and which of them are on is final once their own stage ends.
 const commentator_rounds = 2
 
 type Search { show: read Show, on_air: List<Carrier>, rng: random.Rng }
@@ -39,7 +39,7 @@ fn place_commentators(show: Show, locked: [Carrier], tries: Size) -> Search {
 
   // The seed is fixed, so that reprinting a show gives the same sheets.
   var search = Search { show, on_air: locked, rng: random.new(0) }
-  commentators = unlocked_commentators(show, locked)
+  commentators = commentators_off_air(show, locked)
   fill(show, edit search.on_air, commentators)
 
   hopeful = with_room(show, locked, commentators)
@@ -58,29 +58,26 @@ fn place_commentators(show: Show, locked: [Carrier], tries: Size) -> Search {
   search
 }
 
-fn unlocked_commentators(show: Show, locked: [Carrier]) -> List<DeviceId> {
-  show.off_air(locked).filter(id => show.devices[id].is_commentator)
+fn commentators_off_air(show: Show, on_air: [Carrier]) -> List<DeviceId> {
+  show.off_air(on_air).filter(id => show.devices[id].is_commentator)
 }
 
-// A try may move or swap commentators, since which of them are on can decide whether there's room
-// for someone else. But it may not lose one, gain one or leave room for one. A place that was won
-// here would depend on the other equipment, so adding a guest's microphone could take it away.
+// A try may move commentators to other frequencies. But it may not lose one, gain one or leave room
+// for one, since whether that one is on would then depend on the other equipment.
 fn Search.place_others(edit self, locked: [Carrier], tries: Size) {
   claim have_same_commentators(@show, @on_air, old @on_air)
 
-  unlocked = @show.off_air(locked)
-  others = unlocked.filter(id => not @show.devices[id].is_commentator)
+  left_out = with_room(@show, locked, commentators_off_air(@show, @on_air))
+  others = @show.off_air(locked).filter(id => not @show.devices[id].is_commentator)
   fill(@show, edit @on_air, others)
 
-  hopeful = with_room(@show, locked, unlocked)
+  hopeful = with_room(@show, locked, others)
   for _ in 0..tries {
-    off_air = waiting(hopeful, @on_air)
-    if off_air.all(id => @show.devices[id].is_commentator) { break }
-
-    trial = @rearranged_for(off_air[@rng.below(off_air.size)])
+    newcomer = @rng.choice(waiting(hopeful, @on_air)) else break
+    trial = @rearranged_for(newcomer)
     if trial.size >= @on_air.size
-        and commentator_count(@show, trial) == commentator_count(@show, @on_air)
-        and not leaves_room_for_a_commentator(@show, trial, hopeful) {
+        and keeps_commentators(@show, @on_air, trial)
+        and not leaves_room_for_a_commentator(@show, trial, left_out) {
       @on_air = trial
     }
   }
@@ -95,11 +92,15 @@ fn with_room(show: Show, locked: [Carrier], ids: [DeviceId]) -> List<DeviceId> {
   ids.filter(id => not Survey(show, locked, id).clear.is_empty())
 }
 
-fn leaves_room_for_a_commentator(show: Show, on_air: [Carrier], hopeful: [DeviceId]) -> Bool {
-  with_priority = show.with_priority(on_air)
-  waiting(hopeful, on_air).any(id => {
-    show.devices[id].is_commentator and not Survey(show, with_priority, id).clear.is_empty()
+fn keeps_commentators(show: Show, before: [Carrier], after: [Carrier]) -> Bool {
+  before.all(was => {
+    not show.devices[was.device].is_commentator or after.any(now => now.device == was.device)
   })
+}
+
+fn leaves_room_for_a_commentator(show: Show, on_air: [Carrier], left_out: [DeviceId]) -> Bool {
+  with_priority = show.with_priority(on_air)
+  left_out.any(id => not Survey(show, with_priority, id).clear.is_empty())
 }
 
 fn waiting(wanted: [DeviceId], on_air: [Carrier]) -> List<DeviceId> {
@@ -143,10 +144,6 @@ fn Search.rearranged_for(edit self, newcomer: DeviceId) -> List<Carrier> {
   }
 
   trial
-}
-
-fn commentator_count(show: Show, on_air: [Carrier]) -> Int {
-  on_air.count(carrier => show.devices[carrier.device].is_commentator)
 }
 
 spec fn brings_in_only(before: [Carrier], after: [Carrier], ids: [DeviceId]) -> Bool {

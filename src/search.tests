@@ -61,9 +61,12 @@ fn check_same_commentators(take show: Show, tries: Size, edit rng: random.Rng) {
   }
 }
 
-// Whether each commentator's device is placed, in the show's order.
 fn commentators_placed(show: Show, tries: Size) -> List<Bool> {
-  on_air = propose(show, locked_carriers(show), tries)
+  commentators_in(show, propose(show, locked_carriers(show), tries))
+}
+
+// Whether each commentator's device is on the air, in the show's order.
+fn commentators_in(show: Show, on_air: [Carrier]) -> List<Bool> {
   var placed = List<Bool>()
   for id, device in show.devices {
     if device.is_commentator { placed.push(on_air.any(carrier => carrier.device == id)) }
@@ -72,22 +75,16 @@ fn commentators_placed(show: Show, tries: Size) -> List<Bool> {
   placed
 }
 
-// One commentator's device outweighs any number of others.
-fn score(show: Show, on_air: [Carrier]) -> (Int, Int) {
-  (on_air.count(carrier => show.devices[carrier.device].is_commentator), on_air.size)
-}
+// Every clean plan that adds only devices from `next` on.
+fn clean_plans(show: Show, on_air: [Carrier], next: Int) -> List<List<Carrier>> {
+  if next == show.devices.size { return [on_air] }
 
-// The most commentators, and then the most devices, in any clean plan.
-fn best_possible(show: Show, on_air: [Carrier], next: Int) -> (Int, Int) {
-  if next == show.devices.size { return score(show, on_air) }
-
-  var best = best_possible(show, on_air, next + 1)
+  var plans = clean_plans(show, on_air, next + 1)
   for frequency in model.clear_frequencies(show, on_air, next) {
-    found = best_possible(show, on_air + [model.at(show, next, frequency)], next + 1)
-    if found > best { best = found }
+    plans.append(clean_plans(show, on_air + [model.at(show, next, frequency)], next + 1))
   }
 
-  best
+  plans
 }
 
 // The search doesn't promise the best plan, so this measures it on a fixed set of shows.
@@ -101,5 +98,13 @@ test "on small shows, it does as well as trying every plan" {
     device.tuning = Band { low, high: low + 4 * device.step }
   }
 
-  expect score(show, propose(show, [], default_tries)) == best_possible(show, [], 0)
+  proposed = propose(show, [], default_tries)
+  chosen = commentators_in(show, proposed)
+  plans = clean_plans(show, [], 0)
+  expect plans.map(plan => commentators_in(show, plan).count(is_on => is_on)).max()
+    == chosen.count(is_on => is_on)
+
+  // Other commentators might leave room for more devices, but rule 5 forbids the swap.
+  allowed = plans.filter(plan => commentators_in(show, plan) == chosen)
+  expect allowed.map(plan => plan.size).max() == proposed.size
 }
