@@ -1,27 +1,9 @@
 # Notes
 
 ## Open questions
-- **Should a product count against one of its own sources?** It doesn't. That matters where an area
-  hears two others that reuse a frequency: with the booth on 500.000 and the tunnel on 500.025, a
-  pitch microphone P has P + tunnel - booth 25 kHz away, wherever it's tuned. The example's plan has
-  such a pair on 470.100. Counting it would stop that reuse, and fit fewer devices.
 - **Do the permitted bands limit the whole signal, or its center?** Its center, as the file gives no
   width. The search favors the ends of a range, so a band of 470-608 gets devices on 470.000 and
   spares on 608.000, with half of the signal outside. A margin in `spacing_khz` would prevent that.
-- **Should television take part in mixing?** It doesn't, and a product may land in an occupied
-  channel: devices on 511 and 507 are accepted beside TV on 512-518, though they make 515.
-- **What if the locked frequencies break a rule themselves?** No plan can both keep them and be
-  clear, and leaving one out would plan over a transmitter that may well stay on. So the command
-  prints no plan, and names each bad lock and its conflict.
-- **Which transmitters are near enough to mix?** Signals can mix in the receiver that suffers, or in
-  one of the transmitters. So a product counts whenever one of the devices involved, source or
-  victim, is in range of all the others. That's stricter than counting only what the victim hears.
-- **Which products count?** The spec gives 2A - B as an example. A + B - C and 3A - 2B count too, as
-  is usual in this trade. Harmonics, plain sums and even orders don't.
-- **Should a locked device have spares?** Locked frequencies never change, so it gets none.
-- **Which matters more, one more device or a spare?** Devices come first, so in a full band even a
-  commentator may have no spare.
-- **Is "tunnel" the area "Tunnel"?** Yes. Two areas can't differ only in case, so it can mean no other.
 
 ## Rules that must always hold
 1. Every frequency on my sheet is a whole number of kilohertz that the device can tune to, inside a
@@ -45,11 +27,26 @@
 - A device's frequency and its spares are all at least the transmitter spacing apart, and are spread
   over its range. Devices in range of each other share a spare only when one of them would otherwise
   get fewer.
-- Locks are checked in the file's order, each against the good ones before it. So of two that
-  conflict the later is reported, and a conflict with a lock that's already reported isn't.
 - A blocked frequency is listed with just one conflict, the plainest: the bands, then an occupied
   channel, then a transmitter, then mixing. It may have others too.
 - An area with no devices gets no sheet.
+
+### Decided by the owner
+- The products that count are 2A - B, A + B - C and 3A - 2B. Harmonics, plain sums and even orders
+  don't.
+- A product counts whenever one of the devices involved, source or victim, is in range of all the
+  others, since signals can mix in a transmitter as well as in the receiver that suffers.
+- A product isn't counted against its own sources, since that would end the reuse of frequencies
+  between areas. So with the booth on 500.000 and the tunnel on 500.025, a pitch microphone P that
+  hears both is accepted, though P + tunnel - booth is 25 kHz from it.
+- Television takes no part in mixing, and a product may land in an occupied channel.
+- If the locked frequencies break a rule themselves, the command prints no plan, and names each bad
+  lock and its conflict. Leaving one out would plan over a transmitter that may well stay on.
+- Locks are checked in the file's order, each against the good ones before it. So of two that
+  conflict the later is reported, and a conflict with a lock that's already reported isn't.
+- A locked device gets no spares.
+- One more device matters more than a spare, so in a full band even a commentator may have none.
+- The largest possible plan isn't promised.
 - Two names count as the same if they differ only in case, in spaces at either end, or in how an
   accent was typed. So "tunnel" in a device or in `in_range` means the area "Tunnel", and no two areas
   or two devices may have such names. A sheet spells its area as `areas` does.
