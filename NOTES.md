@@ -1,13 +1,12 @@
 # Notes
 
 ## Open questions
-- **Do the permitted bands limit the whole signal, or its center?** Its center, as the file gives no
-  width. The search favors the ends of a range, so a band of 470-608 gets devices on 470.000 and
-  spares on 608.000, with half of the signal outside. A margin in `spacing_khz` would prevent that.
+None.
 
 ## Rules that must always hold
-1. Every frequency on my sheet is a whole number of kilohertz that the device can tune to, inside a
-   permitted band and clear of every occupied channel.
+1. Every frequency on my sheets, spares and locks too, is a whole number of kilohertz that the device
+   can tune to, inside a permitted band by at least my `band_edge`, and clear of every occupied
+   channel.
 2. No device is too close to a transmitter in range of it, or to a product of nearby transmitters.
 3. A frequency that I locked is in the plan, exactly as I locked it.
 4. I can move any one device to any spare listed under it, and rules 1 to 3 still hold for everyone.
@@ -22,6 +21,11 @@
 - Commentators' devices all rank equally, and so do the rest. If only one of two fits, either may win.
 - A commentator's device may move to another frequency to let other equipment in. It's never swapped
   for another commentator's, even if that leaves the other equipment out.
+- One band has to hold a frequency at least `band_edge` from both of its own ends, so bands that touch
+  or overlap aren't joined. A band that's too narrow for its margins permits nothing, and isn't a
+  mistake. A lock in a margin is a bad lock.
+- When `band_edge` is above 0, every frequency that isn't permitted is called "outside or at the edge
+  of the permitted bands", and counts as "out of band".
 - Occupied channels apply in every area.
 - Microphones and earpieces follow the same rules. The kind is only a label on the sheet.
 - A device's frequency and its spares are all at least the transmitter spacing apart, and are spread
