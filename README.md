@@ -45,9 +45,9 @@ input. Frequencies are in MHz with at most three decimal places, and ranges incl
 | Field | What it holds |
 |-|-|
 | `title` | An optional heading. |
-| `bands` | Where the venue permits a device's center frequency. Leave any margin that you need at the edges. |
+| `bands` | The permitted bands, as your license gives them. Bands that touch or overlap aren't joined. |
 | `occupied` | Television channels and other signals to avoid, each with a name. |
-| `spacing_khz` | The least distance from a device to a `transmitter` in range, to the edge of an `occupied` channel, and to each product: `third_order` (2A - B), `three_way` (A + B - C) and `fifth_order` (3A - 2B). A product whose limit is 0 is ignored. |
+| `spacing_khz` | The least distance from a device to a `transmitter` in range, to the edge of an `occupied` channel, and to each product: `third_order` (2A - B), `three_way` (A + B - C) and `fifth_order` (3A - 2B). A product whose limit is 0 is ignored. The optional `band_edge` is the least distance to both ends of a permitted band. With 100, the band 470-608 permits 470.100 to 607.900. Left out or 0, a device may be on the very edge, with half of its signal outside. |
 | `areas` | The areas' names, in the order of their sheets. The other fields may write them in any case. |
 | `in_range` | Groups of areas that are all in range of each other. Range doesn't carry on from one group to the next, and areas that share no group may be given the same frequencies. |
 | `devices` | Each has a `name`, a `kind` (`microphone` or `earpiece`), an `area`, and a `tuning` range whose `step_khz` counts from its low end. It may also have `"commentator": true` and a `locked_mhz`. |
@@ -64,8 +64,8 @@ starts from the show as it was read, and stops at the plan, before it's printed.
 **Checked on every run, by a check that's proved.** The search only proposes. If a proposal broke one
 of these rules, the program would stop without printing it. The claims are in src/plan.stet.
 
-- Every frequency is tunable, in a permitted band, and clear of the occupied channels, of
-  transmitters in range and of the three kinds of product.
+- Every frequency is tunable, inside one permitted band by at least `band_edge`, and clear of the
+  occupied channels, of transmitters in range and of the three kinds of product.
 - Every locked device is in the plan, on its locked frequency.
 - Both still hold after any one device moves to any of its spares.
 - Every device is either placed once or listed as left out.

@@ -1,6 +1,6 @@
 import random
 import ./model
-import ./samples { commentator, crowded_show_with_locks, locked, microphone, stadium }
+import ./samples { Margin, commentator, crowded_show_with_locks, locked, microphone, stadium }
 import ./show { Band, Carrier, Device, OccupiedChannel }
 
 // Explains the last of the devices, which are named A, B, C and so on.
@@ -61,6 +61,9 @@ fn number(digits: Str) -> Int {
 
 // Understands a printed conflict, if it only blames `others`, and gives their true frequencies.
 fn read_conflict(plan: Plan, others: [Carrier], id: Int, text: Str) -> Conflict {
+  outside = if plan.show.spacing.band_edge == 0 { "outside" } else { "outside or at the edge of" }
+  if text == "{outside} the permitted bands" { return :outside_bands }
+
   for index, channel in plan.show.occupied {
     edges = "{model.printed(channel.band.low)}-{model.printed(channel.band.high)}"
     band = if channel.band.low == channel.band.high {
@@ -79,7 +82,6 @@ fn read_conflict(plan: Plan, others: [Carrier], id: Int, text: Str) -> Conflict 
   }
 
   match with_ids.words().list() {
-    ["outside", "the", "permitted", "bands"] => :outside_bands
     ["too", "close", "to", a] => :too_close(number(a))
     ["2", "x", a, "-", b, "hits", victim] =>
       :mixing(:third_order(number(a), number(b)), number(victim))
@@ -91,9 +93,12 @@ fn read_conflict(plan: Plan, others: [Carrier], id: Int, text: Str) -> Conflict 
   }
 }
 
-test "as printed, each frequency of a left-out device has one conflict, which is real" (seed: u32) {
+test "as printed, each frequency of a left-out device has one conflict, which is real" (
+  seed: u32,
+  band_edge: Margin,
+) {
   var rng = random.new(seed)
-  show = crowded_show_with_locks(edit rng)
+  show = crowded_show_with_locks(edit rng, band_edge)
   plan = Plan(show, 20)
 
   for entry in plan.left_out {

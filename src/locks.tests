@@ -1,6 +1,6 @@
 import random
 import ./model
-import ./samples { crowded_show, locked, microphone, stadium }
+import ./samples { Margin, crowded_show, locked, microphone, stadium }
 
 test "only locked devices are placed" {
   show = stadium([locked(500_000), microphone(), locked(500_350)])
@@ -24,9 +24,12 @@ test "every bad lock is reported, with its fault" {
   ]
 }
 
-test "a lock is reported just when it clashes with the good ones before it" (seed: u32) {
+test "a lock is reported just when it clashes with the good ones before it" (
+  seed: u32,
+  band_edge: Margin,
+) {
   var rng = random.new(seed), good = List<Carrier>(), bad = List<Carrier>()
-  var show = crowded_show(edit rng)
+  var show = crowded_show(edit rng, band_edge)
   for id in 0..show.devices.size {
     if rng.chance(0.3) { continue }
     carrier = model.at(show, id, show.devices[id].tuning.low + rng.below(30))

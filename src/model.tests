@@ -29,7 +29,8 @@ pub fn disturbs(show: Show, terms: [(Int, Carrier)], victim: Carrier, limit: Int
 }
 
 pub fn is_in_a_band(show: Show, frequency: Int) -> Bool {
-  show.bands.any(band => band.low <= frequency and frequency <= band.high)
+  (bottom, top) = (frequency - show.spacing.band_edge, frequency + show.spacing.band_edge)
+  show.bands.any(band => band.low <= bottom and top <= band.high)
 }
 
 pub fn touches_channel(show: Show, channel: Int, frequency: Int) -> Bool {

@@ -1,7 +1,7 @@
 import random
 import ./model
 import ./samples {
-  commentator, crowded_show_with_locks, locked, microphone, overfull_booth, stadium, tuned,
+  Margin, commentator, crowded_show_with_locks, locked, microphone, overfull_booth, stadium, tuned,
 }
 
 fn placed(show: Show) -> List<(Int, Int)> {
@@ -58,9 +58,13 @@ test "the check refuses other equipment that shuts a commentator out by mixing w
   expect placed(show) == [(0, 500_000), (2, 502_000)]
 }
 
-test "a plan is clean, keeps its locks, and leaves out nobody who has room" (seed: u32, tries: u8) {
+test "a plan is clean, keeps its locks, and leaves out nobody who has room" (
+  seed: u32,
+  band_edge: Margin,
+  tries: u8,
+) {
   var rng = random.new(seed)
-  check_plan(crowded_show_with_locks(edit rng), tries)
+  check_plan(crowded_show_with_locks(edit rng, band_edge), tries)
 }
 
 test "placing the others never leaves room for a commentator who is left out" {
@@ -100,9 +104,10 @@ test "the check refuses a spare that conflicts, changes nothing, or is for the w
 
 test "each spare works with the whole plan, and a device gets as many as there's room for" (
   seed: u32,
+  band_edge: Margin,
 ) {
   var rng = random.new(seed)
-  show = crowded_show_with_locks(edit rng)
+  show = crowded_show_with_locks(edit rng, band_edge)
   wanted = rng.below(10)
   plan = Plan(show, 20, wanted)
 

@@ -17,6 +17,18 @@ pub proof fn nobody_transmits_over_television(show: Show, carriers: [Carrier]) {
   }
 }
 
+// The license covers all of a signal that reaches no further than `band_edge` from its frequency.
+pub proof fn no_signal_spills_out_of_the_bands(
+  show: Show,
+  carriers: [Carrier],
+  carrier: Carrier,
+  offset: Int,
+) {
+  require is_sound(show, carriers), carriers.has(carrier)
+  require -show.spacing.band_edge <= offset <= show.spacing.band_edge
+  claim any band in show.bands { band.low <= carrier.frequency + offset <= band.high }
+}
+
 // Not everyone is on the air all the time, and that can't spoil the plan for the rest.
 pub proof fn switching_off_is_safe(show: Show, carriers: [Carrier], still_on: [Carrier]) {
   require is_sound(show, carriers), every carrier in still_on { carriers.has(carrier) }

@@ -32,8 +32,12 @@ pub spec fn is_tunable(device: Device, frequency: Int) -> Bool {
     and (frequency - device.tuning.low) % device.step == 0
 }
 
+// One band has to give both margins, even where bands touch or overlap.
 pub spec fn is_permitted(show: Show, frequency: Int) -> Bool {
-  any band in show.bands { band.low <= frequency <= band.high }
+  margin = show.spacing.band_edge
+  any band in show.bands {
+    frequency - band.low >= margin and band.high - frequency >= margin
+  }
 }
 
 // Whether the frequency is in an occupied channel, or too near its edge.

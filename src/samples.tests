@@ -42,9 +42,12 @@ fn random_band(edit rng: random.Rng, widest: Int) -> Band {
   Band { low, high: low + rng.below(widest + 1) }
 }
 
+// A `band_edge` for a crowded show. Some of its bands are too narrow for all but the smallest.
+pub type Margin = Int where 0 <= it <= 8
+
 // The spectrum is tiny and starts at 1 kHz, so that ties, crowding and products below zero are all
 // common.
-pub fn crowded_show(edit rng: random.Rng) -> Show {
+pub fn crowded_show(edit rng: random.Rng, band_edge: Margin = 0) -> Show {
   var show = stadium([])
   show.bands = List.filled_by(1 + rng.below(4), _ => random_band(edit rng, 120))
   show.occupied = List.filled_by(rng.below(3), index => {
@@ -57,6 +60,7 @@ pub fn crowded_show(edit rng: random.Rng) -> Show {
     third_order: rng.below(4),
     fifth_order: rng.below(4),
     three_way: rng.below(4),
+    band_edge,
   }
 
   show.neighbors = Set()
@@ -79,8 +83,8 @@ pub fn crowded_show(edit rng: random.Rng) -> Show {
 }
 
 // The same, with some devices locked to frequencies that work together.
-pub fn crowded_show_with_locks(edit rng: random.Rng) -> Show {
-  var show = crowded_show(edit rng), on_air = List<Carrier>()
+pub fn crowded_show_with_locks(edit rng: random.Rng, band_edge: Margin = 0) -> Show {
+  var show = crowded_show(edit rng, band_edge), on_air = List<Carrier>()
   for id in 0..show.devices.size {
     if not rng.chance(0.2) { continue }
     frequency = rng.choice(model.clear_frequencies(show, on_air, id)) else continue

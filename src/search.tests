@@ -1,7 +1,7 @@
 import ./locks { locked_carriers }
 import ./model
 import ./samples {
-  commentator, crowded_show, crowded_show_with_locks, microphone, overfull_booth, stadium,
+  Margin, commentator, crowded_show, crowded_show_with_locks, microphone, overfull_booth, stadium,
 }
 import ./show { Band, Device }
 
@@ -20,10 +20,18 @@ test "a commentator isn't traded for two other devices" {
   expect propose(show, [], default_tries) == [show.carrier(2, 500_000)]
 }
 
-test "other unlocked equipment never changes which commentators are placed" (seed: u32) {
+test "other unlocked equipment never changes which commentators are placed" (
+  seed: u32,
+  band_edge: Margin,
+) {
   var rng = random.new(seed)
-  check_same_commentators(crowded_show_with_locks(edit rng), 50, edit rng)
+  check_same_commentators(crowded_show_with_locks(edit rng, band_edge), 50, edit rng)
   check_same_commentators(overfull_booth(edit rng), rng.below(20), edit rng)
+}
+
+test "two commentators in a crowded show aren't swapped for other equipment" {
+  var rng = random.new(1499)
+  check_same_commentators(crowded_show_with_locks(edit rng), 50, edit rng)
 }
 
 // Here the commentators once got a second round of tries, but only when nobody else was waiting.

@@ -54,6 +54,9 @@ pub data Spacing {
   third_order: Distance,  // 2A - B
   fifth_order: Distance,  // 3A - 2B
   three_way: Distance,    // A + B - C
+
+  // The least distance to both ends of the permitted band that a device is in.
+  band_edge: Distance = 0,
 }
 
 pub data Show {

@@ -33,6 +33,7 @@ test "every field is read, with megahertz turned into exact kilohertz" {
       third_order: 100,
       fifth_order: 0,
       three_way: 50,
+      band_edge: 0,
     },
     areas: ["Booth", "Pitch", "Tunnel", "Truck"],
     neighbors: Set.of([(0, 1), (0, 2), (1, 2), (2, 3)]),
@@ -75,6 +76,32 @@ test "a mistake is refused, with where it is" {
   expect complaint(`"Truck"]`, `"Pitch"]`) == `two areas are named "Pitch"`
   expect complaint(`["Truck"`, `["Van"`) == `in_range: "Van" isn't one of the areas`
   expect complaint(`"area": "Booth"`, `"area": "Box"`) == `Lead: "Box" isn't one of the areas`
+}
+
+test "band_edge accepts and refuses the same values as the occupied spacing" {
+  value = each(
+    "0",
+    "100",
+    "3000000000",
+    "3000000001",
+    "-1",
+    "-0",
+    "0.5",
+    "100.0",
+    "1e2",
+    "null",
+    "true",
+    `"100"`,
+    "[]",
+  )
+  with_edge = "250, \"band_edge\": {value}"
+  verdict = complaint("250", value)
+  expect complaint("250", with_edge) == verdict.replace("occupied", "band_edge")
+
+  if verdict == "accepted" {
+    expect parse(valid.replace("250", with_edge)).spacing.band_edge
+      == parse(valid.replace("250", value)).spacing.occupied
+  }
 }
 
 test "an area is found however its name is capitalized, and keeps its own spelling" {

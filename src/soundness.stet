@@ -124,10 +124,11 @@ fn may_use(show: Show, carrier: Carrier) -> Bool {
 
   device = show.devices[carrier.device]
   frequency = carrier.frequency
+  margin = show.spacing.band_edge
 
   carrier.area == device.area
     and device.can_tune(frequency)
-    and show.bands.any(band => band.has(frequency))
+    and show.bands.any(band => band.low + margin <= frequency <= band.high - margin)
     and show.occupied.all(channel => {
       distance = max(channel.band.low - frequency, frequency - channel.band.high)
       distance > 0 and distance >= show.spacing.occupied

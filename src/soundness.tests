@@ -1,6 +1,6 @@
 import random
 import ./model
-import ./samples { crowded_show, microphone, stadium, tuned }
+import ./samples { Margin, crowded_show, microphone, stadium, tuned }
 import ./show { Device }
 
 // Whether the last of these frequencies can join the ones before it.
@@ -10,7 +10,7 @@ fn last_fits(frequencies: [Int], areas: [Int] = [0, 0, 0, 0]) -> Bool {
   can_join(show, carriers[..carriers.size - 1], carriers[carriers.size - 1])
 }
 
-test "a band's edges are permitted" {
+test "a band's edges are permitted if there's no margin" {
   expect last_fits([470_000]) and last_fits([608_000])
   expect not last_fits([469_999]) and not last_fits([608_001])
 }
@@ -43,9 +43,9 @@ test "signals mix only where one device is in range of all the others" {
   expect last_fits([500_000, 501_000, 510_000, 511_000], areas: [0, 1, 2, 3])
 }
 
-test "the check agrees with the model at every frequency" (seed: u32) {
+test "the check agrees with the model at every frequency" (seed: u32, band_edge: Margin) {
   var rng = random.new(seed), on_air = List<Carrier>()
-  show = crowded_show(edit rng)
+  show = crowded_show(edit rng, band_edge)
   for device in 0..show.devices.size {
     clear = model.clear_frequencies(show, on_air, device)
     for frequency in 1..=140 {

@@ -88,12 +88,18 @@ fn Survey.block_outside_bands(edit self, show: Show) {
   claim @is_truthful(show)
 
   var gap_start = 0
+  margin = show.spacing.band_edge
   bands = show.bands.sorted_by(band => band.low)
   for index, band in bands {
-    invariant every earlier in bands[..index] { earlier.high < gap_start }
+    invariant every earlier in bands[..index] {
+      earlier.high - margin < max(gap_start, earlier.low + margin)
+    }
 
-    @block(gap_start, band.low - 1, :outside_bands)
-    gap_start = max(gap_start, band.high + 1)
+    (low, high) = (band.low + margin, band.high - margin)
+    if low > high { continue }  // It's too narrow for its margins, so the gap carries on past it.
+
+    @block(gap_start, low - 1, :outside_bands)
+    gap_start = max(gap_start, high + 1)
   }
 
   @block(gap_start, @device.tuning.high, :outside_bands)

@@ -1,6 +1,6 @@
 import random
 import ./model
-import ./samples { crowded_show, microphone, stadium, tuned }
+import ./samples { Margin, crowded_show, microphone, stadium, tuned }
 
 fn Survey.frequencies(self, runs: [Run]) -> List<Int> {
   runs.flat_map(run => List.filled_by(@device.step_count(run), n => run.low + n * @device.step))
@@ -27,6 +27,26 @@ test "a three-way product below zero is found" {
   expect survey.blocked.map(blocked => blocked.conflict) == [:mixing(:three_way(1, 0, 3), 2)]
 }
 
+test "one band has to give both margins, and one that's too narrow doesn't split a conflict" {
+  var show = stadium([microphone(500_000, 504_000)])
+  show.spacing.band_edge = 100
+  show.bands = [
+    Band { low: 503_000, high: 503_200 },
+    Band { low: 502_000, high: 502_199 },
+    Band { low: 500_850, high: 501_500 },
+    Band { low: 500_000, high: 501_000 },
+    Band { low: 500_300, high: 500_600 },
+  ]
+
+  survey = Survey(show, [], 0)
+  expect survey.clear == [
+    Run { low: 500_100, high: 500_900 },
+    Run { low: 500_950, high: 501_400 },
+    Run { low: 503_100, high: 503_100 },
+  ]
+  expect survey.blocked.map(blocked => Int(blocked.run.low)) == [500_000, 500_925, 501_425, 503_125]
+}
+
 fn is_plainest(show: Show, others: [Carrier], newcomer: Carrier, conflict: Conflict) -> Bool {
   if not model.is_in_a_band(show, newcomer.frequency) { return conflict is :outside_bands }
   for channel in 0..show.occupied.size {
@@ -37,9 +57,12 @@ fn is_plainest(show: Show, others: [Carrier], newcomer: Carrier, conflict: Confl
     == (conflict is :too_close(_))
 }
 
-test "each frequency is clear just when the model says, or else has one real conflict" (seed: u32) {
+test "each frequency is clear just when the model says, or else has one real conflict" (
+  seed: u32,
+  band_edge: Margin,
+) {
   var rng = random.new(seed), on_air = List<Carrier>()
-  show = crowded_show(edit rng)
+  show = crowded_show(edit rng, band_edge)
   for device in 0..show.devices.size {
     survey = Survey(show, on_air, device)
     clear = survey.frequencies(survey.clear)

@@ -26,6 +26,7 @@ pub fn tuning_text(device: Device) -> Text {
 // `on_air` has everyone in the conflict except the device that it blocks.
 pub fn conflict_text(show: Show, on_air: [Carrier], conflict: Conflict) -> Text {
   match conflict {
+    :outside_bands if show.spacing.band_edge > 0 => "outside or at the edge of the permitted bands"
     :outside_bands => "outside the permitted bands"
     :occupied(index) => {
       channel = show.occupied[index]
