@@ -1,13 +1,14 @@
 {
   "title": "Cup final",
-  "bands": [{ "from_mhz": 470.1, "to_mhz": 607.9 }],
+  "bands": [{ "from_mhz": 470, "to_mhz": 608 }],
   "occupied": [
     { "name": "TV 15", "from_mhz": 476, "to_mhz": 482 },
     { "name": "TV 21", "from_mhz": 512, "to_mhz": 518 },
     { "name": "TV 30", "from_mhz": 566, "to_mhz": 572 }
   ],
   "spacing_khz": {
-    "transmitter": 350, "occupied": 250, "third_order": 100, "three_way": 50, "fifth_order": 50
+    "transmitter": 350, "occupied": 250, "third_order": 100, "three_way": 50, "fifth_order": 50,
+    "band_edge": 100
   },
   "areas": ["Booth", "Pitch", "Tunnel"],
   "in_range": [["Booth", "Pitch"], ["Pitch", "Tunnel"]],

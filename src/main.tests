@@ -29,7 +29,7 @@ test "locks that can't be kept are explained, and no sheets are printed" with sc
     (lock, reason) = each(
       ("518.600", "too close to Referee (518.500)"),
       ("518.100", "in or beside TV 21 (512.000-518.000)"),
-      ("470.000", "outside the permitted bands"),
+      ("470.000", "outside or at the edge of the permitted bands"),
       ("520.010", "it only tunes 470.000-534.000 in steps of 25 kHz"),
     )
     stderr = "freqplan: no plan can keep these locks, so change or remove them:\n"
@@ -66,8 +66,9 @@ test "--spares sets how many spares are listed" with scenarios {
 
 test "--all-conflicts lists what the summary leaves out" with scenarios {
   slivers = List.filled_by(5, n => "\{ \"from_mhz\": 554.{n}, \"to_mhz\": 554.{n} }").join(", ")
-  input = cup_final.replace(
-    `{ "from_mhz": 470.1, "to_mhz": 607.9 }`,
+  without_margin = cup_final.replace(`"band_edge": 100`, `"band_edge": 0`)
+  input = without_margin.replace(
+    `{ "from_mhz": 470, "to_mhz": 608 }`,
     slivers + `, { "from_mhz": 518.5, "to_mhz": 519.05 }`,
   )
 
