@@ -37,7 +37,8 @@ SHOW = {
     "bands": [{"from_mhz": 470, "to_mhz": 608}],
     "occupied": [{"name": "TV", "from_mhz": low, "to_mhz": low + 6} for low in TELEVISION],
     "spacing_khz": {
-        "transmitter": 350, "occupied": 250, "third_order": 100, "three_way": 50, "fifth_order": 75
+        "transmitter": 350, "occupied": 250, "third_order": 100, "three_way": 50, "fifth_order": 75,
+        "band_edge": 100,
     },
     "areas": [f"Area{index}" for index in range(AREAS)],
     "in_range": [[f"Area{index}", f"Area{index + 1}"] for index in range(AREAS - 1)],
@@ -49,7 +50,7 @@ SIGNALS = [((1,), 350), ((2, -1), 100), ((3, -2), 75), ((1, 1, -1), 50)]
 
 
 def check_frequency(plan, device, frequency):
-    assert frequency in dial(device) and 470_000 <= frequency <= 608_000
+    assert frequency in dial(device) and 470_100 <= frequency <= 607_900
     assert not any(low * 1000 - 250 < frequency < low * 1000 + 6250 for low in TELEVISION)
 
     plan = {**plan, device: frequency}
