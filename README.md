@@ -88,8 +88,8 @@ of these rules, the program would stop without printing it. The claims are in sr
 - The search ends without a panic, and its proposals and spares pass the check.
 - Every lock that breaks a rule alone, or with the good locks before it, is reported with its true
   fault. One that was missed would be stopped by the check.
-- That first stage takes no notice of other unlocked equipment in the file, so adding, changing or
-  deleting any doesn't change which commentators' devices are placed.
+- The search's first stage takes no notice of other unlocked equipment in the file, so adding,
+  changing or deleting any doesn't change which commentators' devices are placed.
 - A blocked frequency is given just one conflict, the plainest, and a commentator's conflicts never
   blame other unlocked equipment.
 - A device gets as many spares as were asked for, if there's room. They're spread out, and only shared

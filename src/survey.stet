@@ -245,7 +245,7 @@ fn Survey.strike_off(edit self, start: Size, low: Int, high: Int, conflict: Conf
 
   var at = start
   while at < @clear.size and @clear[at].low <= last {
-    invariant covers_dial(@device, @clear, @blocked)
+    invariant covers_dial(@device, @clear, @blocked)  // Splitting a run loses no frequency.
 
     spec before = self
     spec struck = at
@@ -268,6 +268,7 @@ fn Survey.strike_off(edit self, start: Size, low: Int, high: Int, conflict: Conf
       prove index == struck or @clear[if index < struck { index } else { index + growth }] == other
     }
 
+    // Any part of the struck run above the interval is still clear.
     prove if run.high > last {
       @clear[at].low == last + @device.step and @clear[at].high == run.high
     }
