@@ -1,7 +1,9 @@
 # Notes
 
 ## Open questions
-None.
+- When I replan, should a commentator's device spare a settled device even if that changes which
+  commentators are on? Its one harmless frequency may leave room for a commentator whom the search
+  failed to fit, mostly with a low `--tries`. For now rule 5 wins, so the settled device gives way.
 
 ## Rules that must always hold
 1. Every frequency on my sheets, spares and locks too, is a whole number of kilohertz that the device
@@ -11,16 +13,28 @@ None.
 3. A frequency that I locked is in the plan, exactly as I locked it.
 4. I can move any one device to any spare listed under it, and rules 1 to 3 still hold for everyone.
 5. Adding, changing or deleting other unlocked equipment never changes which commentators' devices
-   are placed, with the same options. One that's left out wouldn't fit even with all of that
-   equipment switched off.
+   are placed, with the same options and saved plan. One that's left out wouldn't fit even with all
+   of that equipment switched off.
 6. Every device is either on a sheet or listed as left out. One that's left out has no clear
    frequency, and the conflicts given for it are real.
 
+Those hold for a replanned show too, and so do these. A replan takes the locks, then the
+commentators' saved frequencies in the show's order, then the rest likewise. A device is *settled* if
+its saved frequency breaks no rule beside the locks and those settled before it.
+
+7. No change is needless. An unlocked device that leaves its saved frequency couldn't be on it with
+   everyone else as on the new sheets, and its reason is real. Without `--moves`, replanning an
+   unchanged show from its own plan changes nothing.
+8. A settled commentator's device never moves. Any other settled device changes only for a
+   commentator's, or within my `--moves`.
+9. `--save` never replaces a nonempty file that isn't a saved plan, and never leaves part of a file.
+
 ## Other rules
 - A product that works out below zero counts at its size: 2 x 200 - 610 is a signal at 210 MHz.
-- Commentators' devices all rank equally, and so do the rest. If only one of two fits, either may win.
-- A commentator's device may move to another frequency to let other equipment in. It's never swapped
-  for another commentator's, even if that leaves the other equipment out.
+- Commentators' devices all rank equally, and so do the rest. If only one of two fits, one that's in
+  the saved plan beats one that isn't. Otherwise either may win.
+- A commentator's device that isn't settled may move to another frequency to let other equipment in.
+  It's never swapped for another commentator's, even if that leaves the other equipment out.
 - One band has to hold a frequency at least `band_edge` from both of its own ends, so bands that touch
   or overlap aren't joined. A band that's too narrow for its margins permits nothing, and isn't a
   mistake. A lock in a margin is a bad lock.
@@ -34,6 +48,22 @@ None.
 - A blocked frequency is listed with just one conflict, the plainest: the bands, then an occupied
   channel, then a transmitter, then mixing. It may have others too.
 - An area with no devices gets no sheet.
+
+### Saving and replanning
+- A commentator's device that needs a frequency takes one that disturbs no settled device, where the
+  other commentators leave it one. Otherwise other equipment gives way. The search tries to disturb
+  few, and then to disturb those that can be retuned.
+- A settled device that gave way is retuned if there's room, ahead of all the other equipment that
+  needs a frequency.
+- A device that was on the air beats any number of its rank that weren't.
+- With `--moves`, the plan is either the one without it, or has all of that one's devices on the air
+  and more. The moves go first to bringing back devices that were on the air.
+- A commentator's reason for changing never blames other unlocked equipment, as under "Left out".
+- Spares are chosen afresh, so a device that keeps its frequency may get different ones.
+- A plan that leaves devices out is saved too. It has one device on each line.
+- A file that `--from` would refuse isn't a saved plan, so `--save` won't replace it either, unless
+  it's empty. Nor will it replace a file that it can't read.
+- `--save` to a folder, or into one that's missing, prints the sheets and exits with 3.
 
 ### Decided by the owner
 - The products that count are 2A - B, A + B - C and 3A - 2B. Harmonics, plain sums and even orders
