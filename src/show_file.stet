@@ -1,17 +1,9 @@
 // Reads a Show from the engineer's JSON file.
 import json { Json }
-import scan
-import unicode
+import ./input { InvalidFile, Megahertz, Name, NameIndex }
 import ./show {
   AreaId, AreaPair, Band, Device, Kind, OccupiedChannel, PositiveDistance, Show, Spacing,
 }
-
-pub data InvalidShow { message: Text }
-
-// With three decimal places, its units are kilohertz.
-type Megahertz = Decimal(3) where 0.001 <= it <= 3_000_000
-
-type Name = Text where is_printable_name(it), "must be printable text that isn't blank"
 
 data RangeEntry { from_mhz: Megahertz, to_mhz: Megahertz }
   where from_mhz <= to_mhz, "has from_mhz above to_mhz"
@@ -44,14 +36,8 @@ data ShowFile {
 
 ShowFile is Json
 
-fn is_printable_name(name: Str) -> Bool {
-  not unicode.trim(name).is_empty() and not name.chars.any(c => c.is_unsafe_to_print())
-}
-
 pub fn parse(source: [u8]) -> Show {
-  text = source.utf8() else fail InvalidShow { message: "the file isn't UTF-8 text" }
-  file = json.decode_strict<ShowFile>(text) catch e { fail json_mistake(text, e) }
-
+  file = input.decode<ShowFile>(source)
   areas = NameIndex("areas", file.areas)
   _ = NameIndex("devices", file.devices.map(device => device.name))
 
@@ -68,36 +54,11 @@ pub fn parse(source: [u8]) -> Show {
   }
 }
 
-fn json_mistake(text: Str, error: json.Error) -> InvalidShow {
-  offset = error.offset else return InvalidShow { message: "{error}" }
-  place = "line {scan.position(text, offset).line}: "
-
-  // The library's message for an unknown field already has the line, in its middle.
-  InvalidShow { message: place + "{error}".replace(place, "") }
-}
-
 fn band(low: Megahertz, high: Megahertz) -> Band { Band { low: low.units, high: high.units } }
-
-// Each name's position in its list. Every comparison of names goes through this type, so that names
-// which clash in a list also find each other.
-type NameIndex { positions: Map<Text, Size> }
-
-fn NameIndex.new(what: Str, names: [Name]) -> NameIndex {
-  var positions = Map<Text, Size>()
-  for position, name in names {
-    if positions.put(unicode.name_key(name), position) is not none {
-      fail InvalidShow { message: "two {what} are named \"{name}\"" }
-    }
-  }
-
-  NameIndex { positions }
-}
-
-fn NameIndex.find(self, name: Str) -> Size? { @positions.get(unicode.name_key(name)) }
 
 fn find_area(areas: NameIndex, name: Str, named_by: Str) -> AreaId {
   areas.find(name)
-    else fail InvalidShow { message: "{named_by}: \"{name}\" isn't one of the areas" }
+    else fail InvalidFile { message: "{named_by}: \"{name}\" isn't one of the areas" }
 }
 
 fn neighbors(areas: NameIndex, groups: [List<Name>]) -> Set<AreaPair> {

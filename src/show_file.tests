@@ -145,6 +145,6 @@ test "a damaged file is read or refused, without a panic" (position: u16, new_by
   index = Int(position) % source.size
   if new_byte is some(byte) { source[index] = byte } else { source.truncate(index) }
 
-  show = parse(source) catch InvalidShow(_) { return }
+  show = parse(source) catch InvalidFile(_) { return }
   expect show.devices.all(device => device.area < show.areas.size)
 }
