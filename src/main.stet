@@ -5,6 +5,7 @@ import cli
 import io
 import ./plan { Plan }
 import ./report
+import ./saved_file
 import ./search
 import ./show_file
 import ./spares
@@ -17,9 +18,10 @@ data Options {
   spares: Size = spares.default_count,  // how many spares to list for each device
   all_conflicts: Bool,  // list every conflict behind a device that's left out, not just the widest
   tries: Size = search.default_tries,  // how many times to rearrange a plan that leaves someone out
+  save: cli.File?,  // write the plan to this file, once the sheets are printed
 }
 
-Options is cli.Cli { show as "SHOW" }
+Options is cli.Cli { show as "SHOW", save as "--save FILE" }
 
 table Outcome   | exit_code: u8 {
   all_placed    | 0
@@ -33,13 +35,46 @@ fn complain(outcome: Outcome, message: Str) -> u8 {
   outcome.exit_code
 }
 
+data Irreplaceable { reason: Text }
+
+// A slip on the command line mustn't cost the engineer a show, or any other file.
+fn check_replaceable(file: cli.File) {
+  stat = io.stat(file.path()) else return
+  if stat.kind is not :file or stat.size == 0 { return }
+
+  source = io.read(file.path()) catch e { fail Irreplaceable { reason: "{e}" } }
+  _ = saved_file.parse(source) catch e {
+    fail Irreplaceable { reason: "{file} isn't a saved plan: {e.message}" }
+  }
+}
+
+Irreplaceable is Shown {
+  fn text(self) -> Text { "--save won't replace a file that may be needed. {@reason}" }
+}
+
+fn save(plan: Plan, file: cli.File) {
+  claim before io.save(_, _, _) { check_replaceable(file) returned _ }
+
+  check_replaceable(file)  // The file may have changed during the search.
+  io.save(file.path(), saved_file.render(plan.show, plan.carriers))
+}
+
 fn main() -> u8 {
+  claim before io.save(_, _, _) { io.write_stdout returned _ }
+
   options = cli.read<Options>("freqplan") catch e { return cli.report(e) }
   source = io.reader_or_stdin(options.show.path()).read_all() catch e {
     return complain(:no_plan, "{e}")
   }
 
   show = show_file.parse(source) catch e { return complain(:no_plan, e.message) }
+  if options.save is some(file) {
+    check_replaceable(file) catch e {
+      // A file that can't even be looked up is a failure to save, which comes after the sheets.
+      if e is Irreplaceable(refusal) { return complain(:no_plan, "{refusal}") }
+    }
+  }
+
   plan = Plan(show, options.tries, options.spares) catch e {
     return complain(:no_plan, wording.bad_locks_text(show, e))
   }
@@ -48,6 +83,10 @@ fn main() -> u8 {
     report.render(plan, if options.all_conflicts { :all_conflicts } else { :widest_conflicts })
   io.write_stdout(sheets) catch e {
     return complain(:output_lost, "the sheets are incomplete: {e}")
+  }
+
+  if options.save is some(file) {
+    save(plan, file) catch e { return complain(:output_lost, "the plan wasn't saved: {e}") }
   }
 
   outcome: Outcome = if plan.left_out.is_empty() { :all_placed } else { :some_left_out }

@@ -1,5 +1,8 @@
 // These tests run the real main on a simulated machine.
-import server/scenarios { CommandResult, run_command, start_command }
+import server/scenarios {
+  CommandResult, check_all_or_nothing, read_file, run_command, set_disk_fault, start_command,
+  write_file,
+}
 
 const cup_final: Str = embed "../examples/cup-final.json"
 const cup_final_sheets: Str = embed "../examples/cup-final.txt"
@@ -284,5 +287,74 @@ test "a band_edge below 0 is refused" with scenarios {
   with_tool(() => {
     expect run_command("-", input: with_band_edge(show, -1))
       == CommandResult { exit_code: 2, stderr }
+  })
+}
+
+const old_plan = `{"devices": [{"name": "Runner", "mhz": 540}]}`
+
+const cup_final_plan = """
+  \{"devices": [
+    \{"name": "Lead mic", "mhz": 470.100},
+    \{"name": "Lead ear", "mhz": 554.000},
+    \{"name": "Analyst mic", "mhz": 470.500},
+    \{"name": "Analyst ear", "mhz": 554.350},
+    \{"name": "Referee", "mhz": 518.500},
+    \{"name": "Reporter mic", "mhz": 471.000},
+    \{"name": "Reporter ear", "mhz": 554.800},
+    \{"name": "Stadium host", "mhz": 519.050},
+    \{"name": "Interview mic", "mhz": 470.100}
+  ]}
+
+  """
+
+test "--save writes the placed devices to a new file, an empty one or an old plan" with scenarios {
+  before: Str? = each(none, some(""), some(old_plan))
+  with_tool(() => {
+    if before is some(contents) { write_file("plan.json", contents) }
+    expect run_command("show.json --save plan.json")
+      == CommandResult { exit_code: 1, stdout: cup_final_sheets }
+    expect read_file("plan.json") == cup_final_plan
+  })
+}
+
+test "--save refuses to replace anything else, and prints no sheets" with scenarios {
+  contents = each(cup_final, "\n", "notes", `{}`, old_plan.replace("mhz", "khz"))
+  with_tool(() => {
+    write_file("other.json", contents)
+    run = run_command("show.json --save other.json")
+    expect run.exit_code == 2 and run.stdout == "" and run.stderr.contains("other.json")
+    expect read_file("other.json") == contents
+  })
+}
+
+test "nothing is saved if there's no plan, or the sheets are lost" with scenarios {
+  with_tool(() => {
+    write_file("plan.json", old_plan)
+    expect run_command("- --save plan.json", input: cup_final.replace("519.05", "518.6")).exit_code
+      == 2
+
+    process = start_command("show.json --save plan.json")
+    process.close_output()
+    expect process.wait_for_exit(1m) == 3
+    expect read_file("plan.json") == old_plan
+  })
+}
+
+test "a failed save exits with 3 after the sheets, and leaves the old plan" with scenarios {
+  with_tool(() => {
+    write_file("plan.json", old_plan)
+    set_disk_fault(:full)
+    run = run_command("show.json --save {each("plan.json", "missing/plan.json")}")
+    expect run.exit_code == 3 and run.stdout == cup_final_sheets
+    expect run.stderr.starts_with("freqplan: the plan wasn't saved: ")
+    expect read_file("plan.json") == old_plan
+    expect run_command("show.json --save plan.json").exit_code == 3
+  })
+}
+
+test "a crash or a failing disk leaves the old plan or the new one" with scenarios {
+  with_tool(() => {
+    write_file("plan.json", old_plan)
+    check_all_or_nothing("- --save plan.json", input: tight_fit)
   })
 }

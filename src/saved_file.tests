@@ -1,0 +1,47 @@
+import ./input { InvalidFile }
+import ./samples { microphone, stadium }
+import ./show { Device }
+
+const valid = `{"devices": [{"name": "Lead", "mhz": 500.025}, {"name": "Zoë", "mhz": 531}]}`
+
+fn complaint(before: Str, after: Str) -> Text {
+  _ = parse(valid.replace(before, after)) catch e { return e.message }
+  "accepted"
+}
+
+test "what's written reads back, in the show's order" (first: Frequency, last: Frequency) {
+  names: List<Text> = [`"Lead" \ 1`, "Off", " Zoë 🎤"]
+  show = stadium(names.map(name => Device { ..microphone(), name }))
+  expect parse(render(show, [show.carrier(2, last), show.carrier(0, first)])) == [
+    SavedDevice { name: names[0], frequency: first },
+    SavedDevice { name: names[2], frequency: last },
+  ]
+}
+
+test "a plan with nobody on the air reads back" {
+  expect parse(render(stadium([microphone()]), [])).is_empty()
+}
+
+test "names and frequencies are read as in a show, and a mistake is refused" {
+  expect complaint("531", each("0.001", "3000000")) == "accepted"
+  expect complaint("531", "0") == `line 1: "devices[1].mhz": must be 0.001 to 3000000`
+  expect complaint("531", "531.0005")
+    == `line 1: "devices[1].mhz": must have at most 3 digits after the point`
+  expect complaint(`, "mhz": 531`, "") == `line 1: "devices[1].mhz": is needed`
+  expect complaint("531", `531, "area": "Booth"`)
+    == `line 1: "devices[1]": the name at column 76 isn't allowed here`
+  expect complaint("Zoë", " ")
+    == `line 1: "devices[1].name": must be printable text that isn't blank`
+  expect complaint("Zoë", "lead ") == `two devices are named "lead "`
+  expect complaint(valid, "\{}") == `line 1: "devices": is needed`
+  expect complaint(valid, each("", "[]", `{"devices": null}`)) != "accepted"
+}
+
+test "a damaged file is read or refused, without a panic" (position: u16, new_byte: u8?) {
+  var source = copy valid.bytes
+  index = Int(position) % source.size
+  if new_byte is some(byte) { source[index] = byte } else { source.truncate(index) }
+
+  saved = parse(source) catch InvalidFile(_) { return }
+  expect saved.size == 2
+}
