@@ -75,6 +75,24 @@ pub fn with_priority(show: Show, carriers: [Carrier]) -> List<Carrier> {
   })
 }
 
+// The saved carriers that are settled, in the order that they're taken.
+pub fn settled(show: Show, saved: [Carrier]) -> List<Carrier> {
+  var locks = List<Carrier>(), kept = List<Carrier>()
+  for id, device in show.devices {
+    if device.lock is some(lock) { locks.push(at(show, id, lock)) }
+  }
+
+  for commentators in [true, false] {
+    for id, device in show.devices {
+      if device.lock is not none or device.is_commentator != commentators { continue }
+      was = saved.first_where(carrier => carrier.device == id) else continue
+      if is_clean(show, locks + kept + [was]) { kept.push(was) }
+    }
+  }
+
+  kept
+}
+
 // Every frequency on which the device could join the others.
 pub fn clear_frequencies(show: Show, others: [Carrier], device: Int) -> List<Int> {
   dial(show, device).filter(frequency => is_clean(show, others + [at(show, device, frequency)]))

@@ -269,6 +269,24 @@ pub spec fn carrier_of(carriers: [Carrier], id: DeviceId) -> Carrier? {
   carriers.first_where(carrier => carrier.device == id)
 }
 
+// The locks and the settled devices, for rules 7 and 8. `saved` is in the show's order.
+pub spec fn settled_in(show: Show, locks: [Carrier], saved: [Carrier]) -> [Carrier] {
+  commentators = saved.filter(carrier => is_commentators(show, carrier))
+  others = saved.filter(carrier => not is_commentators(show, carrier))
+  joined(show, [], locks + commentators + others)
+}
+
+// Takes each candidate in turn, and keeps it if it breaks no rule beside those kept before it.
+pub spec fn joined(show: Show, first: [Carrier], candidates: [Carrier]) -> [Carrier] {
+  last = candidates.last() else return first
+  before = joined(show, first, candidates[..candidates.size - 1])
+  if not before.has(last) and is_sound(show, before + [last]) { before + [last] } else { before }
+}
+
+pub spec fn is_commentators(show: Show, carrier: Carrier) -> Bool {
+  show.devices.get(carrier.device) is some(device) and device.is_commentator
+}
+
 pub spec fn has_no_repeats(carriers: [Carrier]) -> Bool {
   every j in 0..carriers.size {
     every i in 0..j { carriers[i].device != carriers[j].device }

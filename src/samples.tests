@@ -102,3 +102,21 @@ pub fn overfull_booth(edit rng: random.Rng) -> Show {
     Device { ..microphone(low, low + rng.below(1500)), is_commentator: rng.chance(0.7) }
   }))
 }
+
+// A saved plan that the show has outgrown. Some devices were off, and some are on frequencies that
+// clash or that they can't tune to. The rest work together, but take no notice of the locks.
+pub fn stale_plan(show: Show, edit rng: random.Rng) -> List<Carrier> {
+  var working = List<Carrier>(), stale = List<Carrier>()
+  for id, device in show.devices {
+    if rng.chance(0.25) { continue }
+
+    if rng.chance(0.3) {
+      frequency = rng.choice(working)?.frequency else device.tuning.low
+      stale.push(show.carrier(id, frequency + rng.below(3) * device.step))
+    } else if rng.choice(model.clear_frequencies(show, working, id)) is some(frequency) {
+      working.push(show.carrier(id, frequency))
+    }
+  }
+
+  (working + stale).sorted_by(carrier => carrier.device)
+}

@@ -1,6 +1,6 @@
 // The check that every planned or spare frequency has to pass. It's proved to match rules.stet.
 import ./rules {
-  has_no_repeats, is_allowed, is_sound, one_disturbs, pairs_are_clear, quartets_are_clear,
+  has_no_repeats, is_allowed, is_sound, joined, one_disturbs, pairs_are_clear, quartets_are_clear,
   switching_off_is_safe, three_disturb, trios_are_clear, two_disturb,
 }
 import ./show { AreaId, Carrier, Show }
@@ -80,6 +80,17 @@ pub fn can_join(show: Show, others: [Carrier], newcomer: Carrier) -> Bool {
     and keeps_pairs_clear(show, others, newcomer)
     and keeps_trios_clear(show, partners, newcomer)
     and keeps_quartets_clear(show, partners, newcomer)
+}
+
+// Puts each candidate on the air in turn, if its device is off and it breaks no rule.
+pub fn join_each(show: Show, take on_air: List<Carrier>, candidates: [Carrier]) -> List<Carrier> {
+  claim if is_sound(show, old on_air) { result == joined(show, old on_air, candidates) }
+
+  for candidate in candidates {
+    if not on_air.has(candidate) and can_join(show, on_air, candidate) { on_air.push(candidate) }
+  }
+
+  on_air
 }
 
 // A device can only mix with those in range of it, and with those in range of one of them.
