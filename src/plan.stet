@@ -1,5 +1,6 @@
 // A finished plan. The claims on its type are the six rules in NOTES.md, and they hold whatever the
 // search does.
+import ./baseline { Baseline }
 import ./locks
 import ./rules {
   an_explained_device_has_no_room, an_explanation_still_holds, explains, has_no_repeats, has_room,
@@ -42,7 +43,7 @@ pub fn Plan.new(
     have_same_commentators(
       old show,
       result.carriers,
-      search.placed_first(old show, locks.locked_carriers(old show), tries),
+      search.placed_first(old show, Baseline { settled: locks.locked_carriers(old show) }, tries),
     )
   }
 

@@ -1,6 +1,7 @@
 // Looks for frequencies for as many devices as it can. What it finds is only a proposal, which
 // Plan checks.
 import random
+import ./baseline { Baseline, Rank }
 import ./rules { have_same_commentators, is_off_air }
 import ./show { Carrier, DeviceId, Show }
 import ./soundness { mixing_partners }
@@ -14,93 +15,104 @@ const max_moved = 4
 // Commentators matter most, and which of them are on is final once their own stage ends.
 const commentator_rounds = 2
 
-type Search { show: read Show, on_air: List<Carrier>, rng: random.Rng }
+type Search {
+  show: read Show,
+  baseline: Baseline,
+  fixed: List<Carrier>,  // No try moves these.
+  on_air: List<Carrier>,
+  rng: random.Rng,
+}
 
 // Whoever is left out has no clear frequency. A commentator who is left out has none even with
 // only the locks and the other commentators on the air.
 pub fn propose(show: Show, locked: [Carrier], tries: Size) -> List<Carrier> {
-  claim have_same_commentators(show, result, placed_first(show, locked, tries))
+  claim have_same_commentators(
+    show,
+    result,
+    placed_first(show, Baseline { settled: locked }, tries),
+  )
 
-  var search = place_commentators(show, locked, tries)
-  search.place_others(locked, tries)
+  var search = place_commentators(show, Baseline { settled: locked }, tries)
+  search.place(:other, tries)
   search.on_air
 }
 
 // What the search has placed before any other unlocked equipment goes on the air.
-pub spec fn placed_first(show: Show, locked: [Carrier], tries: Size) -> [Carrier] {
-  place_commentators(show, locked, tries).on_air
+pub spec fn placed_first(show: Show, baseline: Baseline, tries: Size) -> [Carrier] {
+  place_commentators(show, baseline, tries).on_air
 }
 
-fn place_commentators(show: Show, locked: [Carrier], tries: Size) -> Search {
+fn place_commentators(show: Show, take baseline: Baseline, tries: Size) -> Search {
   claim identical(result.show, show)
   claim every carrier in result.on_air {
-    not is_off_air(locked, carrier.device) or show.devices[carrier.device].is_commentator
+    show.devices[carrier.device].lock is not none or show.devices[carrier.device].is_commentator
   }
 
   // The seed is fixed, so that reprinting a show gives the same sheets.
-  var search = Search { show, on_air: locked, rng: random.new(0) }
-  commentators = commentators_off_air(show, locked)
-  fill(show, edit search.on_air, commentators)
-
-  hopeful = with_room(show, locked, commentators)
-  for _ in 0..commentator_rounds * tries {
-    invariant brings_in_only(locked, search.on_air, commentators)
-
-    newcomer = search.rng.choice(waiting(hopeful, search.on_air)) else break
-    prove commentators.has(newcomer)  // It's hopeful, and only commentators are.
-    trial = search.rearranged_for(newcomer)
-
-    // A result that's only as good is kept too, which lets the search wander out of a dead end.
-    if trial.size >= search.on_air.size { search.on_air = trial }
-  }
-
-  fill(show, edit search.on_air, commentators)
+  fixed = show.with_priority(baseline.settled)
+  var search = Search { show, baseline, fixed, on_air: fixed, rng: random.new(0) }
+  search.place(:saved_commentator, commentator_rounds * tries)
+  search.place(:commentator, commentator_rounds * tries)
   search
 }
 
-fn commentators_off_air(show: Show, on_air: [Carrier]) -> List<DeviceId> {
-  show.off_air(on_air).filter(id => show.devices[id].is_commentator)
-}
+// Places as many devices of one rank as it can. A try may move those of a higher rank to other
+// frequencies, but it may not lose one or gain one. Nor may it leave room for a commentator of a
+// higher rank, since whether that one is on would then depend on these devices.
+fn Search.place(edit self, rank: Rank, tries: Int) {
+  wanted = @unfixed(rank)
+  left_out = @commentators_left_out(rank)
+  fill(@show, edit @on_air, wanted)
 
-// A try may move commentators to other frequencies. But it may not lose one, gain one or leave room
-// for one, since whether that one is on would then depend on the other equipment.
-fn Search.place_others(edit self, locked: [Carrier], tries: Size) {
-  claim have_same_commentators(@show, @on_air, old @on_air)
-
-  left_out = with_room(@show, locked, commentators_off_air(@show, @on_air))
-  others = @show.off_air(locked).filter(id => not @show.devices[id].is_commentator)
-  fill(@show, edit @on_air, others)
-
-  hopeful = with_room(@show, locked, others)
+  hopeful = with_room(@show, @fixed, wanted)
   for _ in 0..tries {
     newcomer = @rng.choice(waiting(hopeful, @on_air)) else break
     trial = @rearranged_for(newcomer)
+
+    // A result that's only as good is kept too, which lets the search wander out of a dead end.
     if trial.size >= @on_air.size
-        and keeps_commentators(@show, @on_air, trial)
-        and not leaves_room_for_a_commentator(@show, trial, left_out) {
+        and @keeps_those_above(rank, trial)
+        and not @leaves_room(trial, left_out) {
       @on_air = trial
     }
   }
 
-  fill(@show, edit @on_air, others)
+  fill(@show, edit @on_air, wanted)
 }
 
-// Moving the others can't help a device that the venue and the locks already shut out.
-fn with_room(show: Show, locked: [Carrier], ids: [DeviceId]) -> List<DeviceId> {
+fn Search.rank(self, id: DeviceId) -> Rank { @baseline.rank(@show, id) }
+
+fn Search.unfixed(self, rank: Rank) -> List<DeviceId> {
+  @show.off_air(@fixed).filter(id => @rank(id) == rank)
+}
+
+// Those who outrank `rank`, and for whom a try could make room.
+fn Search.commentators_left_out(self, rank: Rank) -> List<DeviceId> {
+  ids = @show.off_air(@on_air)
+    .filter(id => @show.devices[id].is_commentator and @rank(id).beats(rank))
+  with_room(@show, @show.with_priority(@fixed), ids)
+}
+
+// Moving the others can't help a device that the venue and the fixed carriers already shut out.
+fn with_room(show: Show, fixed: [Carrier], ids: [DeviceId]) -> List<DeviceId> {
   claim every id in result { ids.has(id) }
 
-  ids.filter(id => not Survey(show, locked, id).clear.is_empty())
+  ids.filter(id => not Survey(show, fixed, id).clear.is_empty())
 }
 
-fn keeps_commentators(show: Show, before: [Carrier], after: [Carrier]) -> Bool {
-  before.all(was => {
-    not show.devices[was.device].is_commentator or after.any(now => now.device == was.device)
-  })
+fn Search.keeps_those_above(self, rank: Rank, trial: [Carrier]) -> Bool {
+  @on_air.all(
+    was => not @rank(was.device).beats(rank) or trial.any(now => now.device == was.device)
+  )
 }
 
-fn leaves_room_for_a_commentator(show: Show, on_air: [Carrier], left_out: [DeviceId]) -> Bool {
-  with_priority = show.with_priority(on_air)
-  left_out.any(id => not Survey(show, with_priority, id).clear.is_empty())
+// Whether any of those left out would fit, if everyone of a lower rank were switched off.
+fn Search.leaves_room(self, trial: [Carrier], left_out: [DeviceId]) -> Bool {
+  left_out.any(id => not Survey(@show, @down_to(@rank(id), trial), id).clear.is_empty())
+}
+
+fn Search.down_to(self, rank: Rank, carriers: [Carrier]) -> List<Carrier> {
+  carriers.filter(carrier => not rank.beats(@rank(carrier.device)))
 }
 
 fn waiting(wanted: [DeviceId], on_air: [Carrier]) -> List<DeviceId> {
@@ -128,8 +140,8 @@ fn Search.rearranged_for(edit self, newcomer: DeviceId) -> List<Carrier> {
   claim @on_air == old @on_air and brings_in_only(@on_air, result, [newcomer])
 
   movable = mixing_partners(@show, @on_air, @show.devices[newcomer].area)
+    .filter(carrier => not @fixed.has(carrier))
     .map(carrier => carrier.device)
-    .filter(id => @show.devices[id].lock is none)
   count = min(1 + @rng.below(max_moved), movable.size)
   moved = @rng.sample(movable, count)
 
