@@ -65,6 +65,31 @@ pub fn is_clean(show: Show, carriers: [Carrier]) -> Bool {
   true
 }
 
+// Whether the newcomer is a source or the victim of any clash. The others may clash among
+// themselves.
+pub fn has_a_part_in_a_clash(show: Show, others: [Carrier], newcomer: Carrier) -> Bool {
+  limits = show.spacing
+  for a in others {
+    if disturbs(show, [(1, a)], newcomer, limits.transmitter) { return true }
+    for b in others {
+      for (first, second, victim) in [(a, b, newcomer), (a, newcomer, b), (newcomer, a, b)] {
+        if disturbs(show, [(2, first), (-1, second)], victim, limits.third_order) { return true }
+        if disturbs(show, [(3, first), (-2, second)], victim, limits.fifth_order) { return true }
+      }
+
+      for c in others {
+        for (first, third, victim) in [(b, c, newcomer), (b, newcomer, c), (newcomer, b, c)] {
+          if disturbs(show, [(1, a), (1, first), (-1, third)], victim, limits.three_way) {
+            return true
+          }
+        }
+      }
+    }
+  }
+
+  false
+}
+
 pub fn at(show: Show, device: Int, frequency: Int) -> Carrier {
   Carrier { device, area: show.devices[device].area, frequency }
 }

@@ -120,3 +120,22 @@ pub fn stale_plan(show: Show, edit rng: random.Rng) -> List<Carrier> {
 
   (working + stale).sorted_by(carrier => carrier.device)
 }
+
+// A booth that's too full for its devices, whose few frequencies often clash.
+pub fn coarse_booth(edit rng: random.Rng) -> Show {
+  stadium(List.filled_by(3 + rng.below(7), id => {
+    low = 500_000 + 200 * rng.below(15)
+    step = 200 * (1 + rng.below(9))
+    Device {
+      ..microphone(low, low + step * rng.below(4), area: rng.below(3)),
+      name: "Mic {id}",
+      step,
+      is_commentator: rng.chance(0.4),
+    }
+  }))
+}
+
+// A device that has just these two frequencies.
+pub fn either(low: Int, high: Int, is_commentator: Bool = false) -> Device {
+  Device { ..microphone(low, high), step: max(high - low, 1), is_commentator }
+}

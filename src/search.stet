@@ -4,8 +4,10 @@ import random
 import ./baseline { Baseline, Rank }
 import ./rules { have_same_commentators, is_off_air }
 import ./show { Carrier, DeviceId, Show }
-import ./soundness { mixing_partners }
+import ./soundness { can_join, join_each, mixing_partners }
 import ./survey { Survey }
+
+part replan_search
 
 pub const default_tries = 2000
 
@@ -42,15 +44,21 @@ pub spec fn placed_first(show: Show, baseline: Baseline, tries: Size) -> [Carrie
   place_commentators(show, baseline, tries).on_air
 }
 
-fn place_commentators(show: Show, take baseline: Baseline, tries: Size) -> Search {
+fn place_commentators(show: Show, baseline: Baseline, tries: Size) -> Search {
   claim identical(result.show, show)
   claim every carrier in result.on_air {
     show.devices[carrier.device].lock is not none or show.devices[carrier.device].is_commentator
   }
 
-  // The seed is fixed, so that reprinting a show gives the same sheets.
   fixed = show.with_priority(baseline.settled)
-  var search = Search { show, baseline, fixed, on_air: fixed, rng: random.new(0) }
+  var search = Search {
+    show,
+    baseline: Baseline { saved: show.with_priority(baseline.saved), settled: fixed },
+    fixed,
+    on_air: fixed,
+    rng: random.new(0),  // The seed is fixed, so that reprinting a show gives the same sheets.
+  }
+
   search.place(:saved_commentator, commentator_rounds * tries)
   search.place(:commentator, commentator_rounds * tries)
   search
@@ -70,14 +78,20 @@ fn Search.place(edit self, rank: Rank, tries: Int) {
     trial = @rearranged_for(newcomer)
 
     // A result that's only as good is kept too, which lets the search wander out of a dead end.
-    if trial.size >= @on_air.size
+    if @merit(trial) >= @merit(@on_air)
         and @keeps_those_above(rank, trial)
-        and not @leaves_room(trial, left_out) {
+        and not @leaves_room(trial, left_out)
+        and not @disturbs_needlessly(trial) {
       @on_air = trial
     }
   }
 
   fill(@show, edit @on_air, wanted)
+}
+
+// More devices on the air is better, and after that, more of them on their saved frequencies.
+fn Search.merit(self, on_air: [Carrier]) -> (Int, Int) {
+  (on_air.size, @baseline.saved.count(carrier => on_air.has(carrier)))
 }
 
 fn Search.rank(self, id: DeviceId) -> Rank { @baseline.rank(@show, id) }
@@ -90,7 +104,7 @@ fn Search.unfixed(self, rank: Rank) -> List<DeviceId> {
 fn Search.commentators_left_out(self, rank: Rank) -> List<DeviceId> {
   ids = @show.off_air(@on_air)
     .filter(id => @show.devices[id].is_commentator and @rank(id).beats(rank))
-  with_room(@show, @show.with_priority(@fixed), ids)
+  with_room(@show, @show.with_priority(@baseline.settled), ids)
 }
 
 // Moving the others can't help a device that the venue and the fixed carriers already shut out.
@@ -147,6 +161,11 @@ fn Search.rearranged_for(edit self, newcomer: DeviceId) -> List<Carrier> {
 
   var trial = @on_air.filter(carrier => not moved.has(carrier.device))
   for id in [newcomer] + moved {
+    if @baseline.saved_for(id) is some(home) and can_join(@show, trial, home) {
+      trial.push(home)
+      continue
+    }
+
     survey = Survey(@show, trial, id)
     run = @rng.choice(survey.clear) else continue
 

@@ -1,0 +1,202 @@
+import random
+import ./baseline { Baseline }
+import ./locks { locked_carriers }
+import ./model
+import ./samples {
+  Margin, coarse_booth, commentator, crowded_show_with_locks, either, locked, microphone, stadium,
+  stale_plan, tuned,
+}
+import ./show { Carrier, Device, Show }
+
+fn replanned(show: Show, saved: [Carrier], tries: Size) -> List<Carrier> {
+  propose_again(show, Baseline(show, locked_carriers(show), saved), tries)
+}
+
+// Each device's new frequency, where `saved` has the old ones. 0 stands for off.
+fn outcome(take devices: List<Device>, saved: [Int], tries: Size = default_tries) -> List<Int> {
+  show = stadium(devices)
+  var before = List<Carrier>()
+  for id, frequency in saved {
+    if frequency > 0 { before.push(show.carrier(id, frequency)) }
+  }
+
+  on_air = replanned(show, before, tries)
+  List.filled_by(
+    show.devices.size,
+    id => on_air.first_where(now => now.device == id)?.frequency else 0,
+  )
+}
+
+test "a commentator avoids a settled device, even with no tries" {
+  devices = [either(510_000, 547_000), either(510_000, 520_000, is_commentator: true)]
+  expect outcome(devices, [510_000, 500_000], tries: 0) == [510_000, 520_000]
+}
+
+test "other equipment gives way, and is retuned if there's room" {
+  lead = commentator(510_000, 510_000)
+  expect outcome([either(510_000, 547_000), lead], [510_000]) == [547_000, 510_000]
+  expect outcome([either(510_000, 510_000), lead], [510_000]) == [0, 510_000]
+}
+
+test "a settled commentator doesn't move, even for another commentator" {
+  devices = [commentator(500_000, 500_000), commentator(500_000, 530_000)]
+  expect outcome(devices, [0, 500_000]) == [0, 500_000]
+}
+
+test "of two of equal rank, the one that was on the air wins" {
+  device = Device { ..microphone(500_000, 500_000), is_commentator: each(false, true) }
+  expect outcome([device, device, device], [0, 590_000]) == [0, 500_000, 0]
+}
+
+test "a device that gave way is retuned ahead of one whose own frequency failed" {
+  devices = [either(547_000, 547_000), either(510_000, 547_000), commentator(510_000, 510_000)]
+  expect outcome(devices, [590_000, 510_000]) == [0, 547_000, 510_000]
+}
+
+test "a device that wasn't settled keeps its frequency once its rival has given way" {
+  devices = [microphone(509_900, 530_000), microphone(), commentator(510_300, 510_300)]
+  expect outcome(devices, [510_000, 509_900])[1] == 509_900
+}
+
+test "a commentator that needs a frequency still moves over for other equipment" {
+  devices = [
+    either(510_000, 547_000),
+    commentator(510_000, 510_000),
+    either(551_000, 590_000, is_commentator: true),
+    microphone(551_000, 551_000),
+  ]
+  expect outcome(devices, [510_000]) == [547_000, 510_000, 590_000, 551_000]
+}
+
+fn generated_show(edit rng: random.Rng, band_edge: Margin) -> Show {
+  if rng.chance(0.5) {
+    crowded_show_with_locks(edit rng, band_edge)
+  } else {
+    coarse_booth(edit rng)
+  }
+}
+
+test "a replan keeps the ticket's rules, and those of a fresh plan" (
+  seed: u32,
+  band_edge: Margin,
+  tries: u8,
+) {
+  var rng = random.new(seed)
+  for _ in 0..4 {
+    show = generated_show(edit rng, band_edge)
+    saved = stale_plan(show, edit rng)
+    on_air = replanned(show, saved, tries)
+    check_replan(show, saved, on_air)
+    expect changes_for_no_commentator(show, saved, on_air) == 0
+  }
+}
+
+fn is_on(on_air: [Carrier], id: Int) -> Bool { on_air.any(carrier => carrier.device == id) }
+
+fn without(on_air: [Carrier], id: Int) -> List<Carrier> {
+  on_air.filter(carrier => carrier.device != id)
+}
+
+fn check_replan(show: Show, saved: [Carrier], on_air: [Carrier]) {
+  expect model.is_clean(show, on_air)
+  settled = model.settled(show, saved)
+  expect model.with_priority(show, settled).all(carrier => on_air.has(carrier))
+
+  for id, device in show.devices {
+    if device.lock is some(lock) {
+      expect on_air.has(model.at(show, id, lock))
+      continue
+    }
+
+    if saved.first_where(was => was.device == id) is some(was) and not on_air.has(was) {
+      expect not model.is_clean(show, without(on_air, id) + [was])
+    }
+
+    if not is_on(on_air, id) {
+      expect not has_room_beside_its_equals(show, saved, on_air, id)
+    } else if device.is_commentator and not is_on(settled, id) {
+      check_commentator_is_considerate(show, saved, on_air, id)
+    }
+  }
+}
+
+// Whether a device would fit if all those that it beats were switched off.
+fn has_room_beside_its_equals(show: Show, saved: [Carrier], on_air: [Carrier], id: Int) -> Bool {
+  settled = model.settled(show, saved)
+  own = standing(show, saved, settled, id)
+  rest = on_air.filter(other => standing(show, saved, settled, other.device) >= own)
+  not model.clear_frequencies(show, rest, id).is_empty()
+}
+
+fn standing(show: Show, saved: [Carrier], settled: [Carrier], id: Int) -> List<Bool> {
+  device = show.devices[id]
+  [
+    device.lock is not none,
+    device.is_commentator,
+    is_on(saved, id),
+    not device.is_commentator and is_on(settled, id),
+  ]
+}
+
+// Unless it would leave room for a commentator who is left out, which rule 5 forbids.
+fn check_commentator_is_considerate(show: Show, saved: [Carrier], on_air: [Carrier], id: Int) {
+  others = without(model.with_priority(show, on_air), id)
+  beside = others + model.settled(show, saved).filter(carrier => not others.has(carrier))
+  harmless = model.dial(show, id)
+    .map(frequency => model.at(show, id, frequency))
+    .filter(
+      carrier => model.is_clean(show, [carrier])
+        and not model.has_a_part_in_a_clash(show, beside, carrier)
+    )
+  if harmless.any(carrier => on_air.has(carrier)) { return }
+
+  left_out = List
+    .filled_by(show.devices.size, other => other)
+    .filter(other => show.devices[other].is_commentator and not is_on(on_air, other))
+  expect harmless.all(
+    moved => left_out.any(other => has_room_beside_its_equals(show, saved, others + [moved], other))
+  )
+}
+
+// Counts the settled devices that changed, though the commentators would have let them stay.
+fn changes_for_no_commentator(show: Show, saved: [Carrier], on_air: [Carrier]) -> Int {
+  settled = model.settled(show, saved)
+  priority = model.with_priority(show, on_air)
+  staying = on_air.filter(carrier => priority.has(carrier) or settled.has(carrier))
+  settled.count(was => not on_air.has(was) and model.is_clean(show, staying + [was]))
+}
+
+test "replanning an unchanged show from its own plan changes nothing" (
+  seed: u32,
+  tries: u8,
+  later_tries: u8,
+) {
+  var rng = random.new(seed)
+  show = generated_show(edit rng, 0)
+  fresh = propose(show, locked_carriers(show), tries)
+  for plan in [fresh, replanned(show, stale_plan(show, edit rng), tries)] {
+    saved = plan.sorted_by(carrier => carrier.device)
+    expect replanned(show, saved, later_tries).sorted_by(carrier => carrier.device) == saved
+  }
+}
+
+test "from one saved plan, other unlocked equipment never changes which commentators are placed" (
+  seed: u32,
+  tries: u8,
+) {
+  var rng = random.new(seed)
+  var show = generated_show(edit rng, 0)
+  var saved = stale_plan(show, edit rng)
+  at_first = commentators_in(show, replanned(show, saved, tries))
+
+  for id in reverse 0..show.devices.size {
+    if show.devices[id].is_commentator or show.devices[id].lock is not none { continue }
+    _ = show.devices.remove(id)
+    saved = without(saved, id)
+    for edit carrier in saved {
+      if carrier.device > id { carrier.device -= 1 }
+    }
+
+    expect commentators_in(show, replanned(show, saved, tries)) == at_first
+  }
+}
