@@ -1,12 +1,8 @@
 // Locked devices go on the air before anything else is planned.
-import ./rules {
-  a_real_conflict_is_unsound, has_no_repeats, is_off_air, is_real, is_sound, is_tunable,
-  locks_can_be_kept,
-}
+import ./faults { Fault, find_fault }
+import ./rules { is_sound, locks_can_be_kept }
 import ./show { Carrier, Show }
-import ./survey { Conflict, Survey }
 
-pub type Fault = not_tunable | conflict(Conflict)
 pub data BadLock { carrier: Carrier, fault: Fault }
 
 // No plan can both keep these locks and be clear.
@@ -33,21 +29,6 @@ pub fn locked_carriers(show: Show) -> List<Carrier> {
 
   if not bad.is_empty() { fail BadLocks { locks: bad, accepted: carriers } }
   carriers
-}
-
-fn find_fault(show: Show, others: [Carrier], carrier: Carrier) -> Fault? {
-  proved require has_no_repeats(others), is_off_air(others, carrier.device), is_lock(show, carrier)
-  claim if result is some(:not_tunable) {
-    not is_tunable(show.devices[carrier.device], carrier.frequency)
-  }
-
-  claim if result is some(:conflict(found)) { is_real(show, others, carrier, found) }
-  claim if result is not none { not is_sound(show, others + [carrier]) }
-
-  if not show.devices[carrier.device].can_tune(carrier.frequency) { return :not_tunable }
-  conflict = try Survey(show, others, carrier.device).conflict_at(carrier.frequency)
-  proof a_real_conflict_is_unsound(show, others, carrier, conflict)
-  :conflict(conflict)
 }
 
 spec fn is_lock(show: Show, carrier: Carrier) -> Bool {

@@ -10,7 +10,9 @@ pub fn propose_again(show: Show, baseline: Baseline, tries: Size) -> List<Carrie
   search.baseline = baseline
   search.make_way_for_commentators()
   search.place_the_rest(tries)
-  search.on_air
+
+  // The order decides who gets which spares, so it mustn't depend on how the search got here.
+  search.on_air.sorted_by(carrier => carrier.device)
 }
 
 // Puts on the settled devices that can stay beside the commentators, and fixes them there.

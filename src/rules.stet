@@ -2,6 +2,7 @@
 //
 // These read the show's fields and call none of the program's functions. Keep it that way, or a
 // slip in a shared function would change a rule along with the code that's proved to keep it.
+import ./faults { Fault }
 import ./show { AreaId, Band, Carrier, Device, DeviceId, Frequency, Show }
 import ./survey { Blocked, Conflict, Product }
 
@@ -267,6 +268,49 @@ pub spec fn carrier_of(carriers: [Carrier], id: DeviceId) -> Carrier? {
   }
 
   carriers.first_where(carrier => carrier.device == id)
+}
+
+// Rule 7. An unlocked device that leaves its saved frequency couldn't be on it beside the others.
+pub spec fn changes_nothing_needlessly(show: Show, saved: [Carrier], carriers: [Carrier]) -> Bool {
+  every was in saved {
+    if leaves_unlocked(show, carriers, was) {
+      not is_sound(show, without(carriers, was.device) + [was])
+    }
+  }
+}
+
+pub spec fn leaves_unlocked(show: Show, carriers: [Carrier], was: Carrier) -> Bool {
+  show.devices.get(was.device) is some(device) and device.lock is none and not carriers.has(was)
+}
+
+pub spec fn without(carriers: [Carrier], id: DeviceId) -> [Carrier] {
+  carriers.filter(carrier => carrier.device != id)
+}
+
+pub spec fn is_real_fault(show: Show, others: [Carrier], carrier: Carrier, fault: Fault) -> Bool {
+  match fault {
+    :not_tunable =>
+      show.devices.get(carrier.device) is some(device) and not is_tunable(device, carrier.frequency)
+    :conflict(conflict) => is_real(show, others, carrier, conflict)
+  }
+}
+
+// Rule 8.
+pub spec fn keeps_settled_commentators(
+  show: Show,
+  settled: [Carrier],
+  carriers: [Carrier],
+) -> Bool {
+  every was in settled {
+    if is_commentators(show, was) { carriers.has(was) }
+  }
+}
+
+// Rule 8. Counts the settled devices that change although they'd fit beside the locks, the
+// commentators and the settled devices that stay.
+pub spec fn changes_for_no_commentator(show: Show, settled: [Carrier], carriers: [Carrier]) -> Int {
+  staying = carriers.filter(carrier => is_commentators(show, carrier) or settled.has(carrier))
+  settled.count(was => not carriers.has(was) and is_sound(show, staying + [was]))
 }
 
 // The locks and the settled devices, for rules 7 and 8. `saved` is in the show's order.

@@ -1,7 +1,8 @@
 // The check that every planned or spare frequency has to pass. It's proved to match rules.stet.
 import ./rules {
-  has_no_repeats, is_allowed, is_sound, joined, one_disturbs, pairs_are_clear, quartets_are_clear,
-  switching_off_is_safe, three_disturb, trios_are_clear, two_disturb,
+  changes_for_no_commentator, has_no_repeats, is_allowed, is_sound, joined, one_disturbs,
+  pairs_are_clear, quartets_are_clear, switching_off_is_safe, three_disturb, trios_are_clear,
+  two_disturb,
 }
 import ./show { AreaId, Carrier, Show }
 
@@ -91,6 +92,15 @@ pub fn join_each(show: Show, take on_air: List<Carrier>, candidates: [Carrier]) 
   }
 
   on_air
+}
+
+// Counts the settled devices that change without a commentator's device making them.
+pub fn optional_changes(show: Show, settled: [Carrier], on_air: [Carrier]) -> Int {
+  claim if is_sound(show, on_air) { result == changes_for_no_commentator(show, settled, on_air) }
+
+  staying =
+    on_air.filter(carrier => show.devices[carrier.device].is_commentator or settled.has(carrier))
+  settled.count(was => not on_air.has(was) and can_join(show, staying, was))
 }
 
 // A device can only mix with those in range of it, and with those in range of one of them.

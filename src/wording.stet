@@ -1,4 +1,5 @@
 // How frequencies and conflicts are put to the engineer.
+import ./faults { Fault }
 import ./locks { BadLock, BadLocks }
 import ./show { Band, Carrier, Device, DeviceId, Frequency, Show }
 import ./survey { Conflict, Product }
@@ -60,11 +61,15 @@ pub fn bad_locks_text(show: Show, bad: BadLocks) -> Text {
 }
 
 fn bad_lock_text(show: Show, on_air: [Carrier], lock: BadLock) -> Text {
-  device = show.devices[lock.carrier.device]
-  reason = match lock.fault {
-    :not_tunable => "it only tunes {tuning_text(device)}"
+  id = lock.carrier.device
+  reason = fault_text(show, on_air, id, lock.fault)
+  "{show.devices[id].name}, locked to {megahertz(lock.carrier.frequency)}: {reason}"
+}
+
+// `on_air` is as for `conflict_text`.
+pub fn fault_text(show: Show, on_air: [Carrier], id: DeviceId, fault: Fault) -> Text {
+  match fault {
+    :not_tunable => "it only tunes {tuning_text(show.devices[id])}"
     :conflict(conflict) => conflict_text(show, on_air, conflict)
   }
-
-  "{device.name}, locked to {megahertz(lock.carrier.frequency)}: {reason}"
 }

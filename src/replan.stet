@@ -1,0 +1,100 @@
+// A plan that was made from a saved one. Its claims are rules 7 and 8 in NOTES.md, and like those
+// on Plan, they hold whatever the search does.
+import ./baseline { Baseline }
+import ./faults { Fault, find_fault }
+import ./locks
+import ./plan { Plan }
+import ./rules {
+  changes_for_no_commentator, changes_nothing_needlessly, has_no_repeats, leaves_unlocked,
+  have_same_commentators, is_real_fault, is_sound, keeps_settled_commentators, locks_can_be_kept,
+  settled_in, without,
+}
+import ./search
+import ./show { Carrier, Show }
+import ./soundness { optional_changes }
+import ./spares
+
+// Why an unlocked device left its saved frequency.
+pub data Reason { was: Carrier, fault: Fault }
+
+pub type Replan {
+  pub readonly plan: Plan,
+  pub readonly saved: List<Carrier>,
+  pub readonly reasons: List<Reason>,
+}
+  claim changes_nothing_needlessly(@plan.show, @saved, @plan.carriers)
+  claim every was in @saved {
+    if leaves_unlocked(@plan.show, @plan.carriers, was) {
+      any reason in @reasons { reason.was == was }
+    }
+  }
+  claim every reason in @reasons {
+    is_real_fault(@plan.show, without(@plan.carriers, reason.was.device), reason.was, reason.fault)
+  }
+
+// `saved` is in the show's order.
+pub fn Replan.new(
+  show: Show,
+  saved: [Carrier],
+  tries: Size = search.default_tries,
+  spares_each: Size = spares.default_count,
+) -> Replan {
+  claim if succeeds {
+    identical(result.plan.show, show) and result.saved == saved
+  } else {
+    not locks_can_be_kept(show)
+  }
+
+  claim if succeeds {
+    keeps_settled_commentators(
+      show,
+      settled_in(show, locks.locked_carriers(show), saved),
+      result.plan.carriers,
+    )
+  }
+
+  claim if succeeds {
+    changes_for_no_commentator(
+      show,
+      settled_in(show, locks.locked_carriers(show), saved),
+      result.plan.carriers,
+    ) == 0
+  }
+
+  baseline = Baseline(show, locks.locked_carriers(show), saved)
+  plan = Plan.from_proposal(show, search.propose_again(show, baseline, tries), spares_each)
+  checked(plan, saved, baseline.settled)
+    else panic("the search proposed a change that breaks a rule")
+}
+
+fn checked(take plan: Plan, saved: [Carrier], settled: [Carrier]) -> Replan? {
+  show = plan.show
+  for was in settled {
+    if show.devices[was.device].is_commentator and not plan.carriers.has(was) { return none }
+  }
+
+  if optional_changes(show, settled, plan.carriers) > 0 { return none }
+
+  var reasons = List<Reason>()
+  for was in saved {
+    if show.devices[was.device].lock is not none or plan.carriers.has(was) { continue }
+    reasons.push(Reason { was, fault: try justify(show, plan.carriers, was) })
+  }
+
+  Replan { plan, saved, reasons }
+}
+
+// What keeps a device off its saved frequency, or none if it should have stayed.
+fn justify(show: Show, carriers: [Carrier], was: Carrier) -> Fault? {
+  proved require has_no_repeats(carriers)
+
+  // As when it's left out, a commentator's reason can't be equipment that would have given way.
+  others = carriers.filter(carrier => carrier.device != was.device)
+  in_the_way = if show.devices[was.device].is_commentator {
+    show.with_priority(others)
+  } else {
+    others
+  }
+
+  find_fault(show, in_the_way, was)
+}
