@@ -1,7 +1,8 @@
 import random
 import ./model
+import ./reading { number, read_conflict }
 import ./samples { Margin, commentator, crowded_show_with_locks, locked, microphone, stadium }
-import ./show { Band, Carrier, Device, OccupiedChannel }
+import ./show { Band, Device, OccupiedChannel }
 
 // Explains the last of the devices, which are named A, B, C and so on.
 fn explain_last(take devices: List<Device>, detail: Detail = :widest_conflicts) -> Text {
@@ -53,44 +54,6 @@ test "a long list is cut to its widest conflicts, unless all are asked for" {
   full = explain(plan, plan.left_out[0], :all_conflicts)
   expect full.lines().size == 14
   expect full.ends_with("511.000-511.500  in or beside TV 11 (511.000-511.750)\n")
-}
-
-fn number(digits: Str) -> Int {
-  digits.replace(".", "").to_int() else panic("expected a number")
-}
-
-// Understands a printed conflict, if it only blames `others`, and gives their true frequencies.
-fn read_conflict(plan: Plan, others: [Carrier], id: Int, text: Str) -> Conflict {
-  outside = if plan.show.spacing.band_edge == 0 { "outside" } else { "outside or at the edge of" }
-  if text == "{outside} the permitted bands" { return :outside_bands }
-
-  for index, channel in plan.show.occupied {
-    edges = "{model.printed(channel.band.low)}-{model.printed(channel.band.high)}"
-    band = if channel.band.low == channel.band.high {
-      model.printed(channel.band.low)
-    } else {
-      edges
-    }
-
-    if text == "in or beside {channel.name} ({band})" { return :occupied(index) }
-  }
-
-  var with_ids = text.replace("this device", "{id}")
-  for other in others {
-    name = "{plan.show.devices[other.device].name} ({model.printed(other.frequency)})"
-    with_ids = with_ids.replace(name, "{other.device}")
-  }
-
-  match with_ids.words().list() {
-    ["too", "close", "to", a] => :too_close(number(a))
-    ["2", "x", a, "-", b, "hits", victim] =>
-      :mixing(:third_order(number(a), number(b)), number(victim))
-    ["3", "x", a, "-", "2", "x", b, "hits", victim] =>
-      :mixing(:fifth_order(number(a), number(b)), number(victim))
-    [a, "+", b, "-", c, "hits", victim] =>
-      :mixing(:three_way(number(a), number(b), number(c)), number(victim))
-    else => panic("expected a conflict")
-  }
 }
 
 test "as printed, each frequency of a left-out device has one conflict, which is real" (

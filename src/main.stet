@@ -3,10 +3,16 @@
 // This is the only module that reads or prints anything.
 import cli
 import io
+import ./changes
+import ./input { InvalidFile }
+import ./left_out { Detail }
+import ./locks { BadLocks }
 import ./plan { Plan }
+import ./replan { Replan }
 import ./report
 import ./saved_file
 import ./search
+import ./show { Show }
 import ./show_file
 import ./spares
 import ./wording
@@ -19,9 +25,10 @@ data Options {
   all_conflicts: Bool,  // list every conflict behind a device that's left out, not just the widest
   tries: Size = search.default_tries,  // how many times to rearrange a plan that leaves someone out
   save: cli.File?,  // write the plan to this file, once the sheets are printed
+  from: cli.File?,  // start from this saved plan, and retune only what has to move
 }
 
-Options is cli.Cli { show as "SHOW", save as "--save FILE" }
+Options is cli.Cli { show as "SHOW", save as "--save FILE", from as "--from FILE" }
 
 table Outcome   | exit_code: u8 {
   all_placed    | 0
@@ -59,6 +66,17 @@ fn save(plan: Plan, file: cli.File) {
   io.save(file.path(), saved_file.render(plan.show, plan.carriers))
 }
 
+// Returns the plan, and for a replan the section that lists its changes.
+fn plan_show(show: Show, options: Options) -> (Plan, Text?) {
+  file = options.from else return (Plan(show, options.tries, options.spares), none)
+  saved = saved_file.parse_for(show, io.read(file.path())) catch InvalidFile(mistake) {
+    fail InvalidFile { message: "{file}: {mistake.message}" }
+  }
+
+  replan = Replan(show, saved.carriers, options.tries, options.spares)
+  (replan.plan, changes.section(replan, saved.departed))
+}
+
 fn main() -> u8 {
   claim before io.save(_, _, _) { io.write_stdout returned _ }
 
@@ -75,12 +93,16 @@ fn main() -> u8 {
     }
   }
 
-  plan = Plan(show, options.tries, options.spares) catch e {
-    return complain(:no_plan, wording.bad_locks_text(show, e))
+  (plan, change_list) = plan_show(show, options) catch e {
+    return complain(:no_plan, match e {
+      BadLocks(bad) => wording.bad_locks_text(show, bad)
+      InvalidFile(mistake) => mistake.message
+      io.Error(error) => "{error}"
+    })
   }
 
-  sheets =
-    report.render(plan, if options.all_conflicts { :all_conflicts } else { :widest_conflicts })
+  detail: Detail = if options.all_conflicts { :all_conflicts } else { :widest_conflicts }
+  sheets = report.render(plan, detail, change_list)
   io.write_stdout(sheets) catch e {
     return complain(:output_lost, "the sheets are incomplete: {e}")
   }

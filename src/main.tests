@@ -358,3 +358,184 @@ test "a crash or a failing disk leaves the old plan or the new one" with scenari
     check_all_or_nothing("- --save plan.json", input: tight_fit)
   })
 }
+
+// `derby` with one band, a pitch in range of the booth, and these occupied channels.
+fn match_day(occupied: Str, devices: [Text]) -> Text {
+  derby([range("470", "608")], devices)
+    .replace(`"occupied": []`, "\"occupied\": [{occupied}]")
+    .replace(`["Booth"], "in_range": []`, `["Booth", "Pitch"], "in_range": [["Booth", "Pitch"]]`)
+}
+
+fn on_pitch(device: Str) -> Text { device.replace("Booth", "Pitch") }
+
+fn referee(lock: Str) -> Text {
+  on_pitch(microphone("Referee", range("470", "534"), more: ", \"locked_mhz\": {lock}"))
+}
+
+const drone = `{ "name": "Drone", "from_mhz": 500, "to_mhz": 500 }`
+
+fn write_plan(devices: [(Str, Int)]) {
+  entries = devices.map(((name, mhz)) => "\{\"name\": \"{name}\", \"mhz\": {mhz}}")
+  write_file("plan.json", "\{\"devices\": [{entries.join(", ")}]}")
+}
+
+fn check_run(options: Str, input: Str, exit_code: u8, sheets: Str) {
+  expect run_command("- {options}", input: input)
+    == CommandResult { exit_code, stdout: "{sheets}\n" }
+}
+
+test "a plan is saved in the morning, replanned in place, and then needs no changes"
+    with scenarios {
+  devices = [
+    commentator("Lead", range("500", "510"), 10_000),
+    microphone("Guest", range("520", "531"), 11_000),
+  ]
+  link = `{ "name": "Link", "from_mhz": 510, "to_mhz": 520 }`
+  morning = """
+    Derby
+    2 of 2 devices placed. Frequencies are in MHz.
+
+    == Booth ==
+    Device  Kind                   Tune to  Spares
+    Lead    commentary microphone  500.000  none
+    Guest   microphone             531.000  none
+    """
+
+  evening = """
+    Derby
+    2 of 2 devices placed. Frequencies are in MHz.
+
+    == Changes ==
+    Lead (Booth): tune to 510.000. Was 500.000: in or beside Drone (500.000)
+    Switch all of these off before tuning any.
+
+    == Booth ==
+    Device  Kind                   Tune to  Spares
+    Lead    commentary microphone  510.000  none
+    Guest   microphone             531.000  520.000
+    Only one device in the whole venue may be on a spare at a time.
+    """
+
+  later = """
+    Derby
+    2 of 2 devices placed. Frequencies are in MHz.
+
+    == Changes ==
+    None.
+
+    == Booth ==
+    Device  Kind                   Tune to  Spares
+    Lead    commentary microphone  510.000  none
+    Guest   microphone             531.000  520.000
+    Only one device in the whole venue may be on a spare at a time.
+    """
+
+  with_tool(() => {
+    check_run("--save plan.json", match_day(link, devices), 0, morning)
+    check_run("--from plan.json --save plan.json", match_day(drone, devices), 0, evening)
+    check_run("--from plan.json", match_day(drone, devices), 0, later)
+  })
+}
+
+test "each kind of reason is given, and those who left the show come last" with scenarios {
+  show = match_day(drone, [
+    microphone("Guest", range("510", "547"), 37_000),
+    commentator("Lead", range("500", "520"), 10_000),
+    referee("473"),
+    on_pitch(microphone("Coach", range("590", "590"))),
+  ])
+  sheets = """
+    Derby
+    4 of 4 devices placed. Frequencies are in MHz.
+
+    == Changes ==
+    Lead (Booth): tune to 520.000. Was 500.000: in or beside Drone (500.000)
+    Referee (Pitch): tune to 473.000. Was 480.000: locked to another frequency
+    Coach (Pitch): tune to 590.000. Was 591.000: it only tunes 590.000 in steps of 25 kHz
+    runner: switch off. Was 540.000: no longer in the show
+    Switch all of these off before tuning any.
+
+    == Booth ==
+    Device  Kind                   Tune to  Spares
+    Lead    commentary microphone  520.000  none
+    Guest   microphone             510.000  547.000
+    Only one device in the whole venue may be on a spare at a time.
+
+    == Pitch ==
+    Device   Kind        Tune to  Spares
+    Referee  microphone  473.000  locked
+    Coach    microphone  590.000  none
+    """
+
+  with_tool(() => {
+    write_plan([("runner", 540), ("lead", 500), ("GUEST", 510), ("Referee", 480), ("Coach", 591)])
+    check_run("--from plan.json", show, 0, sheets)
+  })
+}
+
+// The referee's new lock makes a product that lands on the coach, who can only go where the runner
+// is.
+fn with_new_lock() -> Text {
+  match_day("", [
+    on_pitch(microphone("Reporter", range("500", "500"))),
+    on_pitch(microphone("Coach", range("502", "507"), 5000)),
+    on_pitch(microphone("Runner", range("507", "530"), 23_000)),
+    referee("501"),
+  ])
+}
+
+test "a settled device doesn't move for other equipment" with scenarios {
+  sheets = """
+    Derby
+    3 of 4 devices placed. Frequencies are in MHz.
+
+    == Changes ==
+    Coach (Pitch): switch off. Was 502.000: 2 x Referee (501.000) - Reporter (500.000) hits this device
+    Referee (Pitch): tune to 501.000. Was off
+    Switch all of these off before tuning any.
+
+    == Pitch ==
+    Device    Kind         Tune to  Spares
+    Reporter  microphone   500.000  none
+    Coach     microphone  KEEP OFF
+    Runner    microphone   507.000  530.000
+    Referee   microphone   501.000  locked
+    Only one device in the whole venue may be on a spare at a time.
+
+    == Left out ==
+    Coach (Pitch) tunes 502.000-507.000 in steps of 5000 kHz.
+    Every frequency is blocked: 1 by transmitters, 1 by mixing.
+      502.000  2 x Referee (501.000) - Reporter (500.000) hits this device
+      507.000  too close to Runner (507.000)
+    """
+
+  with_tool(() => {
+    write_plan([("Runner", 507), ("Coach", 502), ("Reporter", 500)])
+    check_run("--from plan.json", with_new_lock(), 1, sheets)
+  })
+}
+
+test "a saved plan that's missing or has a mistake exits with 2, and is named" with scenarios {
+  with_tool(() => {
+    expect run_command("show.json --from plan.json")
+      == CommandResult { exit_code: 2, stderr: "freqplan: \"plan.json\": no such file or folder\n" }
+
+    write_plan([("Lead", 510), ("lead ", 500)])
+    expect run_command("show.json --from plan.json") == CommandResult {
+      exit_code: 2,
+      stderr: "freqplan: plan.json: two devices are named \"lead \"\n",
+    }
+
+    write_file("plan.json", each("", cup_final, old_plan.replace("540", `540, "x": 1`)))
+    run = run_command("show.json --from plan.json")
+    expect run.exit_code == 2 and run.stdout == "" and run.stderr.contains("plan.json")
+  })
+}
+
+test "bad locks are refused in a replan as in a fresh plan" with scenarios {
+  input = cup_final.replace("519.05", "518.6")
+  with_tool(() => {
+    write_file("plan.json", cup_final_plan)
+    expect run_command("- --from plan.json", input: input) == run_command("-", input: input)
+  })
+}

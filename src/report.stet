@@ -5,8 +5,11 @@ import ./plan { Plan }
 import ./show { AreaId, Device, DeviceId }
 import ./wording { megahertz }
 
-pub fn render(plan: Plan, detail: Detail) -> Text {
+// `changes` is the section that a replan puts before the first sheet.
+pub fn render(plan: Plan, detail: Detail, changes: Str? = none) -> Text {
   var sections: List<Text> = [heading(plan)]
+  if changes is some(section) { sections.push(section) }
+
   for area in 0..plan.show.areas.size {
     if plan.show.devices.any(device => device.area == area) {
       sections.push(tuning_sheet(plan, area))

@@ -6,6 +6,12 @@ import ./wording { megahertz }
 
 pub data SavedDevice { name: Text, frequency: Frequency }
 
+// A saved plan, as it bears on today's show.
+pub data SavedPlan {
+  carriers: List<Carrier>,      // These are in the show's order.
+  departed: List<SavedDevice>,  // These are no longer in the show, and are in the file's order.
+}
+
 data DeviceEntry { name: Name, mhz: Megahertz }
 data SavedFile { devices: List<DeviceEntry> }
 
@@ -15,6 +21,20 @@ pub fn parse(source: [u8]) -> List<SavedDevice> {
   file = input.decode<SavedFile>(source)
   _ = NameIndex("devices", file.devices.map(entry => entry.name))
   file.devices.map(entry => SavedDevice { name: entry.name, frequency: entry.mhz.units })
+}
+
+pub fn parse_for(show: Show, source: [u8]) -> SavedPlan {
+  ids = NameIndex("devices", show.devices.map(device => device.name))
+  var plan = SavedPlan { carriers: [], departed: [] }
+  for device in parse(source) {
+    match ids.find(device.name) {
+      some(id) => plan.carriers.push(show.carrier(id, device.frequency))
+      none => plan.departed.push(device)
+    }
+  }
+
+  plan.carriers.sort_by(carrier => carrier.device)
+  plan
 }
 
 // Each device has a line to itself, which makes the file easy to edit.

@@ -45,3 +45,15 @@ test "a damaged file is read or refused, without a panic" (position: u16, new_by
   saved = parse(source) catch InvalidFile(_) { return }
   expect saved.size == 2
 }
+
+test "saved devices are matched by name, and the rest keep their order and spelling" {
+  show = stadium(["ZOË", "Lead"].map(name => Device { ..microphone(), name }))
+  source = valid.replace("[", `[{"name": "runner ", "mhz": 2}, {"name": "Coach", "mhz": 1}, `)
+  expect parse_for(show, source) == SavedPlan {
+    carriers: [show.carrier(0, 531_000), show.carrier(1, 500_025)],
+    departed: [
+      SavedDevice { name: "runner ", frequency: 2000 },
+      SavedDevice { name: "Coach", frequency: 1000 },
+    ],
+  }
+}

@@ -1,0 +1,49 @@
+// Tells the crew what to retune after a replan.
+import ./replan { Replan }
+import ./saved_file { SavedDevice }
+import ./show { Carrier, DeviceId }
+import ./wording { fault_text, megahertz }
+
+// `departed` are the saved plan's devices that are no longer in the show.
+pub fn section(replan: Replan, departed: [SavedDevice]) -> Text {
+  var lines = List<Text>()
+  for id in 0..replan.plan.show.devices.size {
+    if change(replan, id) is some(line) { lines.push(line) }
+  }
+
+  for device in departed {
+    lines.push(
+      "{device.name}: switch off. Was {megahertz(device.frequency)}: no longer in the show"
+    )
+  }
+
+  lines.push(if lines.is_empty() { "None." } else { "Switch all of these off before tuning any." })
+  "== Changes ==\n{lines.join("\n")}\n"
+}
+
+fn change(replan: Replan, id: DeviceId) -> Text? {
+  before = replan.saved.first_where(carrier => carrier.device == id)
+  after = replan.plan.carriers.first_where(carrier => carrier.device == id)
+  if before == after { return none }
+
+  show = replan.plan.show
+  device = show.devices[id]
+  action = if after is some(now) { "tune to {megahertz(now.frequency)}" } else { "switch off" }
+  history = if before is some(was) {
+    "{megahertz(was.frequency)}: {reason_text(replan, was)}"
+  } else {
+    "off"
+  }
+
+  "{device.name} ({show.areas[device.area]}): {action}. Was {history}"
+}
+
+fn reason_text(replan: Replan, was: Carrier) -> Text {
+  show = replan.plan.show
+  if show.devices[was.device].lock is not none { return "locked to another frequency" }
+
+  reason = replan.reasons.first_where(each => each.was == was)
+    else panic("a Replan has a reason for each change")
+  others = replan.plan.carriers.filter(carrier => carrier.device != was.device)
+  fault_text(show, others, was.device, reason.fault)
+}
