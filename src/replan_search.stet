@@ -8,7 +8,7 @@ pub fn propose_again(show: Show, baseline: Baseline, tries: Size) -> List<Carrie
 
   var search = place_commentators(show, baseline, tries)
   search.baseline = baseline
-  search.make_way_for_commentators()
+  search.make_way_for_commentators(tries)
   search.place_the_rest(tries)
 
   // The order decides who gets which spares, so it mustn't depend on how the search got here.
@@ -16,9 +16,10 @@ pub fn propose_again(show: Show, baseline: Baseline, tries: Size) -> List<Carrie
 }
 
 // Puts on the settled devices that can stay beside the commentators, and fixes them there.
-fn Search.make_way_for_commentators(edit self) {
+fn Search.make_way_for_commentators(edit self, tries: Size) {
   @move_to_harmless_frequencies()
-  @on_air = join_each(@show, @on_air, @baseline.settled)
+  @disturb_fewer(tries)
+  @move_to_harmless_frequencies()
 
   // A commentator that others gave way to has to stay, or they'd have changed for nothing.
   @fixed = @on_air.filter(carrier => {
@@ -35,8 +36,52 @@ fn Search.move_to_harmless_frequencies(edit self) {
       if @harmless_alternative(@on_air, carrier) is some(moved) { @on_air[index] = moved }
     }
 
-    if @on_air == before { return }
+    if @on_air == before { break }
   }
+
+  @on_air = join_each(@show, @on_air, @baseline.settled)
+}
+
+fn Search.disturb_fewer(edit self, tries: Size) {
+  left_out = @commentators_left_out(:other)
+  for _ in 0..tries {
+    home = @rng.choice(@away(@on_air)) else break
+    trial = @rearranged_around(home) else continue
+    if trial.size >= @on_air.size
+        and (trial.size > @on_air.size or @stranded_count(trial) <= @stranded_count(@on_air))
+        and not @leaves_room(trial, left_out) {
+      @on_air = trial
+    }
+  }
+}
+
+// Sends a settled device home, and finds a few commentators new frequencies, for which a few other
+// settled devices may give way instead. Returns none if any of the commentators can't be placed.
+fn Search.rearranged_around(edit self, home: Carrier) -> List<Carrier>? {
+  suspects = @movable_near(home.area).filter(id => @show.devices[id].is_commentator)
+  moved = @rng.sample(suspects, 1 + @rng.below(max_moved))
+  area = @show.devices[try moved.first()].area
+  neighbors = @movable_near(area).filter(id => not @show.devices[id].is_commentator)
+  giving_way = @rng.sample(neighbors, @rng.below(max_moved))
+
+  var trial =
+    @on_air.filter(carrier => not moved.has(carrier.device) and not giving_way.has(carrier.device))
+  if not can_join(@show, trial, home) { return none }
+  trial.push(home)
+
+  @put_back(edit trial, moved)
+  if not waiting(moved, trial).is_empty() { return none }
+  join_each(@show, trial, @baseline.settled)
+}
+
+// The homes of the settled devices that aren't on them.
+fn Search.away(self, on_air: [Carrier]) -> List<Carrier> {
+  @baseline.settled.filter(home => not on_air.has(home))
+}
+
+// How many of those who gave way have nowhere else to go.
+fn Search.stranded_count(self, on_air: [Carrier]) -> Int {
+  @away(on_air).count(home => Survey(@show, on_air, home.device).clear.is_empty())
 }
 
 // Where a commentator that disturbs a settled device could go, and disturb none.
@@ -69,7 +114,7 @@ fn Search.survey_beside_settled(self, on_air: [Carrier], id: DeviceId) -> Survey
 
 // Whether a try has moved the commentators so that one disturbs a settled device without need.
 fn Search.disturbs_needlessly(self, trial: [Carrier]) -> Bool {
-  not @baseline.settled.all(carrier => trial.has(carrier))
+  not @away(trial).is_empty()
     and not @show.with_priority(trial).all(carrier => @on_air.has(carrier))
     and trial.any(carrier => @harmless_alternative(trial, carrier) is not none)
 }

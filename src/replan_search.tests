@@ -68,6 +68,41 @@ test "a commentator that needs a frequency still moves over for other equipment"
   expect outcome(devices, [510_000]) == [547_000, 510_000, 590_000, 551_000]
 }
 
+test "a commentator disturbs one device rather than two" {
+  devices = [
+    microphone(),
+    microphone(),
+    microphone(),
+    either(510_000, 553_000, is_commentator: true),
+  ]
+  expect outcome(devices, [509_800, 510_200, 553_000]) is [509_800, 510_200, _, 553_000]
+}
+
+test "one device gives way rather than two that each mix with it" {
+  devices = [microphone(), microphone(), microphone(), commentator(502_000, 502_000)]
+  after = outcome(devices, [501_000, 499_000, 504_000])
+  expect after[1..] == [499_000, 504_000, 502_000] and after[0] > 0
+  expect outcome(devices, [501_000, 499_000, 504_000], tries: 0)[0] == 501_000
+}
+
+test "a device that can be retuned gives way rather than one that would be switched off" {
+  devices = [
+    either(510_000, 510_000),
+    either(520_000, 547_000),
+    either(510_000, 520_000, is_commentator: true),
+  ]
+  expect outcome(devices, [510_000, 520_000]) == [510_000, 547_000, 520_000]
+}
+
+test "commentators trade frequencies to spare a settled device" {
+  devices = [
+    microphone(),
+    either(500_000, 547_000, is_commentator: true),
+    either(500_000, 510_000, is_commentator: true),
+  ]
+  expect outcome(devices, [510_000]) == [510_000, 547_000, 500_000]
+}
+
 fn generated_show(edit rng: random.Rng, band_edge: Margin) -> Show {
   if rng.chance(0.5) {
     crowded_show_with_locks(edit rng, band_edge)

@@ -3,7 +3,7 @@
 import random
 import ./baseline { Baseline, Rank }
 import ./rules { have_same_commentators, is_off_air }
-import ./show { Carrier, DeviceId, Show }
+import ./show { AreaId, Carrier, DeviceId, Show }
 import ./soundness { can_join, join_each, mixing_partners }
 import ./survey { Survey }
 
@@ -153,14 +153,24 @@ fn fill(show: Show, edit on_air: List<Carrier>, wanted: [DeviceId]) {
 fn Search.rearranged_for(edit self, newcomer: DeviceId) -> List<Carrier> {
   claim @on_air == old @on_air and brings_in_only(@on_air, result, [newcomer])
 
-  movable = mixing_partners(@show, @on_air, @show.devices[newcomer].area)
-    .filter(carrier => not @fixed.has(carrier))
-    .map(carrier => carrier.device)
+  movable = @movable_near(@show.devices[newcomer].area)
   count = min(1 + @rng.below(max_moved), movable.size)
   moved = @rng.sample(movable, count)
 
   var trial = @on_air.filter(carrier => not moved.has(carrier.device))
-  for id in [newcomer] + moved {
+  @put_back(edit trial, [newcomer] + moved)
+  trial
+}
+
+fn Search.movable_near(self, area: AreaId) -> List<DeviceId> {
+  mixing_partners(@show, @on_air, area)
+    .filter(carrier => not @fixed.has(carrier))
+    .map(carrier => carrier.device)
+}
+
+// Each device in turn takes its saved frequency if that's clear, or else any that is.
+fn Search.put_back(edit self, edit trial: List<Carrier>, ids: [DeviceId]) {
+  for id in ids {
     if @baseline.saved_for(id) is some(home) and can_join(@show, trial, home) {
       trial.push(home)
       continue
@@ -173,8 +183,6 @@ fn Search.rearranged_for(edit self, newcomer: DeviceId) -> List<Carrier> {
     frequency = if @rng.chance(0.5) { run.low } else { run.high }
     trial.push(@show.carrier(id, frequency))
   }
-
-  trial
 }
 
 spec fn brings_in_only(before: [Carrier], after: [Carrier], ids: [DeviceId]) -> Bool {
