@@ -26,7 +26,8 @@ data Options {
   tries: Size = search.default_tries,  // how many times to rearrange a plan that leaves someone out
   save: cli.File?,  // write the plan to this file, once the sheets are printed
   from: cli.File?,  // start from this saved plan, and retune only what has to move
-}
+  moves: Size?,  // with --from, let N more devices be retuned if that puts more on the air
+} where moves is none or from is not none, "--moves needs --from"
 
 Options is cli.Cli { show as "SHOW", save as "--save FILE", from as "--from FILE" }
 
@@ -73,7 +74,7 @@ fn plan_show(show: Show, options: Options) -> (Plan, Text?) {
     fail InvalidFile { message: "{file}: {mistake.message}" }
   }
 
-  replan = Replan(show, saved.carriers, options.tries, options.spares)
+  replan = Replan(show, saved.carriers, options.moves else 0, options.tries, options.spares)
   (replan.plan, changes.section(replan, saved.departed))
 }
 

@@ -539,3 +539,80 @@ test "bad locks are refused in a replan as in a fresh plan" with scenarios {
     expect run_command("- --from plan.json", input: input) == run_command("-", input: input)
   })
 }
+
+test "--moves retunes a settled device to put another on the air" with scenarios {
+  sheets = """
+    Derby
+    4 of 4 devices placed. Frequencies are in MHz.
+
+    == Changes ==
+    Coach (Pitch): tune to 507.000. Was 502.000: 2 x Referee (501.000) - Reporter (500.000) hits this device
+    Runner (Pitch): tune to 530.000. Was 507.000: too close to Coach (507.000)
+    Referee (Pitch): tune to 501.000. Was off
+    Switch all of these off before tuning any.
+
+    == Pitch ==
+    Device    Kind        Tune to  Spares
+    Reporter  microphone  500.000  none
+    Coach     microphone  507.000  none
+    Runner    microphone  530.000  none
+    Referee   microphone  501.000  locked
+    """
+
+  with_tool(() => {
+    write_plan([("Runner", 507), ("Coach", 502), ("Reporter", 500)])
+    check_run("--from plan.json --moves 1", with_new_lock(), 0, sheets)
+  })
+}
+
+test "--moves never moves a settled commentator, or switches a device off" with scenarios {
+  show = match_day(drone, [
+    commentator("Lead", range("500", "510"), 10_000),
+    commentator("Analyst", range("551", "570"), 19_000),
+    on_pitch(microphone("Mascot", range("523", "523"))),
+    microphone("Guest", range("510", "523"), 13_000),
+    on_pitch(microphone("Coach", range("551", "551"))),
+  ])
+  sheets = """
+    Derby
+    3 of 5 devices placed. Frequencies are in MHz.
+
+    == Changes ==
+    Lead (Booth): tune to 510.000. Was 500.000: in or beside Drone (500.000)
+    Guest (Booth): tune to 523.000. Was 510.000: too close to Lead (510.000)
+    Switch all of these off before tuning any.
+
+    == Booth ==
+    Device   Kind                   Tune to  Spares
+    Lead     commentary microphone  510.000  none
+    Analyst  commentary microphone  551.000  570.000
+    Guest    microphone             523.000  none
+    Only one device in the whole venue may be on a spare at a time.
+
+    == Pitch ==
+    Device  Kind         Tune to  Spares
+    Mascot  microphone  KEEP OFF
+    Coach   microphone  KEEP OFF
+
+    == Left out ==
+    Mascot (Pitch) tunes 523.000 in steps of 25 kHz.
+    Every frequency is blocked: 1 by transmitters.
+      523.000  too close to Guest (523.000)
+
+    Coach (Pitch) tunes 551.000 in steps of 25 kHz.
+    Every frequency is blocked: 1 by transmitters.
+      551.000  too close to Analyst (551.000)
+    """
+
+  with_tool(() => {
+    write_plan([("Lead", 500), ("Analyst", 551), ("Guest", 510)])
+    check_run("--from plan.json --moves 2", show, 1, sheets)
+  })
+}
+
+test "--moves without --from exits with 2" with scenarios {
+  with_tool(() => {
+    run = run_command("show.json --moves {each(0, 1)}")
+    expect run.exit_code == 2 and run.stdout == "" and run.stderr.contains("--moves needs --from")
+  })
+}

@@ -36,6 +36,7 @@ pub type Replan {
 pub fn Replan.new(
   show: Show,
   saved: [Carrier],
+  moves: Size = 0,
   tries: Size = search.default_tries,
   spares_each: Size = spares.default_count,
 ) -> Replan {
@@ -58,22 +59,22 @@ pub fn Replan.new(
       show,
       settled_in(show, locks.locked_carriers(show), saved),
       result.plan.carriers,
-    ) == 0
+    ) <= moves
   }
 
   baseline = Baseline(show, locks.locked_carriers(show), saved)
-  plan = Plan.from_proposal(show, search.propose_again(show, baseline, tries), spares_each)
-  checked(plan, saved, baseline.settled)
+  plan = Plan.from_proposal(show, search.propose_again(show, baseline, moves, tries), spares_each)
+  checked(plan, saved, baseline.settled, moves)
     else panic("the search proposed a change that breaks a rule")
 }
 
-fn checked(take plan: Plan, saved: [Carrier], settled: [Carrier]) -> Replan? {
+fn checked(take plan: Plan, saved: [Carrier], settled: [Carrier], moves: Size) -> Replan? {
   show = plan.show
   for was in settled {
     if show.devices[was.device].is_commentator and not plan.carriers.has(was) { return none }
   }
 
-  if optional_changes(show, settled, plan.carriers) > 0 { return none }
+  if optional_changes(show, settled, plan.carriers) > moves { return none }
 
   var reasons = List<Reason>()
   for was in saved {

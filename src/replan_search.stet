@@ -3,13 +3,14 @@ part of search
 
 const equipment_ranks: List<Rank> = [:settled, :saved, :other]
 
-pub fn propose_again(show: Show, baseline: Baseline, tries: Size) -> List<Carrier> {
+pub fn propose_again(show: Show, baseline: Baseline, moves: Size, tries: Size) -> List<Carrier> {
   claim have_same_commentators(show, result, placed_first(show, baseline, tries))
 
   var search = place_commentators(show, baseline, tries)
   search.baseline = baseline
   search.make_way_for_commentators(tries)
   search.place_the_rest(tries)
+  search.spend_moves(moves, tries)
 
   // The order decides who gets which spares, so it mustn't depend on how the search got here.
   search.on_air.sorted_by(carrier => carrier.device)
@@ -153,4 +154,50 @@ fn Search.tidy(edit self) {
 
     if @on_air == before { return }
   }
+}
+
+// Retunes up to `moves` more settled devices. Each try that's kept adds a device, and loses none.
+fn Search.spend_moves(edit self, moves: Size, tries: Size) {
+  if moves == 0 { return }
+
+  gave_way = @away(@on_air)
+  left_out = @commentators_left_out(:other)
+  @fixed = @show.with_priority(@fixed)
+
+  var spent = 0
+  for rank in equipment_ranks {
+    hopeful = with_room(@show, @fixed, waiting(@unfixed(rank), @on_air))
+    for attempt in 0..tries {
+      if spent == moves { return }
+
+      // The early tries may spend only one move each, so that the moves go further.
+      limit = min(moves, spent + 1 + attempt * max_moved / tries)
+      newcomer = @rng.choice(waiting(hopeful, @on_air)) else break
+      trial = @rearranged_for(newcomer)
+      if trial.size <= @on_air.size
+          or @moves_spent(trial, gave_way) > limit
+          or @leaves_room(trial, left_out)
+          or @disturbs_needlessly(trial) {
+        continue
+      }
+
+      before = replace(edit @on_air, trial)
+      @tidy()
+      cost = @moves_spent(@on_air, gave_way)
+      loses_nobody = before.all(was => @on_air.any(now => now.device == was.device))
+      if cost <= limit and loses_nobody and @on_air.size > before.size {
+        spent = cost
+      } else {
+        @on_air = before
+      }
+    }
+  }
+}
+
+// A device that gave way counts too, if later moves mean that no commentator needs it to.
+fn Search.moves_spent(self, on_air: [Carrier], gave_way: [Carrier]) -> Int {
+  max(
+    @away(on_air).count(home => not gave_way.has(home)),
+    optional_changes(@show, @baseline.settled, on_air),
+  )
 }

@@ -8,19 +8,24 @@ import ./samples {
 }
 import ./show { Carrier, Device, Show }
 
-fn replanned(show: Show, saved: [Carrier], tries: Size) -> List<Carrier> {
-  propose_again(show, Baseline(show, locked_carriers(show), saved), tries)
+fn replanned(show: Show, saved: [Carrier], tries: Size, moves: Size = 0) -> List<Carrier> {
+  propose_again(show, Baseline(show, locked_carriers(show), saved), moves, tries)
 }
 
 // Each device's new frequency, where `saved` has the old ones. 0 stands for off.
-fn outcome(take devices: List<Device>, saved: [Int], tries: Size = default_tries) -> List<Int> {
+fn outcome(
+  take devices: List<Device>,
+  saved: [Int],
+  tries: Size = default_tries,
+  moves: Size = 0,
+) -> List<Int> {
   show = stadium(devices)
   var before = List<Carrier>()
   for id, frequency in saved {
     if frequency > 0 { before.push(show.carrier(id, frequency)) }
   }
 
-  on_air = replanned(show, before, tries)
+  on_air = replanned(show, before, tries, moves)
   List.filled_by(
     show.devices.size,
     id => on_air.first_where(now => now.device == id)?.frequency else 0,
@@ -103,6 +108,31 @@ test "commentators trade frequencies to spare a settled device" {
   expect outcome(devices, [510_000]) == [510_000, 547_000, 500_000]
 }
 
+test "a chain of settled devices moves only if there are moves for all of it" {
+  devices = [either(500_000, 500_000), either(500_000, 510_000), either(510_000, 547_000)]
+  expect outcome(devices, [0, 500_000, 510_000], moves: each(0, 1)) == [0, 500_000, 510_000]
+  expect outcome(devices, [0, 500_000, 510_000], moves: each(2, 1000))
+    == [500_000, 510_000, 547_000]
+}
+
+test "the one move goes to the device that was on the air" {
+  devices = [
+    either(500_000, 500_000),
+    either(500_000, 511_000),
+    either(547_000, 547_000),
+    either(547_000, 590_000),
+  ]
+  expect outcome(devices, [0, 500_000, 600_000, 547_000], moves: 1)
+    == [0, 500_000, 547_000, 590_000]
+}
+
+test "two moves aren't spent where one would do" {
+  settled = List.filled(4, microphone())
+  devices = settled + [either(500_000, 553_000), either(591_000, 591_000)]
+  after = outcome(devices, [499_800, 500_200, 553_000, 591_000], moves: 2)
+  expect after is [499_800, 500_200, _, _, 553_000, 591_000]
+}
+
 fn generated_show(edit rng: random.Rng, band_edge: Margin) -> Show {
   if rng.chance(0.5) {
     crowded_show_with_locks(edit rng, band_edge)
@@ -123,6 +153,23 @@ test "a replan keeps the ticket's rules, and those of a fresh plan" (
     on_air = replanned(show, saved, tries)
     check_replan(show, saved, on_air)
     expect changes_for_no_commentator(show, saved, on_air) == 0
+  }
+}
+
+test "moves only add devices, and no more are spent than were given" (seed: u32, tries: u8) {
+  var rng = random.new(seed)
+  for _ in 0..4 {
+    show = generated_show(edit rng, 0)
+    saved = stale_plan(show, edit rng)
+    moves = 1 + rng.below(3)
+    (plain, moved) = (replanned(show, saved, tries), replanned(show, saved, tries, moves))
+
+    check_replan(show, saved, moved)
+    expect changes_for_no_commentator(show, saved, moved) <= moves
+    expect model.settled(show, saved).count(was => plain.has(was) and not moved.has(was)) <= moves
+    expect moved == plain or moved.size > plain.size
+    expect plain.all(carrier => is_on(moved, carrier.device))
+    expect commentators_in(show, moved) == commentators_in(show, plain)
   }
 }
 

@@ -4,7 +4,7 @@ import random
 import ./baseline { Baseline, Rank }
 import ./rules { have_same_commentators, is_off_air }
 import ./show { AreaId, Carrier, DeviceId, Show }
-import ./soundness { can_join, join_each, mixing_partners }
+import ./soundness { can_join, join_each, mixing_partners, optional_changes }
 import ./survey { Survey }
 
 part replan_search
