@@ -129,6 +129,8 @@ fn Search.place_the_rest(edit self, tries: Size) {
 
   @on_air = join_each(@show, @on_air, @baseline.saved)
   @place(:saved, tries)
+  @tidy()
+
   @place(:other, tries)
   @tidy()
 }

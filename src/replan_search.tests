@@ -115,6 +115,11 @@ test "a chain of settled devices moves only if there are moves for all of it" {
     == [500_000, 510_000, 547_000]
 }
 
+test "a device gives up its own frequency if it only fits on another" {
+  devices = [either(500_400, 501_000), either(500_400, 500_600), commentator(501_600, 501_600)]
+  expect outcome(devices, [500_400, 500_400, 501_600], moves: 1) == [501_000, 500_600, 501_600]
+}
+
 test "the one move goes to the device that was on the air" {
   devices = [
     either(500_000, 500_000),

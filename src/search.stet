@@ -168,10 +168,13 @@ fn Search.movable_near(self, area: AreaId) -> List<DeviceId> {
     .map(carrier => carrier.device)
 }
 
-// Each device in turn takes its saved frequency if that's clear, or else any that is.
+// Each device in turn takes a clear frequency. A settled one takes its own if it can. Any other
+// that was on the air does so half of the time, since its own may be the one that's in the way.
 fn Search.put_back(edit self, edit trial: List<Carrier>, ids: [DeviceId]) {
   for id in ids {
-    if @baseline.saved_for(id) is some(home) and can_join(@show, trial, home) {
+    if @baseline.saved_for(id) is some(home)
+        and (@baseline.settled.has(home) or @rng.chance(0.5))
+        and can_join(@show, trial, home) {
       trial.push(home)
       continue
     }
