@@ -1,6 +1,6 @@
 // Locked devices go on the air before anything else is planned.
 import ./faults { Fault, find_fault }
-import ./rules { is_sound, locks_can_be_kept }
+import ./rules { is_sound, keeps_locks, locks_can_be_kept }
 import ./show { Carrier, Show }
 
 pub data BadLock { carrier: Carrier, fault: Fault }
@@ -11,10 +11,19 @@ pub data BadLocks { locks: List<BadLock>, accepted: List<Carrier> }
 // Where locks conflict, the last of them in the show's list is the one that's reported.
 pub fn locked_carriers(show: Show) -> List<Carrier> {
   claim if fails { not locks_can_be_kept(show) }
+  claim if succeeds {
+    keeps_locks(show, result) and every carrier in result { is_lock(show, carrier) }
+  }
 
   var carriers = List<Carrier>(), bad = List<BadLock>()
   for id, device in show.devices {
     invariant every earlier in carriers { earlier.device < id and is_lock(show, earlier) }
+    invariant every at in 0..id {
+      if bad.is_empty() and show.devices[at].lock is some(lock) {
+        any earlier in carriers { earlier.device == at and earlier.frequency == lock }
+      }
+    }
+
     invariant bad.is_empty() or not locks_can_be_kept(show)  // One bad lock is enough.
 
     carrier = show.carrier(id, device.lock else continue)

@@ -5,9 +5,9 @@ import ./faults { Fault, find_fault }
 import ./locks
 import ./plan { Plan }
 import ./rules {
-  changes_for_no_commentator, changes_nothing_needlessly, has_no_repeats, leaves_unlocked,
-  have_same_commentators, is_real_fault, is_sound, keeps_settled_commentators, locks_can_be_kept,
-  settled_in, without,
+  a_fault_still_holds, changes_for_no_commentator, changes_nothing_needlessly, has_no_repeats,
+  leaves_unlocked, have_same_commentators, is_real_fault, is_sound, keeps_settled_commentators,
+  locks_can_be_kept, settled_in, without,
 }
 import ./search
 import ./show { Carrier, Show }
@@ -62,6 +62,15 @@ pub fn Replan.new(
     ) <= moves
   }
 
+  // Rule 5, as for a fresh plan.
+  claim if succeeds {
+    have_same_commentators(
+      show,
+      result.plan.carriers,
+      search.placed_first(show, Baseline(show, locks.locked_carriers(show), saved), tries),
+    )
+  }
+
   baseline = Baseline(show, locks.locked_carriers(show), saved)
   plan = Plan.from_proposal(show, search.propose_again(show, baseline, moves, tries), spares_each)
   checked(plan, saved, baseline.settled, moves)
@@ -69,6 +78,13 @@ pub fn Replan.new(
 }
 
 fn checked(take plan: Plan, saved: [Carrier], settled: [Carrier], moves: Size) -> Replan? {
+  claim if result is some(replan) {
+    identical(replan.plan, old plan)
+      and replan.saved == saved
+      and keeps_settled_commentators(replan.plan.show, settled, replan.plan.carriers)
+      and changes_for_no_commentator(replan.plan.show, settled, replan.plan.carriers) <= moves
+  }
+
   show = plan.show
   for was in settled {
     if show.devices[was.device].is_commentator and not plan.carriers.has(was) { return none }
@@ -88,14 +104,20 @@ fn checked(take plan: Plan, saved: [Carrier], settled: [Carrier], moves: Size) -
 // What keeps a device off its saved frequency, or none if it should have stayed.
 fn justify(show: Show, carriers: [Carrier], was: Carrier) -> Fault? {
   proved require has_no_repeats(carriers)
+  claim if result is some(fault) {
+    is_real_fault(show, without(carriers, was.device), was, fault)
+      and not is_sound(show, without(carriers, was.device) + [was])
+  }
 
   // As when it's left out, a commentator's reason can't be equipment that would have given way.
   others = carriers.filter(carrier => carrier.device != was.device)
   in_the_way = if show.devices[was.device].is_commentator {
     show.with_priority(others)
   } else {
-    others
+    copy others
   }
 
-  find_fault(show, in_the_way, was)
+  fault = try find_fault(show, in_the_way, was)
+  proof a_fault_still_holds(show, in_the_way, others, was, fault)
+  fault
 }

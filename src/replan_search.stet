@@ -18,6 +18,8 @@ pub fn propose_again(show: Show, baseline: Baseline, moves: Size, tries: Size) -
 
 // Puts on the settled devices that can stay beside the commentators, and fixes them there.
 fn Search.make_way_for_commentators(edit self, tries: Size) {
+  claim @has_commentators_of(old self)
+
   @move_to_harmless_frequencies()
   @disturb_fewer(tries)
   @move_to_harmless_frequencies()
@@ -31,6 +33,8 @@ fn Search.make_way_for_commentators(edit self, tries: Size) {
 
 // One commentator's move may free a frequency for another, so this goes on until none can move.
 fn Search.move_to_harmless_frequencies(edit self) {
+  claim @has_commentators_of(old self)
+
   loop {
     before = copy @on_air
     for index, carrier in before {
@@ -40,10 +44,12 @@ fn Search.move_to_harmless_frequencies(edit self) {
     if @on_air == before { break }
   }
 
-  @on_air = join_each(@show, @on_air, @baseline.settled)
+  @on_air = join_each(@show, @on_air, @away(@on_air))
 }
 
 fn Search.disturb_fewer(edit self, tries: Size) {
+  claim @has_commentators_of(old self)
+
   left_out = @commentators_left_out(:other)
   for _ in 0..tries {
     home = @rng.choice(@away(@on_air)) else break
@@ -59,6 +65,10 @@ fn Search.disturb_fewer(edit self, tries: Size) {
 // Sends a settled device home, and finds a few commentators new frequencies, for which a few other
 // settled devices may give way instead. Returns none if any of the commentators can't be placed.
 fn Search.rearranged_around(edit self, home: Carrier) -> List<Carrier>? {
+  proved require not is_commentators(@show, home)
+  claim identical(@show, old @show) and @on_air == old @on_air
+  claim if result is some(trial) { have_same_commentators(@show, trial, @on_air) }
+
   suspects = @movable_near(home.area).filter(id => @show.devices[id].is_commentator)
   moved = @rng.sample(suspects, 1 + @rng.below(max_moved))
   area = @show.devices[try moved.first()].area
@@ -67,17 +77,30 @@ fn Search.rearranged_around(edit self, home: Carrier) -> List<Carrier>? {
 
   var trial =
     @on_air.filter(carrier => not moved.has(carrier.device) and not giving_way.has(carrier.device))
+  prove every carrier in @on_air {
+    if is_commentators(@show, carrier) { moved.has(carrier.device) or trial.has(carrier) }
+  }
+
   if not can_join(@show, trial, home) { return none }
   trial.push(home)
 
   @put_back(edit trial, moved)
   if not waiting(moved, trial).is_empty() { return none }
-  join_each(@show, trial, @baseline.settled)
+  prove every id in moved { not is_off_air(trial, id) and not is_off_air(@on_air, id) }
+  prove have_same_commentators(@show, trial, @on_air)
+  join_each(@show, trial, @away(trial))
 }
 
 // The homes of the settled devices that aren't on them.
 fn Search.away(self, on_air: [Carrier]) -> List<Carrier> {
-  @baseline.settled.filter(home => not on_air.has(home))
+  @equipment_in(@baseline.settled).filter(home => not on_air.has(home))
+}
+
+// Only these are ever sent home, since a commentator is either fixed there or shut out of it.
+fn Search.equipment_in(self, carriers: [Carrier]) -> List<Carrier> {
+  claim every carrier in result { not is_commentators(@show, carrier) }
+
+  carriers.filter(carrier => not @show.devices[carrier.device].is_commentator)
 }
 
 // How many of those who gave way have nowhere else to go.
@@ -87,6 +110,8 @@ fn Search.stranded_count(self, on_air: [Carrier]) -> Int {
 
 // Where a commentator that disturbs a settled device could go, and disturb none.
 fn Search.harmless_alternative(self, on_air: [Carrier], carrier: Carrier) -> Carrier? {
+  claim if result is some(moved) { moved.device == carrier.device }
+
   if not @show.devices[carrier.device].is_commentator or @baseline.settled.has(carrier) {
     return none
   }
@@ -121,13 +146,16 @@ fn Search.disturbs_needlessly(self, trial: [Carrier]) -> Bool {
 }
 
 fn Search.place_the_rest(edit self, tries: Size) {
+  claim @has_commentators_of(old self)
+
   // Those who gave way choose first, but needn't take a frequency that someone else could keep.
-  var everyone_home = join_each(@show, @on_air, @baseline.saved)
+  homes = @equipment_in(@baseline.saved)
+  var everyone_home = join_each(@show, @on_air, homes)
   fill(@show, edit everyone_home, @unfixed(:settled))
   @on_air = @down_to(:settled, everyone_home)
   @place(:settled, tries)
 
-  @on_air = join_each(@show, @on_air, @baseline.saved)
+  @on_air = join_each(@show, @on_air, homes)
   @place(:saved, tries)
   @tidy()
 
@@ -138,9 +166,11 @@ fn Search.place_the_rest(edit self, tries: Size) {
 // Tries may have freed a device's home, or a frequency for one who outranks its present holder.
 // Each change here adds to a higher rank or sends a device home, so they come to an end.
 fn Search.tidy(edit self) {
+  claim @has_commentators_of(old self)
+
   loop {
     before = copy @on_air
-    for home in @baseline.saved {
+    for home in @equipment_in(@baseline.saved) {
       if @on_air.has(home) { continue }
       others = @on_air.filter(carrier => carrier.device != home.device)
       if can_join(@show, others, home) { @on_air = others + [home] }
@@ -160,6 +190,8 @@ fn Search.tidy(edit self) {
 
 // Retunes up to `moves` more settled devices. Each try that's kept adds a device, and loses none.
 fn Search.spend_moves(edit self, moves: Size, tries: Size) {
+  claim @has_commentators_of(old self)
+
   if moves == 0 { return }
 
   gave_way = @away(@on_air)

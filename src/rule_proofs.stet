@@ -101,3 +101,88 @@ pub proof fn an_explanation_still_holds(
     if carrier_of(few, other) is not none { carrier_of(more, other) == carrier_of(few, other) }
   }
 }
+
+pub proof fn a_fault_still_holds(
+  show: Show,
+  few: [Carrier],
+  more: [Carrier],
+  carrier: Carrier,
+  fault: Fault,
+) {
+  require is_real_fault(show, few, carrier, fault), has_no_repeats(more)
+  require every other in few { more.has(other) }
+  claim is_real_fault(show, more, carrier, fault) and not is_sound(show, more + [carrier])
+
+  prove every other: DeviceId {
+    if carrier_of(few, other) is not none { carrier_of(more, other) == carrier_of(few, other) }
+  }
+
+  if fault is :conflict(conflict) { a_real_conflict_is_unsound(show, more, carrier, conflict) }
+}
+
+// The last sentence of rule 7. If `saved` meets the claims on Plan for this very show, any replan
+// from it that meets rule 8 with no moves is the same plan.
+pub proof fn an_unchanged_show_changes_nothing(
+  show: Show,
+  locks: [Carrier],
+  saved: [Carrier],
+  carriers: [Carrier],
+) {
+  require is_sound(show, saved), keeps_locks(show, saved), every lock in locks { saved.has(lock) }
+  require puts_commentators_first(show, saved), places_everyone_who_fits(show, saved)
+  require is_sound(show, carriers), keeps_locks(show, carriers)
+  require keeps_settled_commentators(show, settled_in(show, locks, saved), carriers)
+  require changes_for_no_commentator(show, settled_in(show, locks, saved), carriers) <= 0
+  claim every was in saved { carriers.has(was) }
+  claim every now in carriers { saved.has(now) }
+
+  spec settled = settled_in(show, locks, saved)
+  all_of_a_sound_plan_is_settled(show, locks, saved)
+
+  // No commentator can have come on, so nothing stands in a saved device's way.
+  spec priority = locks_and_commentators(show, saved)
+  prove every was in priority { carriers.has(was) }
+  prove every now in carriers {
+    if is_commentators(show, now) { saved.has(now) }
+  } by {
+    a_newcomer_had_room(show, priority, carriers, now)
+  }
+
+  spec staying = carriers.filter(carrier => is_commentators(show, carrier) or settled.has(carrier))
+  prove every was in saved { carriers.has(was) } by {
+    switching_off_is_safe(show, saved, staying + [was])
+  }
+
+  prove every now in carriers { saved.has(now) } by {
+    a_newcomer_had_room(show, saved, carriers, now)
+  }
+}
+
+proof fn a_newcomer_had_room(show: Show, few: [Carrier], more: [Carrier], newcomer: Carrier) {
+  require is_sound(show, more), more.has(newcomer), every carrier in few { more.has(carrier) }
+  claim has_room(show, few, newcomer.device)
+
+  switching_off_is_safe(show, more, few + [newcomer])
+}
+
+proof fn all_of_a_sound_plan_is_settled(show: Show, locks: [Carrier], saved: [Carrier]) {
+  require is_sound(show, saved), every lock in locks { saved.has(lock) }
+  claim every was in saved { settled_in(show, locks, saved).has(was) }
+  claim every was in settled_in(show, locks, saved) { saved.has(was) }
+
+  spec commentators = saved.filter(carrier => is_commentators(show, carrier))
+  spec others = saved.filter(carrier => not is_commentators(show, carrier))
+  all_of_a_sound_plan_joins(show, saved, locks + commentators + others)
+}
+
+proof fn all_of_a_sound_plan_joins(show: Show, plan: [Carrier], candidates: [Carrier]) {
+  require is_sound(show, plan), every candidate in candidates { plan.has(candidate) }
+  claim every carrier in candidates { joined(show, [], candidates).has(carrier) }
+  claim every carrier in joined(show, [], candidates) { plan.has(carrier) }
+
+  if candidates.last() is some(last) {
+    spec earlier = candidates[..candidates.size - 1]
+    all_of_a_sound_plan_joins(show, plan, earlier)
+    switching_off_is_safe(show, plan, joined(show, [], earlier) + [last])
+  }
+}

@@ -2,7 +2,7 @@
 // Plan checks.
 import random
 import ./baseline { Baseline, Rank }
-import ./rules { have_same_commentators, is_off_air }
+import ./rules { have_same_commentators, is_commentators, is_off_air }
 import ./show { AreaId, Carrier, DeviceId, Show }
 import ./soundness { can_join, join_each, mixing_partners, optional_changes }
 import ./survey { Survey }
@@ -47,7 +47,8 @@ pub spec fn placed_first(show: Show, baseline: Baseline, tries: Size) -> [Carrie
 fn place_commentators(show: Show, baseline: Baseline, tries: Size) -> Search {
   claim identical(result.show, show)
   claim every carrier in result.on_air {
-    show.devices[carrier.device].lock is not none or show.devices[carrier.device].is_commentator
+    show.devices.get(carrier.device) is some(device)
+      and (device.lock is not none or device.is_commentator)
   }
 
   fixed = show.with_priority(baseline.settled)
@@ -68,6 +69,13 @@ fn place_commentators(show: Show, baseline: Baseline, tries: Size) -> Search {
 // frequencies, but it may not lose one or gain one. Nor may it leave room for a commentator of a
 // higher rank, since whether that one is on would then depend on these devices.
 fn Search.place(edit self, rank: Rank, tries: Int) {
+  claim identical(@show, old @show)
+  claim every carrier in @on_air {
+    not is_off_air(old @on_air, carrier.device) or is_of_rank(@show, carrier.device, rank)
+  }
+
+  claim if rank is :settled | :saved | :other { @has_commentators_of(old self) }
+
   wanted = @unfixed(rank)
   left_out = @commentators_left_out(rank)
   fill(@show, edit @on_air, wanted)
@@ -97,6 +105,8 @@ fn Search.merit(self, on_air: [Carrier]) -> (Int, Int) {
 fn Search.rank(self, id: DeviceId) -> Rank { @baseline.rank(@show, id) }
 
 fn Search.unfixed(self, rank: Rank) -> List<DeviceId> {
+  claim every id in result { is_of_rank(@show, id, rank) }
+
   @show.off_air(@fixed).filter(id => @rank(id) == rank)
 }
 
@@ -115,6 +125,12 @@ fn with_room(show: Show, fixed: [Carrier], ids: [DeviceId]) -> List<DeviceId> {
 }
 
 fn Search.keeps_those_above(self, rank: Rank, trial: [Carrier]) -> Bool {
+  claim if result and rank is :settled | :saved | :other {
+    every was in @on_air {
+      if is_commentators(@show, was) { not is_off_air(trial, was.device) }
+    }
+  }
+
   @on_air.all(
     was => not @rank(was.device).beats(rank) or trial.any(now => now.device == was.device)
   )
@@ -131,6 +147,7 @@ fn Search.down_to(self, rank: Rank, carriers: [Carrier]) -> List<Carrier> {
 
 fn waiting(wanted: [DeviceId], on_air: [Carrier]) -> List<DeviceId> {
   claim every id in result { wanted.has(id) }
+  claim every id in wanted { result.has(id) == is_off_air(on_air, id) }
 
   placed = Set.of(on_air.map(carrier => carrier.device))
   wanted.filter(id => not placed.has(id))
@@ -151,6 +168,7 @@ fn fill(show: Show, edit on_air: List<Carrier>, wanted: [DeviceId]) {
 
 // Takes a few devices off the air, places the newcomer, and puts them back wherever they still fit.
 fn Search.rearranged_for(edit self, newcomer: DeviceId) -> List<Carrier> {
+  claim identical(@show, old @show)
   claim @on_air == old @on_air and brings_in_only(@on_air, result, [newcomer])
 
   movable = @movable_near(@show.devices[newcomer].area)
@@ -163,6 +181,8 @@ fn Search.rearranged_for(edit self, newcomer: DeviceId) -> List<Carrier> {
 }
 
 fn Search.movable_near(self, area: AreaId) -> List<DeviceId> {
+  claim every id in result { not is_off_air(@on_air, id) }
+
   mixing_partners(@show, @on_air, area)
     .filter(carrier => not @fixed.has(carrier))
     .map(carrier => carrier.device)
@@ -171,6 +191,10 @@ fn Search.movable_near(self, area: AreaId) -> List<DeviceId> {
 // Each device in turn takes a clear frequency. A settled one takes its own if it can. Any other
 // that was on the air does so half of the time, since its own may be the one that's in the way.
 fn Search.put_back(edit self, edit trial: List<Carrier>, ids: [DeviceId]) {
+  claim identical(@show, old @show) and @on_air == old @on_air
+  claim brings_in_only(old trial, trial, ids)
+  claim every carrier in old trial { trial.has(carrier) }
+
   for id in ids {
     if @baseline.saved_for(id) is some(home)
         and (@baseline.settled.has(home) or @rng.chance(0.5))
@@ -192,4 +216,14 @@ spec fn brings_in_only(before: [Carrier], after: [Carrier], ids: [DeviceId]) -> 
   every carrier in after {
     ids.has(carrier.device) or not is_off_air(before, carrier.device)
   }
+}
+
+spec fn Search.has_commentators_of(self, earlier: Search) -> Bool {
+  identical(@show, earlier.show) and have_same_commentators(@show, @on_air, earlier.on_air)
+}
+
+// All that the proofs need of a rank is whether it's a commentator's.
+spec fn is_of_rank(show: Show, id: DeviceId, rank: Rank) -> Bool {
+  show.devices.get(id) is some(device)
+    and (rank is :locked or device.is_commentator == (rank is :saved_commentator | :commentator))
 }

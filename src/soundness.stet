@@ -86,6 +86,8 @@ pub fn can_join(show: Show, others: [Carrier], newcomer: Carrier) -> Bool {
 // Puts each candidate on the air in turn, if its device is off and it breaks no rule.
 pub fn join_each(show: Show, take on_air: List<Carrier>, candidates: [Carrier]) -> List<Carrier> {
   claim if is_sound(show, old on_air) { result == joined(show, old on_air, candidates) }
+  claim every carrier in old on_air { result.has(carrier) }
+  claim every carrier in result { (old on_air).has(carrier) or candidates.has(carrier) }
 
   for candidate in candidates {
     if not on_air.has(candidate) and can_join(show, on_air, candidate) { on_air.push(candidate) }
@@ -100,6 +102,7 @@ pub fn optional_changes(show: Show, settled: [Carrier], on_air: [Carrier]) -> In
 
   staying =
     on_air.filter(carrier => show.devices[carrier.device].is_commentator or settled.has(carrier))
+  prove if is_sound(show, on_air) { is_sound(show, staying) }
   settled.count(was => not on_air.has(was) and can_join(show, staying, was))
 }
 
