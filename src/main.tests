@@ -1,7 +1,7 @@
 // These tests run the real main on a simulated machine.
 import server/scenarios {
-  CommandResult, check_all_or_nothing, read_file, run_command, set_disk_fault, start_command,
-  write_file,
+  CommandResult, check_all_or_nothing, check_concurrent, read_file, run_command, set_disk_fault,
+  start_command, write_file,
 }
 
 const cup_final: Str = embed "../examples/cup-final.json"
@@ -614,5 +614,31 @@ test "--moves without --from exits with 2" with scenarios {
   with_tool(() => {
     run = run_command("show.json --moves {each(0, 1)}")
     expect run.exit_code == 2 and run.stdout == "" and run.stderr.contains("--moves needs --from")
+  })
+}
+
+test "two runs that save at once leave one whole plan" with scenarios {
+  with_tool(() => {
+    write_file("plan.json", old_plan)
+    write_file("first.json", tight_fit)
+    write_file("second.json", tight_fit.replace("Guest", "Coach"))
+    check_concurrent("first.json --save plan.json", "second.json --save plan.json")
+  })
+}
+
+test "the replan in README.md" with scenarios {
+  drone_at_kickoff = `{ "name": "Drone", "from_mhz": 470.5, "to_mhz": 470.5 },`
+  evening = cup_final.replace(`"occupied": [`, `"occupied": [` + drone_at_kickoff)
+  changes = """
+    == Changes ==
+    Analyst mic (Booth): tune to 471.400. Was 470.500: in or beside Drone (470.500)
+    Switch all of these off before tuning any.
+    """
+
+  with_tool(() => {
+    write_file("plan.json", cup_final_plan)
+    expect run_command("- --from plan.json --save plan.json", input: evening).stdout
+      .contains(changes)
+    expect read_file("plan.json") == cup_final_plan.replace("470.500", "471.400")
   })
 }

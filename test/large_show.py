@@ -1,5 +1,5 @@
 #!/usr/bin/env python3
-"""Plans an overfull show of 200 devices with the built program, and checks the printed sheets."""
+"""Plans and replans an overfull show of 200 devices, and checks the printed sheets."""
 import itertools
 import json
 import os
@@ -82,30 +82,57 @@ def kilohertz(text):
     return [int(number.replace(".", "")) for number in re.findall(r"\d+\.\d{3}", text)]
 
 
-run = subprocess.run(
-    [os.environ["PROGRAM"], "-", "--tries", "300", "--all-conflicts"],
-    input=json.dumps(SHOW), capture_output=True, text=True,
-)
-assert (run.returncode, run.stderr) == (1, ""), run.stderr
-sheets, explanations = run.stdout.split("== Left out ==\n")
+def checked_run(least_placed, *options):
+    """Returns the plan on the sheets, and the devices that are listed as changing."""
+    run = subprocess.run(
+        [os.environ["PROGRAM"], "-", "--tries", "300", "--all-conflicts", *options],
+        input=json.dumps(SHOW), capture_output=True, text=True,
+    )
+    assert (run.returncode, run.stderr) == (1, ""), run.stderr
+    sheets, explanations = run.stdout.split("== Left out ==\n")
 
-rows = {}
-for sheet in sheets.split("== Area")[1:]:
-    for device, text in re.findall(r"^Mic(\d+) (.*)", sheet, re.M):
-        assert sheet.startswith(f"{area(int(device))} ==") and int(device) not in rows
-        rows[int(device)] = kilohertz(text)
+    rows = {}
+    for sheet in sheets.split("== Area")[1:]:
+        for device, text in re.findall(r"^Mic(\d+) (.*)", sheet, re.M):
+            assert sheet.startswith(f"{area(int(device))} ==") and int(device) not in rows
+            rows[int(device)] = kilohertz(text)
 
-plan = {device: frequencies[0] for device, frequencies in rows.items() if frequencies}
-assert len(rows) == DEVICES and len(plan) >= 120, len(plan)
-assert all(device in plan for device in range(0, DEVICES, 9))
-assert all(rows[device] == [lock] for device, lock in LOCKS.items())
-assert any(len(frequencies) > 1 for frequencies in rows.values())
-for device, frequencies in rows.items():
-    for frequency in frequencies:
-        check_frequency(plan, device, frequency)
+    plan = {device: frequencies[0] for device, frequencies in rows.items() if frequencies}
+    assert len(rows) == DEVICES and len(plan) >= least_placed, len(plan)
+    assert all(device in plan for device in range(0, DEVICES, 9))
+    assert all(rows[device] == [lock] for device, lock in LOCKS.items())
+    assert any(len(frequencies) > 1 for frequencies in rows.values())
+    for device, frequencies in rows.items():
+        for frequency in frequencies:
+            check_frequency(plan, device, frequency)
 
-left_out = sorted(set(rows) - set(plan))
-for device, explanation in zip(left_out, explanations.split("\n\n"), strict=True):
-    assert explanation.startswith(f"Mic{device} ")
-    runs = [kilohertz(line.split()[0]) for line in explanation.splitlines()[2:]]
-    assert [f for ends in runs for f in range(ends[0], ends[-1] + 1, STEP)] == list(dial(device))
+    left_out = sorted(set(rows) - set(plan))
+    for device, explanation in zip(left_out, explanations.split("\n\n"), strict=True):
+        assert explanation.startswith(f"Mic{device} ")
+        runs = [kilohertz(line.split()[0]) for line in explanation.splitlines()[2:]]
+        blocked = [f for ends in runs for f in range(ends[0], ends[-1] + 1, STEP)]
+        assert blocked == list(dial(device))
+
+    return plan, [int(device) for device in re.findall(r"^Mic(\d+) \(.*\. Was ", sheets, re.M)]
+
+
+morning, _ = checked_run(120, "--save", "plan.json")
+assert checked_run(120, "--from", "plan.json") == (morning, [])
+
+# A new channel comes on. The devices that it doesn't hit are settled.
+TELEVISION.append(470)
+SHOW["occupied"].append({"name": "Link", "from_mhz": 470, "to_mhz": 476})
+settled = {device for device, frequency in morning.items() if frequency >= 476_250}
+assert len(settled) < len(morning)
+
+plain, plain_changes = checked_run(100, "--from", "plan.json")
+moved, moved_changes = checked_run(100, "--from", "plan.json", "--moves=5", "--save", "plan.json")
+for plan, changes in [(plain, plain_changes), (moved, moved_changes)]:
+    assert changes == [each for each in range(DEVICES) if plan.get(each) != morning.get(each)]
+    assert not any(device % 9 == 0 for device in settled.intersection(changes))
+
+assert moved == plain or set(plain) < set(moved)
+assert len(settled.intersection(moved_changes).difference(plain_changes)) <= 5
+with open("plan.json") as file:
+    saved = [(entry["name"], round(entry["mhz"] * 1000)) for entry in json.load(file)["devices"]]
+assert saved == [(f"Mic{device}", moved[device]) for device in sorted(moved)]

@@ -22,3 +22,9 @@ END
 grep -q '^Lead  *microphone  470.125' sheets
 "$PROGRAM" - < show.json | diff sheets -
 "$PROGRAM" --help | grep -q usage
+
+# The file is empty when it's first checked, but by the time of the save it holds the sheets.
+status=0
+"$PROGRAM" show.json --save both > both 2> /dev/null || status=$?
+test $status = 3
+diff sheets both
