@@ -30,12 +30,47 @@ Part of [what that prints](examples/cup-final.txt):
 | `--spares N` | Lists up to N spares for each device. The default is 2. |
 | `--all-conflicts` | Lists a conflict for every blocked frequency, not just the four widest of each cause. |
 | `--tries N` | Sets how long to keep rearranging a plan that leaves someone out. The default is 2000. |
+| `--save FILE` | Writes the plan to a file, once the sheets are printed. It won't replace a nonempty file that isn't a saved plan. |
+| `--from FILE` | Starts from a saved plan, and retunes only what has to move. |
+| `--moves N` | With `--from`, lets up to N more devices be retuned, if that puts more on the air. The default is 0. |
 
 It exits with 0 if every device is placed, 1 if some are left out, 2 if there's no plan because of a
-mistake in the input or locks that break a rule, and 3 if the output couldn't be written.
+mistake in the input, locks that break a rule or a file that `--save` won't replace, and 3 if the
+sheets or the saved plan couldn't be written.
 
-The same file and options always give the same sheets. After an edit any unlocked device may move,
-so lock the ones that are already tuned.
+The same files and options always give the same sheets. After an edit any unlocked device may move,
+so once devices are tuned, replan with `--from`.
+
+## Replanning on the day
+
+Save the plan in the morning:
+
+    cp examples/cup-final.json show.json
+    tmp/freqplan show.json --save plan.json
+
+Before kickoff, a drone appears. Add `{ "name": "Drone", "from_mhz": 470.5, "to_mhz": 470.5 }` to
+`occupied`, and replan:
+
+    tmp/freqplan show.json --from plan.json --save plan.json
+
+This comes before the new sheets. Hand those out too, since anyone's spares may have changed.
+
+    == Changes ==
+    Analyst mic (Booth): tune to 471.400. Was 470.500: in or beside Drone (470.500)
+    Switch all of these off before tuning any.
+
+The saved plan lists each placed device, as in `{"devices": [{"name": "Lead", "mhz": 500.000}]}`.
+You can edit it, say after someone takes a spare. Names and frequencies are read as in the show.
+
+1. Locks come first, then the commentators' saved frequencies in the show's order, then the rest
+   likewise. A device is *settled* if its saved frequency breaks no rule beside those kept before it.
+2. A settled commentator's device never moves.
+3. A commentator's device that needs a frequency takes one that disturbs no settled device, where the
+   other commentators leave it one. Otherwise other equipment gives way, and is retuned if there's
+   room, else switched off. [NOTES.md](NOTES.md) has one rare exception, as its open question.
+4. Everyone else fits around these or is left out. Of two of equal rank, one that was on the air wins.
+5. `--moves N` lets up to N more settled devices be retuned, only if that puts more devices on the
+   air. None is switched off for it.
 
 ## The show file
 
@@ -59,10 +94,11 @@ It isn't counted against one of its own sources, and occupied channels take no p
 
 The rules are stated in src/rules.stet, which calls none of the program's code. Its formulas for
 spacing, products and range are its own, and the program's are proved to match them. Every proof
-starts from the show as it was read, and stops at the plan, before it's printed.
+starts from the show and the saved plan as they were read, and stops at the plan, before it's printed.
 
 **Checked on every run, by a check that's proved.** The search only proposes. If a proposal broke one
-of these rules, the program would stop without printing it. The claims are in src/plan.stet.
+of these rules, the program would stop without printing it. The claims are in src/plan.stet,
+and hold for a replan too.
 
 - Every frequency is tunable, inside one permitted band by at least `band_edge`, and clear of the
   occupied channels, of transmitters in range and of the three kinds of product.
@@ -74,34 +110,53 @@ of these rules, the program would stop without printing it. The claims are in sr
 - A commentator's device that's left out would have no clear frequency even if all but the locked
   and commentators' devices were switched off.
 
+A replan is also checked for these, whose claims are in src/replan.stet.
+
+- An unlocked device that leaves its saved frequency couldn't be on it with everyone else as on the
+  new sheets. It's given a reason, which is real.
+- A settled commentator's device is on its saved frequency.
+- At most `--moves` other settled devices change although they'd fit beside the locks, the
+  commentators and the settled devices that stay.
+
 **Proved for every show.**
 
 - Locks are only refused when no plan at all could keep them.
-- The search first places the commentators' devices with only the locks on the air. The finished plan
-  has exactly the ones that this stage placed, though maybe on other frequencies.
+- The search first places the commentators' devices with only the locks and each other on the air.
+  The finished plan or replan has exactly the ones that this stage placed, though maybe on other
+  frequencies.
+- Without `--moves`, a replan of an unchanged show from its own plan has the same devices on the same
+  frequencies. That a saved file reads back as the same plan is only tested.
 - However low the limits, no two devices in range share a frequency, and nobody is inside an occupied
   channel. Unless its limit is 0, 2A - B from one area never lands exactly on a device there.
 - Switching devices off leaves the rest clear.
+- A plan is only saved after the sheets were written without an error, and the check of the old file
+  passed. What that check refuses is only tested.
 
 **Only tested,** mostly against a slow model on generated shows:
 
 - The search ends without a panic, and its proposals and spares pass the check.
 - Every lock that breaks a rule alone, or with the good locks before it, is reported with its true
   fault. One that was missed would be stopped by the check.
-- The search's first stage takes no notice of other unlocked equipment in the file, so adding,
-  changing or deleting any doesn't change which commentators' devices are placed.
-- A blocked frequency is given just one conflict, the plainest, and a commentator's conflicts never
-  blame other unlocked equipment.
+- The search's first stage takes no notice of other unlocked equipment in the show or the saved plan,
+  so adding, changing or deleting any doesn't change which commentators' devices are placed.
+- In a replan, a commentator takes a frequency that disturbs nobody where there is one, and a device
+  that was on the air beats one of its rank that wasn't.
+- `--moves` retunes at most that many more settled devices than the same replan without it. It either
+  adds devices or changes nothing, and switches none off.
+- A failed or interrupted save leaves the old file whole.
+- A blocked frequency is given just one conflict, the plainest, and a commentator's conflicts and
+  reasons never blame other unlocked equipment.
 - A device gets as many spares as were asked for, if there's room. They're spread out, and only shared
   nearby when the device would otherwise get fewer.
-- The file is read correctly, which includes matching names and turning `in_range` into pairs.
-- The sheets, the conflicts and the exit code show the plan that was checked. A separate script
-  rechecks the printed sheets of a 200-device show.
+- The files are read correctly, which includes matching names and turning `in_range` into pairs.
+- The sheets, the conflicts, the changes, the saved file and the exit code show the plan that was
+  checked. A separate script rechecks the printed sheets of a 200-device show, and of its replans.
 
 **Not promised:** the largest possible plan, even for commentators. On 200 small shows the search
 fits as many commentators as an exhaustive one, and as many other devices as fit beside those it
 chose. But in a crowded band more `--tries` may fit a few more devices. So may locking any device
-that has only one frequency.
+that has only one frequency. Nor does a replan promise to disturb the fewest devices, or to make the
+best use of `--moves`.
 
 Thirty devices that fit take a fraction of a second, and an overfull show of 200 in ten areas takes
 about eight seconds. The time grows steeply with how many can mix: with one area in range of all the
