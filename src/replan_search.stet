@@ -207,7 +207,15 @@ fn Search.spend_moves(edit self, moves: Size, tries: Size) {
       // The early tries may spend only one move each, so that the moves go further.
       limit = min(moves, spent + 1 + attempt * max_moved / tries)
       newcomer = @rng.choice(waiting(hopeful, @on_air)) else break
-      trial = @rearranged_for(newcomer)
+
+      // Moving devices at random suits a wide dial, but seldom clears a narrow one.
+      trial = if attempt % 4 != 0 {
+        @rearranged_for(newcomer)
+      } else {
+        blockers = @blockers_of(newcomer) else continue
+        @rearranged(newcomer, blockers)
+      }
+
       if trial.size <= @on_air.size
           or @moves_spent(trial, gave_way) > limit
           or @leaves_room(trial, left_out)
@@ -226,6 +234,29 @@ fn Search.spend_moves(edit self, moves: Size, tries: Size) {
       }
     }
   }
+}
+
+// Picks one of the newcomer's frequencies, and a few devices whose moving would clear it. Returns
+// none if it would take more than a few.
+fn Search.blockers_of(edit self, newcomer: DeviceId) -> List<DeviceId>? {
+  claim identical(@show, old @show) and @on_air == old @on_air
+  claim if result is some(ids) {
+    every id in ids { not is_off_air(@on_air, id) }
+  }
+
+  device = @show.devices[newcomer]
+  run = try @rng.choice(Survey(@show, @fixed, newcomer).clear)
+  frequency = run.low + device.step * @rng.below(device.step_count(run))
+
+  movable = @movable_near(device.area)
+  var blockers = List<DeviceId>()
+  while blockers.size <= max_moved {
+    rest = @on_air.filter(carrier => not blockers.has(carrier.device))
+    conflict = Survey(@show, rest, newcomer).conflict_at(frequency) else return blockers
+    blockers.push(try @rng.choice(conflict.devices().filter(id => movable.has(id))))
+  }
+
+  none
 }
 
 // A device that gave way counts too, if later moves mean that no commentator needs it to.

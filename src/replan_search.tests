@@ -6,7 +6,7 @@ import ./samples {
   Margin, coarse_booth, commentator, crowded_show_with_locks, either, locked, microphone, stadium,
   stale_plan, tuned,
 }
-import ./show { Carrier, Device, Show }
+import ./show { Carrier, Device, Show, Spacing }
 
 fn replanned(show: Show, saved: [Carrier], tries: Size, moves: Size = 0) -> List<Carrier> {
   propose_again(show, Baseline(show, locked_carriers(show), saved), moves, tries)
@@ -118,6 +118,18 @@ test "a chain of settled devices moves only if there are moves for all of it" {
 test "a device gives up its own frequency if it only fits on another" {
   devices = [either(500_400, 501_000), either(500_400, 500_600), commentator(501_600, 501_600)]
   expect outcome(devices, [500_400, 500_400, 501_600], moves: 1) == [501_000, 500_600, 501_600]
+}
+
+test "moves clear a frequency that three of forty devices block" {
+  // Three areas that can't hear each other share a frequency, and the fourth hears them all.
+  var show = stadium(List.filled_by(40, id => microphone(area: id % 3)))
+  show.neighbors = Set.of([(0, 3), (1, 3), (2, 3)])
+  show.spacing = Spacing { ..show.spacing, third_order: 0, fifth_order: 0, three_way: 0 }
+  saved = tuned(show, List.filled_by(40, id => 500_000 + 1000 * (id / 3)))
+  show.devices.push(microphone(505_000, 505_000, area: 3))
+
+  expect replanned(show, saved, 50, moves: 2).size == 40
+  expect replanned(show, saved, 50, moves: 3).size == 41
 }
 
 test "the one move goes to the device that was on the air" {

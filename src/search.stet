@@ -174,6 +174,13 @@ fn Search.rearranged_for(edit self, newcomer: DeviceId) -> List<Carrier> {
   movable = @movable_near(@show.devices[newcomer].area)
   count = min(1 + @rng.below(max_moved), movable.size)
   moved = @rng.sample(movable, count)
+  @rearranged(newcomer, moved)
+}
+
+fn Search.rearranged(edit self, newcomer: DeviceId, moved: [DeviceId]) -> List<Carrier> {
+  proved require every id in moved { not is_off_air(@on_air, id) }
+  claim identical(@show, old @show)
+  claim @on_air == old @on_air and brings_in_only(@on_air, result, [newcomer])
 
   var trial = @on_air.filter(carrier => not moved.has(carrier.device))
   @put_back(edit trial, [newcomer] + moved)

@@ -37,6 +37,16 @@ pub type Conflict =
   | too_close(other: DeviceId)
   | mixing(product: Product, victim: DeviceId)
 
+// The devices that it names, which may include the one that it blocks.
+pub fn Conflict.devices(self) -> List<DeviceId> {
+  match self {
+    :outside_bands | :occupied(_) => []
+    :too_close(other) => [other]
+    :mixing(:third_order(a, b) | :fifth_order(a, b), victim) => [a, b, victim]
+    :mixing(:three_way(a, b, c), victim) => [a, b, c, victim]
+  }
+}
+
 // All of a device's tuning steps from `low` to `high`, which are steps themselves.
 pub type Run = Band
 
