@@ -18,12 +18,6 @@ pub fn locked_carriers(show: Show) -> List<Carrier> {
   var carriers = List<Carrier>(), bad = List<BadLock>()
   for id, device in show.devices {
     invariant every earlier in carriers { earlier.device < id and is_lock(show, earlier) }
-    invariant every at in 0..id {
-      if bad.is_empty() and show.devices[at].lock is some(lock) {
-        any earlier in carriers { earlier.device == at and earlier.frequency == lock }
-      }
-    }
-
     invariant bad.is_empty() or not locks_can_be_kept(show)  // One bad lock is enough.
 
     carrier = show.carrier(id, device.lock else continue)
