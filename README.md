@@ -161,5 +161,5 @@ best use of `--moves`.
 Thirty devices that fit take a fraction of a second, and an overfull show of 200 in ten areas takes
 about eight seconds. The time grows steeply with how many can mix: with one area in range of all the
 rest, 200 devices that fit take about ten seconds, and 300 take a minute.
-A replan of the overfull show takes up to twice as long as its first plan, and up to five times as
-long with `--moves`, or if all the commentators need frequencies.
+A replan of the overfull show takes up to three times as long as its first plan, and about five times
+as long with `--moves`, or if all the commentators need frequencies.
