@@ -1,9 +1,9 @@
 # Notes
 
 ## Open questions
-- When I replan, should a commentator's device spare a settled device even if that changes which
-  commentators are on? Its one harmless frequency may leave room for a commentator whom the search
-  failed to fit, mostly with a low `--tries`. For now rule 5 wins, so the settled device gives way.
+- Should a replan keep a saved spare that's safe, but nearer than the transmitter spacing to its
+  device's own frequency or to a spare kept before it? That takes an edit to the list, or a wider
+  spacing. For now it's dropped, since whatever spoils one of the two would likely spoil both.
 
 ## Rules that must always hold
 1. Every frequency on my sheets, spares and locks too, is a whole number of kilohertz that the device
@@ -28,6 +28,9 @@ its saved frequency breaks no rule beside the locks and those settled before it.
 8. A settled commentator's device never moves. Any other settled device changes only for a
    commentator's, or within my `--moves`.
 9. `--save` never replaces a nonempty file that isn't a saved plan, and never leaves part of a file.
+10. Without `--moves`, replanning an unchanged show from its own plan, with the same `--spares`, lists
+    the same spares in the same order.
+11. Saved spares never change which devices are placed, or the frequency that any is told to tune to.
 
 ## Other rules
 - A product that works out below zero counts at its size: 2 x 200 - 610 is a signal at 210 MHz.
@@ -42,8 +45,8 @@ its saved frequency breaks no rule beside the locks and those settled before it.
   of the permitted bands", and counts as "out of band".
 - Occupied channels apply in every area.
 - Microphones and earpieces follow the same rules. The kind is only a label on the sheet.
-- A device's frequency and its spares are all at least the transmitter spacing apart, and are spread
-  over its range. Devices in range of each other share a spare only when one of them would otherwise
+- A device's frequency and its spares are all at least the transmitter spacing apart. Newly chosen
+  spares are spread over its range, and shared with a device in range only when it would otherwise
   get fewer.
 - A blocked frequency is listed with just one conflict, the plainest: the bands, then an occupied
   channel, then a transmitter, then mixing. It may have others too.
@@ -59,7 +62,16 @@ its saved frequency breaks no rule beside the locks and those settled before it.
 - With `--moves`, the plan is either the one without it, or has all of that one's devices on the air
   and more. The moves go first to bringing back devices that were on the air.
 - A commentator's reason for changing never blames other unlocked equipment, as under "Left out".
-- Spares are chosen afresh, so a device that keeps its frequency may get different ones.
+- A device that stays on its frequency takes its saved spares first, in the saved order, up to
+  `--spares`. Any more are newly chosen, and listed after them. One that's retuned or was off gets all
+  new ones.
+- A saved spare that would now break rule 4 is dropped without a message, and the next takes its
+  place. So is a repeat, the device's own frequency, and any spare of a device that's now locked.
+- A saved spare is kept even if a neighbor keeps it too, or if dropping it would make room for two.
+  New spares, even a commentator's, are chosen around all those that are kept.
+- `--save` writes just the spares on the sheets, so a lower `--spares` forgets the rest.
+- A saved entry may leave out `spares`. If it's there and isn't a list of frequencies, even if it's
+  `null` or the device has left the show, the file is malformed.
 - A plan that leaves devices out is saved too. It has one device on each line.
 - A file that `--from` would refuse isn't a saved plan, so `--save` won't replace it either, unless
   it's empty. Nor will it replace a file that it can't read.
@@ -81,6 +93,8 @@ its saved frequency breaks no rule beside the locks and those settled before it.
 - A locked device gets no spares.
 - One more device matters more than a spare, so in a full band even a commentator may have none.
 - The largest possible plan isn't promised.
+- Which commentators are on comes first in a replan. If a commentator's only harmless frequency would
+  leave room for another whom the search failed to fit, the settled device gives way instead.
 - Two names count as the same if they differ only in case, in spaces at either end, or in how an
   accent was typed. So "tunnel" in a device or in `in_range` means the area "Tunnel", and no two areas
   or two devices may have such names. A sheet spells its area as `areas` does.

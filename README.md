@@ -67,7 +67,7 @@ You can edit it, say after someone takes a spare. Names and frequencies are read
 2. A settled commentator's device never moves.
 3. A commentator's device that needs a frequency takes one that disturbs no settled device, where the
    other commentators leave it one. Otherwise other equipment gives way, and is retuned if there's
-   room, else switched off. [NOTES.md](NOTES.md) has one rare exception, as its open question.
+   room, else switched off. [NOTES.md](NOTES.md) has one rare exception, which the owner decided.
 4. Everyone else fits around these or is left out. Of two of equal rank, one that was on the air wins.
 5. `--moves N` lets up to N more settled devices be retuned, only if that puts more devices on the
    air. None is switched off for it.
