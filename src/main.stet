@@ -64,7 +64,7 @@ fn save(plan: Plan, file: cli.File) {
   claim before io.save(_, _, _) { check_replaceable(file) returned _ }
 
   check_replaceable(file)  // The file may have changed during the search.
-  io.save(file.path(), saved_file.render(plan.show, plan.carriers))
+  io.save(file.path(), saved_file.render(plan.show, plan.carriers, plan.spares))
 }
 
 // Returns the plan, and for a replan the section that lists its changes.

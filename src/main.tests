@@ -294,15 +294,15 @@ const old_plan = `{"devices": [{"name": "Runner", "mhz": 540}]}`
 
 const cup_final_plan = """
   \{"devices": [
-    \{"name": "Lead mic", "mhz": 470.100},
-    \{"name": "Lead ear", "mhz": 554.000},
-    \{"name": "Analyst mic", "mhz": 470.500},
-    \{"name": "Analyst ear", "mhz": 554.350},
-    \{"name": "Referee", "mhz": 518.500},
-    \{"name": "Reporter mic", "mhz": 471.000},
-    \{"name": "Reporter ear", "mhz": 554.800},
-    \{"name": "Stadium host", "mhz": 519.050},
-    \{"name": "Interview mic", "mhz": 470.100}
+    \{"name": "Lead mic", "mhz": 470.100, "spares": [534.000, 501.775]},
+    \{"name": "Lead ear", "mhz": 554.000, "spares": [607.900, 581.500]},
+    \{"name": "Analyst mic", "mhz": 470.500, "spares": [533.650, 502.125]},
+    \{"name": "Analyst ear", "mhz": 554.350, "spares": [607.550, 581.150]},
+    \{"name": "Referee", "mhz": 518.500, "spares": []},
+    \{"name": "Reporter mic", "mhz": 471.000, "spares": [533.300, 502.475]},
+    \{"name": "Reporter ear", "mhz": 554.800, "spares": [607.200, 580.800]},
+    \{"name": "Stadium host", "mhz": 519.050, "spares": []},
+    \{"name": "Interview mic", "mhz": 470.100, "spares": [534.000, 502.125]}
   ]}
 
   """
@@ -318,7 +318,14 @@ test "--save writes the placed devices to a new file, an empty one or an old pla
 }
 
 test "--save refuses to replace anything else, and prints no sheets" with scenarios {
-  contents = each(cup_final, "\n", "notes", `{}`, old_plan.replace("mhz", "khz"))
+  contents = each(
+    cup_final,
+    "\n",
+    "notes",
+    `{}`,
+    old_plan.replace("mhz", "khz"),
+    old_plan.replace("540", `540, "spares": 510`),
+  )
   with_tool(() => {
     write_file("other.json", contents)
     run = run_command("show.json --save other.json")
@@ -532,6 +539,18 @@ test "a saved plan that's missing or has a mistake exits with 2, and is named" w
   })
 }
 
+test "spares that aren't a list make the saved plan malformed" with scenarios {
+  show = match_day("", [
+    commentator("Lead", range("500", "510"), 10_000),
+    microphone("Guest", range("541", "548"), 7000),
+  ])
+  with_tool(() => {
+    write_file("plan.json", `{"devices": [{"name": "Lead", "mhz": 500, "spares": 510}]}`)
+    run = run_command("- --from plan.json", input: show)
+    expect run.exit_code == 2 and run.stdout == "" and run.stderr.contains("plan.json")
+  })
+}
+
 test "bad locks are refused in a replan as in a fresh plan" with scenarios {
   input = cup_final.replace("519.05", "518.6")
   with_tool(() => {
@@ -639,6 +658,11 @@ test "the replan in README.md" with scenarios {
     write_file("plan.json", cup_final_plan)
     expect run_command("- --from plan.json --save plan.json", input: evening).stdout
       .contains(changes)
-    expect read_file("plan.json") == cup_final_plan.replace("470.500", "471.400")
+    expect read_file("plan.json")
+      == cup_final_plan
+        .replace("470.500", "471.400")
+        .replace("533.650, 502.125", "533.650, 502.525")
+        .replace("533.300, 502.475", "533.300, 502.150")
+        .replace("534.000, 502.125", "534.000, 501.800")
   })
 }

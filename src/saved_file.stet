@@ -4,15 +4,16 @@ import ./input { Megahertz, Name, NameIndex }
 import ./show { Carrier, Frequency, Show }
 import ./wording { megahertz }
 
-pub data SavedDevice { name: Text, frequency: Frequency }
+pub data SavedDevice { name: Text, frequency: Frequency, spares: List<Frequency> = [] }
 
 // A saved plan, as it bears on today's show.
 pub data SavedPlan {
   carriers: List<Carrier>,      // These are in the show's order.
+  spares: List<Carrier>,        // These are in the file's order, and may no longer be usable.
   departed: List<SavedDevice>,  // These are no longer in the show, and are in the file's order.
 }
 
-data DeviceEntry { name: Name, mhz: Megahertz }
+data DeviceEntry { name: Name, mhz: Megahertz, spares: List<Megahertz> = [] }
 data SavedFile { devices: List<DeviceEntry> }
 
 SavedFile is Json { is_saved = true }
@@ -20,15 +21,22 @@ SavedFile is Json { is_saved = true }
 pub fn parse(source: [u8]) -> List<SavedDevice> {
   file = input.decode<SavedFile>(source)
   _ = NameIndex("devices", file.devices.map(entry => entry.name))
-  file.devices.map(entry => SavedDevice { name: entry.name, frequency: entry.mhz.units })
+  file.devices.map(entry => SavedDevice {
+    name: entry.name,
+    frequency: entry.mhz.units,
+    spares: entry.spares.map(spare => spare.units),
+  })
 }
 
 pub fn parse_for(show: Show, source: [u8]) -> SavedPlan {
   ids = NameIndex("devices", show.devices.map(device => device.name))
-  var plan = SavedPlan { carriers: [], departed: [] }
+  var plan = SavedPlan { carriers: [], spares: [], departed: [] }
   for device in parse(source) {
     match ids.find(device.name) {
-      some(id) => plan.carriers.push(show.carrier(id, device.frequency))
+      some(id) => {
+        plan.carriers.push(show.carrier(id, device.frequency))
+        plan.spares.append(device.spares.map(spare => show.carrier(id, spare)))
+      }
       none => plan.departed.push(device)
     }
   }
@@ -38,10 +46,12 @@ pub fn parse_for(show: Show, source: [u8]) -> SavedPlan {
 }
 
 // Each device has a line to itself, which makes the file easy to edit.
-pub fn render(show: Show, on_air: [Carrier]) -> Text {
+pub fn render(show: Show, on_air: [Carrier], spares: [Carrier]) -> Text {
   lines = on_air.sorted_by(carrier => carrier.device).map(carrier => {
     name = json.quote(show.devices[carrier.device].name)
-    "\n  \{\"name\": {name}, \"mhz\": {megahertz(carrier.frequency)}}"
+    own = spares.filter(spare => spare.device == carrier.device)
+    listed = own.map(spare => megahertz(spare.frequency)).join(", ")
+    "\n  \{\"name\": {name}, \"mhz\": {megahertz(carrier.frequency)}, \"spares\": [{listed}]}"
   })
 
   "\{\"devices\": [{lines.join(",")}\n]}\n"

@@ -9,17 +9,22 @@ fn complaint(before: Str, after: Str) -> Text {
   "accepted"
 }
 
-test "what's written reads back, in the show's order" (first: Frequency, last: Frequency) {
+test "what's written reads back, in the show's order" (
+  first: Frequency,
+  last: Frequency,
+  spares: List<Frequency>,
+) {
   names: List<Text> = [`"Lead" \ 1`, "Off", " Zoë 🎤"]
   show = stadium(names.map(name => Device { ..microphone(), name }))
-  expect parse(render(show, [show.carrier(2, last), show.carrier(0, first)])) == [
+  on_air = [show.carrier(2, last), show.carrier(0, first)]
+  expect parse(render(show, on_air, spares.map(spare => show.carrier(2, spare)))) == [
     SavedDevice { name: names[0], frequency: first },
-    SavedDevice { name: names[2], frequency: last },
+    SavedDevice { name: names[2], frequency: last, spares },
   ]
 }
 
 test "a plan with nobody on the air reads back" {
-  expect parse(render(stadium([microphone()]), [])).is_empty()
+  expect parse(render(stadium([microphone()]), [], [])).is_empty()
 }
 
 test "names and frequencies are read as in a show, and a mistake is refused" {
@@ -37,6 +42,17 @@ test "names and frequencies are read as in a show, and a mistake is refused" {
   expect complaint(valid, each("", "[]", `{"devices": null}`)) != "accepted"
 }
 
+test "spares are a list of frequencies, read as in a show" {
+  expect spares_complaint(each("[]", "[0.001, 3000000]", "[531, 531]", `["510"]`)) == "accepted"
+  expect spares_complaint("[510, 0]") == `line 1: "devices[1].spares[1]": must be 0.001 to 3000000`
+  expect spares_complaint("[510.0005]")
+    == `line 1: "devices[1].spares[0]": must have at most 3 digits after the point`
+  expect spares_complaint(each("510", "null", `{}`, `"510"`, `["high"]`, "[null]", "[[510]]"))
+    .starts_with(`line 1: "devices[1].spares`)
+}
+
+fn spares_complaint(spares: Str) -> Text { complaint("531", "531, \"spares\": {spares}") }
+
 test "a damaged file is read or refused, without a panic" (position: u16, new_byte: u8?) {
   var source = copy valid.bytes
   index = Int(position) % source.size
@@ -48,9 +64,12 @@ test "a damaged file is read or refused, without a panic" (position: u16, new_by
 
 test "saved devices are matched by name, and the rest keep their order and spelling" {
   show = stadium(["ZOË", "Lead"].map(name => Device { ..microphone(), name }))
-  source = valid.replace("[", `[{"name": "runner ", "mhz": 2}, {"name": "Coach", "mhz": 1}, `)
+  source = valid
+    .replace("[", `[{"name": "runner ", "mhz": 2}, {"name": "Coach", "mhz": 1}, `)
+    .replace("500.025", `500.025, "spares": [520, 510.5]`)
   expect parse_for(show, source) == SavedPlan {
     carriers: [show.carrier(0, 531_000), show.carrier(1, 500_025)],
+    spares: [show.carrier(1, 520_000), show.carrier(1, 510_500)],
     departed: [
       SavedDevice { name: "runner ", frequency: 2000 },
       SavedDevice { name: "Coach", frequency: 1000 },
