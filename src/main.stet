@@ -74,7 +74,8 @@ fn plan_show(show: Show, options: Options) -> (Plan, Text?) {
     fail InvalidFile { message: "{file}: {mistake.message}" }
   }
 
-  replan = Replan(show, saved.carriers, options.moves else 0, options.tries, options.spares)
+  replan =
+    Replan(show, saved.carriers, options.moves else 0, options.tries, options.spares, saved.spares)
   (replan.plan, changes.section(replan, saved.departed))
 }
 

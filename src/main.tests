@@ -658,11 +658,123 @@ test "the replan in README.md" with scenarios {
     write_file("plan.json", cup_final_plan)
     expect run_command("- --from plan.json --save plan.json", input: evening).stdout
       .contains(changes)
-    expect read_file("plan.json")
-      == cup_final_plan
-        .replace("470.500", "471.400")
-        .replace("533.650, 502.125", "533.650, 502.525")
-        .replace("533.300, 502.475", "533.300, 502.150")
-        .replace("534.000, 502.125", "534.000, 501.800")
+
+    // Only the analyst's line changes, and its new spares avoid the ones that others keep.
+    expect read_file("plan.json") == cup_final_plan.replace(
+      `470.500, "spares": [533.650, 502.125]`,
+      `471.400, "spares": [533.650, 502.825]`,
+    )
+  })
+}
+
+fn lead_and_guest() -> List<Text> {
+  [commentator("Lead", range("500", "530")), microphone("Guest", range("540", "560"))]
+}
+
+// `lead` and `guest` are the lists of spares, for devices on 500.000 and 541.000.
+fn write_spares(lead: Str, guest: Str) {
+  saved = """
+    \{"devices": [
+      \{"name": "Lead", "mhz": 500, "spares": {lead}},
+      \{"name": "Guest", "mhz": 541, "spares": {guest}}
+    ]}
+    """
+  write_file("plan.json", saved)
+}
+
+fn unchanged_booth(lead: Str, guest: Str) -> Text {
+  """
+    Derby
+    2 of 2 devices placed. Frequencies are in MHz.
+
+    == Changes ==
+    None.
+
+    == Booth ==
+    Device  Kind                   Tune to  Spares
+    Lead    commentary microphone  500.000  {lead}
+    Guest   microphone             541.000  {guest}
+    Only one device in the whole venue may be on a spare at a time.
+    """
+}
+
+test "devices that stay keep their spares, through a replan in place and the next" with scenarios {
+  coach = on_pitch(microphone("Coach", range("580", "597"), 17_000))
+  show = match_day(drone.replace("500", "580"), lead_and_guest() + [coach])
+  saved = `
+    {"devices": [
+      {"name": "Lead", "mhz": 500, "spares": [512.5, 503.025]},
+      {"name": "guest", "mhz": 541, "spares": [547, 555.75]},
+      {"name": "Coach", "mhz": 580, "spares": []}
+    ]}
+    `
+  change = """
+    Coach (Pitch): tune to 597.000. Was 580.000: in or beside Drone (580.000)
+    Switch all of these off before tuning any.
+    """
+
+  sheets = """
+    Derby
+    3 of 3 devices placed. Frequencies are in MHz.
+
+    == Changes ==
+    {change}
+
+    == Booth ==
+    Device  Kind                   Tune to  Spares
+    Lead    commentary microphone  500.000  512.500  503.025
+    Guest   microphone             541.000  547.000  555.750
+    Only one device in the whole venue may be on a spare at a time.
+
+    == Pitch ==
+    Device  Kind        Tune to  Spares
+    Coach   microphone  597.000  none
+    """
+
+  with_tool(() => {
+    write_file("plan.json", saved)
+    check_run("--from plan.json --save plan.json", show, 0, sheets)
+    check_run("--from plan.json", show, 0, sheets.replace(change, "None."))
+  })
+}
+
+test "saved spares are listed in the saved order, up to --spares" with scenarios {
+  (count, lead, guest) =
+    each((1, "512.500", "555.750"), (3, "512.500  503.025  520.000", "555.750  547.000  544.000"))
+  show = match_day("", lead_and_guest())
+  with_tool(() => {
+    write_spares("[512.5, 503.025, 520]", "[555.75, 547, 544]")
+    check_run("--spares {count} --from plan.json", show, 0, unchanged_booth(lead, guest))
+  })
+}
+
+test "a device that's short of spares gets more, after the saved ones" with scenarios {
+  show = match_day("", [
+    commentator("Lead", range("500", "520"), 10_000),
+    microphone("Guest", range("541", "555"), 7000),
+  ])
+  with_tool(() => {
+    write_spares("[510]", "[548]")
+    check_run("--from plan.json", show, 0, unchanged_booth("510.000  520.000", "548.000  555.000"))
+  })
+}
+
+test "a device whose entry has no spares, or an empty list, gets new ones" with scenarios {
+  show = match_day("", [
+    commentator("Lead", range("500", "510"), 10_000),
+    microphone("Guest", range("541", "548"), 7000),
+  ])
+  saved = `{"devices": [{"name": "Lead", "mhz": 500}, {"name": "Guest", "mhz": 541, "spares": []}]}`
+  with_tool(() => {
+    write_file("plan.json", saved)
+    check_run("--from plan.json", show, 0, unchanged_booth("510.000", "548.000"))
+  })
+}
+
+test "a saved spare that a new channel covers is replaced, and isn't a change" with scenarios {
+  show = match_day(drone.replace("500", "512.5"), lead_and_guest())
+  with_tool(() => {
+    write_spares("[512.5, 503.025]", "[547, 555.75]")
+    check_run("--from plan.json", show, 0, unchanged_booth("503.025  530.000", "547.000  555.750"))
   })
 }

@@ -51,12 +51,18 @@ pub fn Plan.new(
   Plan.from_proposal(show, proposed, spares_each)
 }
 
-// Checks what a search has proposed, and adds the spares.
-pub fn Plan.from_proposal(take show: Show, proposed: [Carrier], spares_each: Size) -> Plan {
+// Checks what a search has proposed, and adds the spares. `presets` are spares that placed devices
+// already have, and should keep if they can.
+pub fn Plan.from_proposal(
+  take show: Show,
+  proposed: [Carrier],
+  spares_each: Size,
+  presets: [Carrier] = [],
+) -> Plan {
   claim identical(result.show, old show) and result.carriers == proposed
 
   var plan = checked(show, proposed) else panic("the search proposed a plan that breaks a rule")
-  for spare in spares.propose(plan.show, plan.carriers, spares_each) {
+  for spare in spares.propose(plan.show, plan.carriers, spares_each, presets) {
     if not plan.add_spare(spare) { panic("a proposed spare breaks a rule") }
   }
 

@@ -39,6 +39,7 @@ pub fn Replan.new(
   moves: Size = 0,
   tries: Size = search.default_tries,
   spares_each: Size = spares.default_count,
+  saved_spares: [Carrier] = [],
 ) -> Replan {
   claim if succeeds {
     identical(result.plan.show, show) and result.saved == saved
@@ -72,7 +73,11 @@ pub fn Replan.new(
   }
 
   baseline = Baseline(show, locks.locked_carriers(show), saved)
-  plan = Plan.from_proposal(show, search.propose_again(show, baseline, moves, tries), spares_each)
+  proposed = search.propose_again(show, baseline, moves, tries)
+
+  staying = saved.filter(was => proposed.has(was))
+  presets = saved_spares.filter(spare => staying.any(was => was.device == spare.device))
+  plan = Plan.from_proposal(show, proposed, spares_each, presets)
   checked(plan, saved, baseline.settled, moves)
     else panic("the search proposed a change that breaks a rule")
 }

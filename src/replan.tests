@@ -33,6 +33,15 @@ test "the check refuses to move an unsettled device whose frequency has come cle
   expect not accepts(devices, [510_000, 509_900], [540_000, 553_000, 510_300])
 }
 
+test "a device that's retuned gets new spares, though its saved ones would work" {
+  show = stadium([microphone(500_000, 520_000)])
+  saved_spares = tuned(show, [507_000])
+  for (was, spare) in [(500_000, 507_000), (590_000, 520_000)] {
+    plan = Replan(show, tuned(show, [was]), spares_each: 1, saved_spares: saved_spares).plan
+    expect (plan.carriers, plan.spares) == (tuned(show, [500_000]), tuned(show, [spare]))
+  }
+}
+
 test "a commentator's reason doesn't blame equipment that would have given way" {
   show = stadium([
     locked(500_000),

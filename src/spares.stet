@@ -1,31 +1,64 @@
 // Chooses spare frequencies. These are only proposals, which Plan checks.
 import ./show { Carrier, Device, Frequency, Show, max_khz }
+import ./soundness { can_join }
 import ./survey { Run, Survey }
 
 pub const default_count = 2
 
-// Finds up to `count` spares for each unlocked device. Commentators choose first.
-pub fn propose(show: Show, on_air: [Carrier], count: Size) -> List<Carrier> {
-  var spares = List<Carrier>()
+// Finds up to `count` spares for each unlocked device. All the presets that can be kept come first,
+// so that new spares avoid them. Then commentators choose before the rest.
+pub fn propose(
+  show: Show,
+  on_air: [Carrier],
+  count: Size,
+  presets: [Carrier] = [],
+) -> List<Carrier> {
+  var spares = keep(show, on_air, presets, count)
   for carrier in on_air.sorted_by(placed => not show.devices[placed.device].is_commentator) {
     if show.devices[carrier.device].lock is not none { continue }
 
+    kept = spares.filter(spare => spare.device == carrier.device)
+    if kept.size == count { continue }
+
     listed_nearby = spares.filter(spare => show.in_range(spare.area, carrier.area))
-    spares.append(spares_for(show, on_air, carrier, listed_nearby, count))
+    spares.append(spares_for(show, on_air, carrier, kept, listed_nearby, count - kept.size))
   }
 
   spares
 }
 
+// Takes each preset in turn, and keeps it if its device is short of spares and can still use it.
+fn keep(show: Show, on_air: [Carrier], presets: [Carrier], count: Size) -> List<Carrier> {
+  var kept = List<Carrier>()
+  for preset in presets {
+    if can_keep(show, on_air, kept, preset, count) { kept.push(preset) }
+  }
+
+  kept
+}
+
+fn can_keep(show: Show, on_air: [Carrier], kept: [Carrier], preset: Carrier, count: Size) -> Bool {
+  show.devices[preset.device].lock is none
+    and kept.count(spare => spare.device == preset.device) < count
+    and (on_air + kept).all(own => {
+      own.device != preset.device
+        or (own.frequency - preset.frequency).abs() >= show.spacing.transmitter
+    })
+    and can_join(show, on_air.filter(other => other.device != preset.device), preset)
+}
+
+// Chooses up to `count` more spares for a device, beside those that it has kept.
 fn spares_for(
   show: Show,
   on_air: [Carrier],
   carrier: Carrier,
+  kept: [Carrier],
   listed_nearby: [Carrier],
   count: Size,
 ) -> List<Carrier> {
   var usable = Survey(show, on_air.filter(other => other.device != carrier.device), carrier.device)
-  usable.keep_away_from(show, carrier)
+  var chosen: List<Carrier> = [carrier] + kept
+  for own in chosen { usable.keep_away_from(show, own) }
 
   // Neighbors only share a spare when the device would otherwise get fewer.
   var unshared = copy usable
@@ -33,7 +66,6 @@ fn spares_for(
 
   device = show.devices[carrier.device]
   gap = show.spacing.transmitter.round_up(device.step)
-  var chosen: List<Carrier> = [carrier]
   for listed in 0..count {
     windows = windows_that_leave_room(usable.clear, gap, count - listed)
     frequency = farthest(device, overlaps(unshared.clear, windows), chosen)
@@ -46,7 +78,7 @@ fn spares_for(
     chosen.push(spare)
   }
 
-  chosen.split_off(1)
+  chosen.split_off(1 + kept.size)
 }
 
 // Where one of `count` spares can go without crowding out another. Each can be no lower than when
