@@ -123,6 +123,33 @@ pub fn clear_frequencies(show: Show, others: [Carrier], device: Int) -> List<Int
   dial(show, device).filter(frequency => is_clean(show, others + [at(show, device, frequency)]))
 }
 
+// The saved spares that a device on the air takes first, if `saved` is where everyone was.
+pub fn kept_spares(
+  show: Show,
+  on_air: [Carrier],
+  carrier: Carrier,
+  saved: [Carrier],
+  saved_spares: [Carrier],
+  count: Int,
+) -> List<Carrier> {
+  if not saved.has(carrier) or show.devices[carrier.device].lock is not none { return [] }
+
+  var usable = List<Carrier>()
+  for spare in saved_spares.filter(each => each.device == carrier.device) {
+    moved = on_air.map(other => if other == carrier { spare } else { other })
+    if is_clean(show, moved) and is_apart(show, spare.frequency, usable + [carrier]) {
+      usable.push(spare)
+    }
+  }
+
+  usable.truncate(count)
+  usable
+}
+
+pub fn is_apart(show: Show, frequency: Int, taken: [Carrier]) -> Bool {
+  taken.all(carrier => (carrier.frequency - frequency).abs() >= show.spacing.transmitter)
+}
+
 // The size of the largest set of these rising frequencies that are all at least `gap` apart.
 pub fn most_apart(frequencies: [Int], gap: Int) -> Int {
   var most_ending_at = List<Int>()

@@ -1,5 +1,5 @@
 import random
-import ./model
+import ./model { is_apart }
 import ./samples {
   Margin, commentator, crowded_show_with_locks, locked, microphone, overfull_booth, stadium, tuned,
 }
@@ -157,10 +157,6 @@ fn check_sharing(seed: u32) {
       model.most_apart(room, show.spacing.transmitter) < still_to_come
     })
   }
-}
-
-fn is_apart(show: Show, frequency: Int, taken: [Carrier]) -> Bool {
-  taken.all(carrier => (carrier.frequency - frequency).abs() >= show.spacing.transmitter)
 }
 
 test "a device's kind makes no difference to the plan" (seed: u32) {

@@ -1,4 +1,10 @@
-import ./samples { commentator, either, locked, microphone, stadium, tuned }
+import random
+import ./model { is_apart }
+import ./samples {
+  Margin, commentator, crowded_show_with_locks, either, locked, microphone, stadium, stale_plan,
+  stale_spares, tuned,
+}
+import ./saved_file
 import ./show { Device }
 
 // Whether the check lets the show's first devices go from one set of frequencies to the other.
@@ -52,4 +58,78 @@ test "a commentator's reason doesn't blame equipment that would have given way" 
   replan = Replan(show, [show.carrier(2, 502_000)])
   expect replan.plan.carriers.size == 4
   expect replan.reasons.map(reason => reason.fault) == [:conflict(:mixing(:third_order(1, 0), 2))]
+}
+
+fn spares_of(plan: Plan, id: Int) -> List<Carrier> {
+  plan.spares.filter(spare => spare.device == id)
+}
+
+test "the model's saved spares come first, then new ones, and no frequency changes for them" (
+  seed: u32,
+  band_edge: Margin,
+) {
+  var rng = random.new(seed)
+  show = crowded_show_with_locks(edit rng, band_edge)
+  saved = stale_plan(show, edit rng)
+  saved_spares = stale_spares(show, saved, edit rng)
+  (moves, wanted) = (rng.below(2), rng.below(6))
+  replan = Replan(show, saved, moves, 20, wanted, saved_spares)
+  plan = replan.plan
+
+  plain = Replan(show, saved, moves, 20, wanted)
+  expect (plan.carriers, plan.left_out, replan.reasons)
+    == (plain.plan.carriers, plain.plan.left_out, plain.reasons)
+
+  all_kept = plan.carriers.flat_map(
+    carrier => model.kept_spares(show, plan.carriers, carrier, saved, saved_spares, wanted)
+  )
+  if all_kept.is_empty() { expect plan.spares == plain.plan.spares }
+  for carrier in plan.carriers { check_spares(plan, carrier, all_kept, wanted) }
+}
+
+fn check_spares(plan: Plan, carrier: Carrier, all_kept: [Carrier], wanted: Int) {
+  show = plan.show
+  listed = spares_of(plan, carrier.device)
+  if show.devices[carrier.device].lock is not none {
+    expect listed.is_empty()
+    return
+  }
+
+  kept = all_kept.filter(spare => spare.device == carrier.device)
+  expect listed.first_items(kept.size) == kept
+
+  others = plan.carriers.filter(other => other != carrier)
+  var room = model.clear_frequencies(show, others, carrier.device)
+  room.retain(frequency => is_apart(show, frequency, kept + [carrier]))
+  expect listed.size == min(wanted, kept.size + model.most_apart(room, show.spacing.transmitter))
+
+  for spare in listed[kept.size..] {
+    expect room.has(spare.frequency)
+
+    // With nothing left to choose after it, a new spare is only shared if it has to be.
+    kept_nearby = all_kept.filter(other => model.hears(show, other, spare))
+    if spare == listed.last() and not is_apart(show, spare.frequency, kept_nearby) {
+      nearby = plan.spares.filter(other => model.hears(show, other, spare))
+      expect not room.any(frequency => is_apart(show, frequency, nearby))
+    }
+
+    room.retain(frequency => is_apart(show, frequency, [spare]))
+  }
+}
+
+test "an unchanged show lists the same spares, from the file of its own plan or replan" (
+  seed: u32,
+  band_edge: Margin,
+) {
+  var rng = random.new(seed)
+  show = crowded_show_with_locks(edit rng, band_edge)
+  stale = stale_plan(show, edit rng)
+  wanted = rng.below(10)
+  replan = Replan(show, stale, rng.below(2), 20, wanted, stale_spares(show, stale, edit rng))
+
+  for before in [Plan(show, 20, wanted), replan.plan] {
+    saved = saved_file.parse_for(show, saved_file.render(show, before.carriers, before.spares))
+    after = Replan(show, saved.carriers, 0, rng.below(20), wanted, saved.spares).plan
+    for id in 0..show.devices.size { expect spares_of(after, id) == spares_of(before, id) }
+  }
 }

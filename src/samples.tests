@@ -121,6 +121,20 @@ pub fn stale_plan(show: Show, edit rng: random.Rng) -> List<Carrier> {
   (working + stale).sorted_by(carrier => carrier.device)
 }
 
+// Spares as an edit might leave them: in any order, repeated, clashing or off the dial.
+pub fn stale_spares(show: Show, saved: [Carrier], edit rng: random.Rng) -> List<Carrier> {
+  var spares = List<Carrier>()
+  for was in saved {
+    dial = model.dial(show, was.device)
+    for _ in 0..rng.below(12) {
+      frequency = rng.choice(dial) else panic("a dial has its low end")
+      spares.push(show.carrier(was.device, frequency + if rng.chance(0.2) { 1 } else { 0 }))
+    }
+  }
+
+  spares
+}
+
 // A booth that's too full for its devices, whose few frequencies often clash.
 pub fn coarse_booth(edit rng: random.Rng) -> Show {
   stadium(List.filled_by(3 + rng.below(7), id => {

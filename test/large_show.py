@@ -83,7 +83,7 @@ def kilohertz(text):
 
 
 def checked_run(least_placed, *options):
-    """Returns the plan on the sheets, and the devices that are listed as changing."""
+    """Returns the plan on the sheets, its spares, and the devices that are listed as changing."""
     run = subprocess.run(
         [os.environ["PROGRAM"], "-", "--tries", "300", "--all-conflicts", *options],
         input=json.dumps(SHOW), capture_output=True, text=True,
@@ -113,11 +113,23 @@ def checked_run(least_placed, *options):
         blocked = [f for ends in runs for f in range(ends[0], ends[-1] + 1, STEP)]
         assert blocked == list(dial(device))
 
-    return plan, [int(device) for device in re.findall(r"^Mic(\d+) \(.*\. Was ", sheets, re.M)]
+    changes = [int(device) for device in re.findall(r"^Mic(\d+) \(.*\. Was ", sheets, re.M)]
+    return plan, {device: rows[device][1:] for device in plan}, changes
 
 
-morning, _ = checked_run(120, "--save", "plan.json")
-assert checked_run(120, "--from", "plan.json") == (morning, [])
+morning, morning_spares, _ = checked_run(120, "--save", "plan.json")
+assert checked_run(120, "--from", "plan.json") == (morning, morning_spares, [])
+
+# The engineer reverses each list, and puts the device's own frequency and a channel ahead of it.
+with open("plan.json") as file:
+    edited = json.load(file)
+for entry in edited["devices"]:
+    entry["spares"] = [entry["mhz"], 545, *reversed(entry["spares"])]
+with open("edited.json", "w") as file:
+    json.dump(edited, file)
+reversed_spares = {device: spares[::-1] for device, spares in morning_spares.items()}
+assert reversed_spares != morning_spares
+assert checked_run(120, "--from", "edited.json") == (morning, reversed_spares, [])
 
 # A new channel comes on. The devices that it doesn't hit are settled.
 TELEVISION.append(470)
@@ -125,8 +137,10 @@ SHOW["occupied"].append({"name": "Link", "from_mhz": 470, "to_mhz": 476})
 settled = {device for device, frequency in morning.items() if frequency >= 476_250}
 assert len(settled) < len(morning)
 
-plain, plain_changes = checked_run(100, "--from", "plan.json")
-moved, moved_changes = checked_run(100, "--from", "plan.json", "--moves=5", "--save", "plan.json")
+plain, _, plain_changes = checked_run(100, "--from", "plan.json")
+moved, moved_spares, moved_changes = checked_run(
+    100, "--from", "plan.json", "--moves=5", "--save", "plan.json"
+)
 for plan, changes in [(plain, plain_changes), (moved, moved_changes)]:
     assert changes == [each for each in range(DEVICES) if plan.get(each) != morning.get(each)]
     assert not any(device % 9 == 0 for device in settled.intersection(changes))
@@ -134,5 +148,8 @@ for plan, changes in [(plain, plain_changes), (moved, moved_changes)]:
 assert moved == plain or set(plain) < set(moved)
 assert len(settled.intersection(moved_changes).difference(plain_changes)) <= 5
 with open("plan.json") as file:
-    saved = [(entry["name"], round(entry["mhz"] * 1000)) for entry in json.load(file)["devices"]]
-assert saved == [(f"Mic{device}", moved[device]) for device in sorted(moved)]
+    saved = [
+        (entry["name"], [round(mhz * 1000) for mhz in [entry["mhz"], *entry["spares"]]])
+        for entry in json.load(file)["devices"]
+    ]
+assert saved == [(f"Mic{each}", [moved[each], *moved_spares[each]]) for each in sorted(moved)]
