@@ -3,9 +3,10 @@
 import ./baseline { Baseline }
 import ./locks
 import ./rules {
-  an_explained_device_has_no_room, an_explanation_still_holds, explains, has_no_repeats, has_room,
-  have_same_commentators, is_off_air, is_replacement, is_sound, keeps_locks, locks_and_commentators,
-  locks_can_be_kept, places_everyone_who_fits, puts_commentators_first, switching_off_is_safe,
+  an_explained_device_has_no_room, an_explanation_still_holds, begins_with, kept_from, explains,
+  has_no_repeats, has_room, have_same_commentators, is_off_air, is_replacement, is_sound,
+  keeps_locks, locks_and_commentators, locks_can_be_kept, places_everyone_who_fits,
+  puts_commentators_first, switching_off_is_safe,
 }
 import ./search
 import ./show { Carrier, DeviceId, Show }
@@ -59,10 +60,15 @@ pub fn Plan.from_proposal(
   spares_each: Size,
   presets: [Carrier] = [],
 ) -> Plan {
+  proved require every preset in presets { not is_off_air(proposed, preset.device) }
   claim identical(result.show, old show) and result.carriers == proposed
+  claim begins_with(result.spares, kept_from(old show, proposed, presets, spares_each))
 
   var plan = checked(show, proposed) else panic("the search proposed a plan that breaks a rule")
-  for spare in spares.propose(plan.show, plan.carriers, spares_each, presets) {
+  chosen = spares.propose(plan.show, plan.carriers, spares_each, presets)
+  for index, spare in chosen {
+    invariant plan.spares == chosen[..index]
+
     if not plan.add_spare(spare) { panic("a proposed spare breaks a rule") }
   }
 
@@ -71,6 +77,7 @@ pub fn Plan.from_proposal(
 
 fn checked(take show: Show, proposed: [Carrier]) -> Plan? {
   claim if result is some(plan) { identical(plan.show, old show) and plan.carriers == proposed }
+  claim if result is some(plan) { plan.spares.is_empty() }
 
   var carriers = List<Carrier>()
   for carrier in proposed {

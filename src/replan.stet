@@ -1,13 +1,13 @@
-// A plan that was made from a saved one. Its claims are rules 7 and 8 in NOTES.md, and like those
-// on Plan, they hold whatever the search does.
+// A plan that was made from a saved one. Its claims are rules 7, 8 and 11 in NOTES.md, and like
+// those on Plan, they hold whatever the search does.
 import ./baseline { Baseline }
 import ./faults { Fault, find_fault }
 import ./locks
 import ./plan { Plan }
 import ./rules {
-  a_fault_still_holds, changes_for_no_commentator, changes_nothing_needlessly, has_no_repeats,
-  leaves_unlocked, have_same_commentators, is_real_fault, is_sound, keeps_settled_commentators,
-  locks_can_be_kept, settled_in, without,
+  a_fault_still_holds, begins_with, kept_from, presets_in, changes_for_no_commentator,
+  changes_nothing_needlessly, has_no_repeats, leaves_unlocked, have_same_commentators,
+  is_real_fault, is_sound, keeps_settled_commentators, locks_can_be_kept, settled_in, without,
 }
 import ./search
 import ./show { Carrier, Show }
@@ -72,14 +72,39 @@ pub fn Replan.new(
     )
   }
 
+  // Rule 11. The frequencies come from a search that's never given the saved spares.
+  claim if succeeds {
+    result.plan.carriers == search.propose_again(
+      show,
+      Baseline(show, locks.locked_carriers(show), saved),
+      moves,
+      tries,
+    )
+  }
+
+  // A device that stays lists its saved spares first, in their order, as far as it can keep them.
+  claim if succeeds {
+    presets = presets_in(saved, saved_spares, result.plan.carriers)
+    begins_with(result.plan.spares, kept_from(show, result.plan.carriers, presets, spares_each))
+  }
+
   baseline = Baseline(show, locks.locked_carriers(show), saved)
   proposed = search.propose_again(show, baseline, moves, tries)
-
-  staying = saved.filter(was => proposed.has(was))
-  presets = saved_spares.filter(spare => staying.any(was => was.device == spare.device))
+  presets = presets_of_those_staying(saved, saved_spares, proposed)
   plan = Plan.from_proposal(show, proposed, spares_each, presets)
   checked(plan, saved, baseline.settled, moves)
     else panic("the search proposed a change that breaks a rule")
+}
+
+// A device that's retuned, or switched off, doesn't keep its saved spares.
+fn presets_of_those_staying(
+  saved: [Carrier],
+  saved_spares: [Carrier],
+  on_air: [Carrier],
+) -> List<Carrier> {
+  claim result == presets_in(saved, saved_spares, on_air)
+
+  saved_spares.filter(spare => saved.any(was => was.device == spare.device and on_air.has(was)))
 }
 
 fn checked(take plan: Plan, saved: [Carrier], settled: [Carrier], moves: Size) -> Replan? {

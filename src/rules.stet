@@ -327,6 +327,52 @@ pub spec fn joined(show: Show, first: [Carrier], candidates: [Carrier]) -> [Carr
   if not before.has(last) and is_sound(show, before + [last]) { before + [last] } else { before }
 }
 
+// The saved spares of the devices that stay on their saved frequencies.
+pub spec fn presets_in(
+  saved: [Carrier],
+  saved_spares: [Carrier],
+  carriers: [Carrier],
+) -> [Carrier] {
+  saved_spares.filter(spare => any was in saved {
+    was.device == spare.device and carriers.has(was)
+  })
+}
+
+// Takes each preset in turn, and keeps it if it meets rule 4 and its device has a place for it.
+pub spec fn kept_from(
+  show: Show,
+  carriers: [Carrier],
+  presets: [Carrier],
+  count: Int,
+) -> [Carrier] {
+  last = presets.last() else return []
+  before = kept_from(show, carriers, presets[..presets.size - 1], count)
+  if is_replacement(show, carriers, last) and has_a_place(show, carriers, before, last, count) {
+    before + [last]
+  } else {
+    before
+  }
+}
+
+// The device is short of spares, and this one is well apart from its frequency and its others.
+pub spec fn has_a_place(
+  show: Show,
+  carriers: [Carrier],
+  kept: [Carrier],
+  spare: Carrier,
+  count: Int,
+) -> Bool {
+  kept.count(other => other.device == spare.device) < count and every own in carriers + kept {
+    if own.device == spare.device {
+      (own.frequency - spare.frequency).abs() >= show.spacing.transmitter
+    }
+  }
+}
+
+pub spec fn begins_with(spares: [Carrier], first: [Carrier]) -> Bool {
+  first.size <= spares.size and spares[..first.size] == first
+}
+
 pub spec fn is_commentators(show: Show, carrier: Carrier) -> Bool {
   show.devices.get(carrier.device) is some(device) and device.is_commentator
 }

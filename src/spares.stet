@@ -1,4 +1,8 @@
 // Chooses spare frequencies. These are only proposals, which Plan checks.
+import ./rules {
+  begins_with, has_a_place, is_off_air, is_replacement, is_sound, keeps_locks, kept_from,
+  switching_off_is_safe,
+}
 import ./show { Carrier, Device, Frequency, Show, max_khz }
 import ./soundness { can_join }
 import ./survey { Run, Survey }
@@ -13,6 +17,10 @@ pub fn propose(
   count: Size,
   presets: [Carrier] = [],
 ) -> List<Carrier> {
+  proved require is_sound(show, on_air), keeps_locks(show, on_air)
+  proved require every preset in presets { not is_off_air(on_air, preset.device) }
+  claim begins_with(result, kept_from(show, on_air, presets, count))
+
   var spares = keep(show, on_air, presets, count)
   for carrier in on_air.sorted_by(placed => not show.devices[placed.device].is_commentator) {
     if show.devices[carrier.device].lock is not none { continue }
@@ -29,8 +37,14 @@ pub fn propose(
 
 // Takes each preset in turn, and keeps it if its device is short of spares and can still use it.
 fn keep(show: Show, on_air: [Carrier], presets: [Carrier], count: Size) -> List<Carrier> {
+  proved require is_sound(show, on_air), keeps_locks(show, on_air)
+  proved require every preset in presets { not is_off_air(on_air, preset.device) }
+  claim result == kept_from(show, on_air, presets, count)
+
   var kept = List<Carrier>()
-  for preset in presets {
+  for index, preset in presets {
+    invariant kept == kept_from(show, on_air, presets[..index], count)
+
     if can_keep(show, on_air, kept, preset, count) { kept.push(preset) }
   }
 
@@ -38,13 +52,21 @@ fn keep(show: Show, on_air: [Carrier], presets: [Carrier], count: Size) -> List<
 }
 
 fn can_keep(show: Show, on_air: [Carrier], kept: [Carrier], preset: Carrier, count: Size) -> Bool {
+  proved require is_sound(show, on_air), keeps_locks(show, on_air)
+  proved require not is_off_air(on_air, preset.device)
+  claim result
+    == (is_replacement(show, on_air, preset) and has_a_place(show, on_air, kept, preset, count))
+
+  others = on_air.filter(other => other.device != preset.device)
+  proof switching_off_is_safe(show, on_air, others)
+
   show.devices[preset.device].lock is none
     and kept.count(spare => spare.device == preset.device) < count
     and (on_air + kept).all(own => {
       own.device != preset.device
         or (own.frequency - preset.frequency).abs() >= show.spacing.transmitter
     })
-    and can_join(show, on_air.filter(other => other.device != preset.device), preset)
+    and can_join(show, others, preset)
 }
 
 // Chooses up to `count` more spares for a device, beside those that it has kept.
