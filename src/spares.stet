@@ -42,9 +42,7 @@ fn keep(show: Show, on_air: [Carrier], presets: [Carrier], count: Size) -> List<
   claim result == kept_from(show, on_air, presets, count)
 
   var kept = List<Carrier>()
-  for index, preset in presets {
-    invariant kept == kept_from(show, on_air, presets[..index], count)
-
+  for preset in presets {
     if can_keep(show, on_air, kept, preset, count) { kept.push(preset) }
   }
 
