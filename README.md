@@ -30,8 +30,8 @@ Part of [what that prints](examples/cup-final.txt):
 | `--spares N` | Lists up to N spares for each device. The default is 2. |
 | `--all-conflicts` | Lists a conflict for every blocked frequency, not just the four widest of each cause. |
 | `--tries N` | Sets how long to keep rearranging a plan that leaves someone out. The default is 2000. |
-| `--save FILE` | Writes the plan to a file, once the sheets are printed. It won't replace a nonempty file that isn't a saved plan. |
-| `--from FILE` | Starts from a saved plan, and retunes only what has to move. |
+| `--save FILE` | Writes the plan and its spares to a file, once the sheets are printed. It won't replace a nonempty file that isn't a saved plan. |
+| `--from FILE` | Starts from a saved plan, retunes only what has to move, and keeps the spares that it can. |
 | `--moves N` | With `--from`, lets up to N more devices be retuned, if that puts more on the air. The default is 0. |
 
 It exits with 0 if every device is placed, 1 if some are left out, 2 if there's no plan because of a
@@ -53,14 +53,21 @@ Before kickoff, a drone appears. Add `{ "name": "Drone", "from_mhz": 470.5, "to_
 
     tmp/freqplan show.json --from plan.json --save plan.json
 
-This comes before the new sheets. Hand those out too, since anyone's spares may have changed.
+This comes before the new sheets. Hand those out too, since a saved spare that's no longer safe is
+replaced, and that isn't listed as a change.
 
     == Changes ==
     Analyst mic (Booth): tune to 471.400. Was 470.500: in or beside Drone (470.500)
     Switch all of these off before tuning any.
 
-The saved plan lists each placed device, as in `{"devices": [{"name": "Lead", "mhz": 500.000}]}`.
-You can edit it, say after someone takes a spare. Names and frequencies are read as in the show.
+The saved plan lists each placed device, with its spares in the order of its sheet:
+
+    {"devices": [
+      {"name": "Lead", "mhz": 500.000, "spares": [520.000, 510.000]}
+    ]}
+
+You can edit it, say after someone takes a spare. Names and frequencies are read as in the show, and
+`spares` may be left out.
 
 1. Locks come first, then the commentators' saved frequencies in the show's order, then the rest
    likewise. A device is *settled* if its saved frequency breaks no rule beside those kept before it.
@@ -71,6 +78,9 @@ You can edit it, say after someone takes a spare. Names and frequencies are read
 4. Everyone else fits around these or is left out. Of two of equal rank, one that was on the air wins.
 5. `--moves N` lets up to N more settled devices be retuned, only if that puts more devices on the
    air. None is switched off for it.
+6. Spares come last. A device that stays on its frequency takes its saved ones first, in the
+   saved order, up to `--spares`. It passes over any that's unsafe in the new plan, or nearer than the
+   `transmitter` spacing to its frequency or to one that it has kept. New ones make up the rest.
 
 ## The show file
 
@@ -126,6 +136,9 @@ A replan is also checked for these, whose claims are in src/replan.stet.
   frequencies.
 - Without `--moves`, a replan of an unchanged show from its own plan has the same devices on the same
   frequencies. That a saved file reads back as the same plan is only tested.
+- Saved spares never change which devices are placed, or their frequencies.
+- In a replan, a device that stays on its frequency lists first the saved spares that step 6 above has
+  it keep, in the saved order. What comes after them is only tested.
 - However low the limits, no two devices in range share a frequency, and nobody is inside an occupied
   channel. Unless its limit is 0, 2A - B from one area never lands exactly on a device there.
 - Switching devices off leaves the rest clear.
@@ -146,8 +159,11 @@ A replan is also checked for these, whose claims are in src/replan.stet.
 - A failed or interrupted save leaves the old file whole.
 - A blocked frequency is given just one conflict, the plainest, and a commentator's conflicts and
   reasons never blame other unlocked equipment.
-- A device gets as many spares as were asked for, if there's room. They're spread out, and only shared
-  nearby when the device would otherwise get fewer.
+- A device gets as many spares as were asked for, if there's room beside those that it keeps. New ones
+  are spread out, and only shared nearby when the device would otherwise get fewer. A device that's
+  retuned gets only new ones.
+- Without `--moves`, a replan of an unchanged show from its own saved file, with the same `--spares`,
+  lists the same spares in the same order.
 - The files are read correctly, which includes matching names and turning `in_range` into pairs.
 - The sheets, the conflicts, the changes, the saved file and the exit code show the plan that was
   checked. A separate script rechecks the printed sheets of a 200-device show, and of its replans.
