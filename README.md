@@ -102,56 +102,55 @@ It isn't counted against one of its own sources, and occupied channels take no p
 
 ## How sure you can be
 
-The rules are stated in src/rules.stet, which calls none of the program's code. Its formulas for
-spacing, products and range are its own, and the program's are proved to match them. Every proof
-starts from the show and the saved plan as they were read, and stops at the plan, before it's printed.
+The rules are stated in src/rules.stet, apart from the program's code. The proofs cover the planning.
+Reading your files and options, and printing or saving the right plan, are only tested. "Clear" means
+by your own limits, and of the products that count, as described just above.
 
-**Checked on every run, by a check that's proved.** The search only proposes. If a proposal broke one
-of these rules, the program would stop without printing it. The claims are in src/plan.stet,
-and hold for a replan too.
+**Checked on every run, by a check that's proved.** If the search found a plan that broke one of these
+rules, the program would stop without printing it. The claims are in src/plan.stet and
+src/rule_proofs.stet, and hold for a replan too.
 
 - Every frequency is tunable, inside one permitted band by at least `band_edge`, and clear of the
   occupied channels, of transmitters in range and of the three kinds of product.
 - Every locked device is in the plan, on its locked frequency.
 - Both still hold after any one device moves to any of its spares.
+- However low the limits, no two devices in range share a frequency, and nobody is inside an occupied
+  channel. Unless its limit is 0, 2A - B from one area never lands exactly on a device there.
 - Every device is either placed once or listed as left out.
 - A device that's left out has no clear frequency while the others stay where they are. Each
-  frequency that it can tune to is given a conflict, and every one of those is real.
-- A commentator's device that's left out would have no clear frequency even if all but the locked
-  and commentators' devices were switched off.
+  frequency that it can tune to has a real conflict, which `--all-conflicts` lists.
+- A commentator's device that's left out would still have none if all but the locked and
+  commentators' devices were switched off. Retuning other commentators might make room.
 
-A replan is also checked for these, whose claims are in src/replan.stet.
+A replan is also checked for these. The claims are in src/replan.stet and src/rule_proofs.stet.
 
-- An unlocked device that leaves its saved frequency couldn't be on it with everyone else as on the
-  new sheets. It's given a reason, which is real.
-- A settled commentator's device is on its saved frequency.
-- At most `--moves` other settled devices change although they'd fit beside the locks, the
-  commentators and the settled devices that stay.
+- An unlocked device only leaves its saved frequency if that won't work beside the new plan. The
+  reason that's given is real.
+- A settled commentator's device stays on its saved frequency.
+- Other settled devices only change to make way for the commentators' frequencies, apart from at most
+  `--moves` of them. That the commentators avoid them where they can is only tested.
+- Without `--moves`, a replan of an unchanged show from its own plan has the same devices on the same
+  frequencies.
 
 **Proved for every show.**
 
 - Locks are only refused when no plan at all could keep them.
-- The search first places the commentators' devices with only the locks and each other on the air.
-  The finished plan or replan has exactly the ones that this stage placed, though maybe on other
-  frequencies.
-- Without `--moves`, a replan of an unchanged show from its own plan has the same devices on the same
-  frequencies. That a saved file reads back as the same plan is only tested.
+- The commentators' devices are placed first, beside only the locks. Placing the other equipment may
+  retune them, but never changes which of them are on.
 - Saved spares never change which devices are placed, or their frequencies.
-- In a replan, a device that stays on its frequency lists first the saved spares that step 6 above has
-  it keep, in the saved order. What comes after them is only tested.
-- However low the limits, no two devices in range share a frequency, and nobody is inside an occupied
-  channel. Unless its limit is 0, 2A - B from one area never lands exactly on a device there.
+- In a replan, a device that stays on its frequency lists its saved spares first, in the saved order,
+  apart from those that step 6 above leaves out. How new ones are chosen is only tested.
 - Switching devices off leaves the rest clear.
-- A plan is only saved after the sheets were written without an error, and the check of the old file
-  passed. What that check refuses is only tested.
+- `--save` only writes after the sheets were printed without an error, and after checking the file
+  that it would replace. That this check refuses the right files is only tested.
 
 **Only tested,** mostly against a slow model on generated shows:
 
 - The search ends without a panic, and its proposals and spares pass the check.
 - Every lock that breaks a rule alone, or with the good locks before it, is reported with its true
   fault. One that was missed would be stopped by the check.
-- The search's first stage takes no notice of other unlocked equipment in the show or the saved plan,
-  so adding, changing or deleting any doesn't change which commentators' devices are placed.
+- Adding, changing or deleting other unlocked equipment, in the show or the saved plan, doesn't change
+  which commentators' devices are placed.
 - In a replan, a commentator takes a frequency that disturbs nobody where there is one, and a device
   that was on the air beats one of its rank that wasn't.
 - `--moves` retunes at most that many more settled devices than the same replan without it. It either
@@ -164,7 +163,8 @@ A replan is also checked for these, whose claims are in src/replan.stet.
   retuned gets only new ones.
 - Without `--moves`, a replan of an unchanged show from its own saved file, with the same `--spares`,
   lists the same spares in the same order.
-- The files are read correctly, which includes matching names and turning `in_range` into pairs.
+- The files are read correctly, which includes matching names and working out who's in range. A saved
+  file reads back as the same plan.
 - The sheets, the conflicts, the changes, the saved file and the exit code show the plan that was
   checked. A separate script rechecks the printed sheets of a 200-device show, and of its replans.
 
