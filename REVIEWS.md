@@ -83,3 +83,82 @@ README.md or NOTES.md allows each of these, but they could hurt on the day.
 5. **A signal on one lock stops the whole replan.** With an occupied signal at 518.5, the Referee's
    lock in cup-final.json, there are no sheets for anyone until the lock is edited. The message does
    name the lock, and the owner decided this for first plans. Does it stand for a replan too?
+
+## 2027-01-08, second review, of 6f44ae0
+
+Again no unsafe frequency, panic or damaged file was found. There's one more bug, and it's about time.
+The code hasn't changed since the first review, so its findings are still open. The numbers here carry
+on from it.
+
+### What was tried
+- About 2,000 generated shows of 8 to 28 devices, each edited and replanned five times in a row, with
+  and without `--moves`. The edits moved devices between areas, changed who's a commentator, locked,
+  unlocked and reordered devices, and added signals and ranges. A separate script checked the order of
+  ranks, the harmless frequencies, the count of moves, the Changes section, and rules 5 and 10. It
+  found only question 8.
+- A new commentator in shows of 40 to 72 devices, against the fewest devices that could give way. The
+  replan matched that or was one over, wherever the fewest was seven or less. One 100-device show
+  retuned four devices where moving the one that they all mixed with would have cleared them.
+- Replans of 90 to 200 devices after a new channel or commentator, 72 areas, and a scan of 20,000
+  occupied signals.
+- Editing the plan during a replan, killing a replan, hard links, `-`, `/dev/stdin` and `/dev/stdout`
+  as files, `--save` onto the redirected output, repeated options, and renamed devices.
+
+### Bug 3. A replan takes a minute and a half, where the first plan takes a second
+Input: 90 microphones in five areas, of which 30 are commentators', and then two television channels.
+
+    python3 - <<'END'
+    import json
+    show = {
+        "bands": [{"from_mhz": 470, "to_mhz": 608}], "occupied": [],
+        "spacing_khz": {"transmitter": 350, "occupied": 250, "third_order": 100,
+                        "three_way": 50, "fifth_order": 50, "band_edge": 100},
+        "areas": [f"A{i}" for i in range(5)], "in_range": [["A0", f"A{i}"] for i in range(1, 5)],
+        "devices": [{"name": f"D{i}", "kind": "microphone", "area": f"A{i % 5}", "commentator": i < 30,
+                     "tuning": {"from_mhz": 470, "to_mhz": 608, "step_khz": 25}} for i in range(90)]}
+    json.dump(show, open("morning.json", "w"))
+    show["occupied"] = [{"name": "TV 14-15", "from_mhz": 470, "to_mhz": 482}]
+    json.dump(show, open("later.json", "w"))
+    END
+    tmp/main morning.json --save plan.json
+    tmp/main later.json --from plan.json
+
+Right answer: sheets in seconds, since this is the run just before kickoff. A fresh plan of either
+file places all 90 in 1.3 s, and the replan with `--tries 0` places 88 in 1.2 s. README.md's only
+figure for a replan is three to five times the first plan, for its overfull show.
+
+What it did: placed 88 after 90 s, about 70 times the first plan, and printed nothing until then. The
+wait did cut the changes from 42 to 34. With one channel, 470-476, it took 55 s. With 8 or 20
+commentators it took 3 s. Unlike bug 1, this show has no device that can't fit.
+
+### For the owner to decide
+README.md or NOTES.md allows each of these, but they could hurt on the day.
+
+6. **One device is switched off rather than two retuned, and `--moves` doesn't undo it.** In one area
+   with bug 3's band and spacing, Goal tunes only 500.000 and is saved there. A and B tune 470-608, and
+   are saved on 519.800 and 520.200. A new commentator tunes only 500.000 or 520.000. The replan gives
+   it 500.000 and switches Goal off, even with `--moves 5`, though retuning A and B keeps all four on.
+   So more tries can put fewer on the air: bug 3's show with one channel gets 89 on with `--tries 0`
+   (38 changes), but 86 by default (26 changes). Should staying on the air come before fewer changes?
+7. **A change can be blamed on the wrong device.** In one area, Host is locked on 505.000, and Reporter
+   tunes only 510.000 and is saved there. Add a commentator, Lead, that tunes only 500.000, and a Guest
+   that tunes only 510.200. Changes says "Reporter (Pitch): switch off. Was 510.000: too close to Guest
+   (510.200)", and "Left out" says the same. That conflict is real, but Guest only got in because
+   Reporter had given way to 2 x Host - Lead. An engineer who drops Guest doesn't get Reporter back.
+   Should the reason name the conflict that forced the change?
+8. **With `--moves`, a new device can keep out one that was on the air.** In one area, Reporter tunes
+   500 or 510 and is saved on 500, and Coach tunes 500 or 520 and is saved on 520. A signal appears on
+   520, and `--moves 1` keeps both on. Now add a Guest that tunes only 510: Guest goes on and Coach is
+   switched off, even with `--moves 5`. Two rules in NOTES.md pull apart here. One says that a device
+   that was on the air beats any that weren't, and the other that `--moves` keeps everyone who's on
+   without it. The program follows the second. A new device cost an old one its place in about 1% of
+   the generated replans with `--moves`, and in none without. Which rule should win?
+9. **An edit made during a replan is lost without a warning.** Start `--from plan.json --save
+   plan.json` on a show that takes some seconds, and meanwhile change a device's `mhz` in plan.json, as
+   README.md suggests after someone takes a spare. The run says "None." and writes the old frequency
+   back. Should `--save` refuse a file that has changed since `--from` read it?
+10. **Two slips in the show give a plan that looks fine and isn't.** Save the plan of
+    examples/cup-final.json, add an area "Touchline" with one microphone on 470-534, forget to add it
+    to `in_range`, and replan. It's told to tune to 470.100, which is Lead mic's frequency. And an
+    occupied channel typed in kilohertz (476000 to 482000), or as its number (15 to 15), is accepted
+    and blocks nothing. Should an area that's in no group, or a channel far from every band, be noted?
