@@ -682,13 +682,13 @@ fn write_spares(lead: Str, guest: Str) {
   write_file("plan.json", saved)
 }
 
-fn unchanged_booth(lead: Str, guest: Str) -> Text {
+fn unchanged_booth(lead: Str, guest: Str, changes: Str = "None.") -> Text {
   """
     Derby
     2 of 2 devices placed. Frequencies are in MHz.
 
     == Changes ==
-    None.
+    {changes}
 
     == Booth ==
     Device  Kind                   Tune to  Spares
@@ -739,12 +739,18 @@ test "devices that stay keep their spares, through a replan in place and the nex
 }
 
 test "saved spares are listed in the saved order, up to --spares" with scenarios {
-  (count, lead, guest) =
-    each((1, "512.500", "555.750"), (3, "512.500  503.025  520.000", "555.750  547.000  544.000"))
+  erasures = """
+    Lead (Booth): stays on 500.000. Erase from its spares: 503.025 520.000
+    Guest (Booth): stays on 541.000. Erase from its spares: 547.000 544.000
+    """
+  (count, sheets) = each(
+    (1, unchanged_booth("512.500", "555.750", erasures)),
+    (3, unchanged_booth("512.500  503.025  520.000", "555.750  547.000  544.000")),
+  )
   show = match_day("", lead_and_guest())
   with_tool(() => {
     write_spares("[512.5, 503.025, 520]", "[555.75, 547, 544]")
-    check_run("--spares {count} --from plan.json", show, 0, unchanged_booth(lead, guest))
+    check_run("--spares {count} --from plan.json", show, 0, sheets)
   })
 }
 
@@ -771,10 +777,93 @@ test "a device whose entry has no spares, or an empty list, gets new ones" with 
   })
 }
 
-test "a saved spare that a new channel covers is replaced, and isn't a change" with scenarios {
+test "a saved spare that a new channel covers is replaced, and is named until the plan is saved"
+    with scenarios {
   show = match_day(drone.replace("500", "512.5"), lead_and_guest())
+  erasure = "Lead (Booth): stays on 500.000. Erase from its spares: 512.500"
+  sheets = unchanged_booth("503.025  530.000", "547.000  555.750", erasure)
   with_tool(() => {
     write_spares("[512.5, 503.025]", "[547, 555.75]")
-    check_run("--from plan.json", show, 0, unchanged_booth("503.025  530.000", "547.000  555.750"))
+    check_run("--from plan.json", show, 0, sheets)
+    check_run("--from plan.json --save plan.json", show, 0, sheets)
+    check_run("--from plan.json", show, 0, sheets.replace(erasure, "None."))
+  })
+}
+
+test "a signal on one of the cup final's spares is a change" with scenarios {
+  signal = `{ "name": "Link", "from_mhz": 501.775, "to_mhz": 501.775 },`
+  changes = """
+    == Changes ==
+    Lead mic (Booth): stays on 470.100. Erase from its spares: 501.775
+
+    """
+
+  with_tool(() => {
+    write_file("plan.json", cup_final_plan)
+    input = cup_final.replace(`"occupied": [`, `"occupied": [` + signal)
+    expect run_command("- --from plan.json", input: input).stdout.contains("{changes}\n== Booth")
+  })
+}
+
+test "the spares to erase come after all other changes, in the show's order" with scenarios {
+  signals = `
+    { "name": "Drone", "from_mhz": 580, "to_mhz": 580 },
+    { "name": "Taxi", "from_mhz": 520, "to_mhz": 520 }
+    `
+  show = match_day(signals, [
+    commentator("Lead", range("500", "530"), 10_000),
+    on_pitch(microphone("Coach", range("548", "580"), 32_000)),
+    microphone("Guest", range("541", "555"), 7000),
+  ])
+  saved = `
+    {"devices": [
+      {"name": "guest", "mhz": 541, "spares": [548, 555]},
+      {"name": "Coach", "mhz": 580, "spares": [548]},
+      {"name": "Crowd", "mhz": 600, "spares": [602]},
+      {"name": "Lead", "mhz": 500, "spares": [520, 510]}
+    ]}
+    `
+  sheets = """
+    Derby
+    3 of 3 devices placed. Frequencies are in MHz.
+
+    == Changes ==
+    Coach (Pitch): tune to 548.000. Was 580.000: in or beside Drone (580.000)
+    Crowd: switch off. Was 600.000: no longer in the show
+    Switch all of these off before tuning any.
+    Lead (Booth): stays on 500.000. Erase from its spares: 520.000
+    Guest (Booth): stays on 541.000. Erase from its spares: 548.000
+
+    == Booth ==
+    Device  Kind                   Tune to  Spares
+    Lead    commentary microphone  500.000  510.000  530.000
+    Guest   microphone             541.000  555.000
+    Only one device in the whole venue may be on a spare at a time.
+
+    == Pitch ==
+    Device  Kind        Tune to  Spares
+    Coach   microphone  548.000  none
+    """
+
+  with_tool(() => {
+    write_file("plan.json", saved)
+    check_run("--from plan.json", show, 0, sheets)
+  })
+}
+
+test "each spare to erase is named once, a locked device's too, but never the device's own frequency"
+    with scenarios {
+  show = match_day("", [
+    commentator("Lead", range("500", "530")),
+    microphone("Guest", range("540", "560"), more: `, "locked_mhz": 541`),
+  ])
+  erasures = """
+    Lead (Booth): stays on 500.000. Erase from its spares: 520.100 500.100
+    Guest (Booth): stays on 541.000. Erase from its spares: 555.750 547.000
+    """
+
+  with_tool(() => {
+    write_spares("[500, 520, 520.1, 500.1, 520, 520.1, 503.025]", "[555.75, 547]")
+    check_run("--from plan.json", show, 0, unchanged_booth("520.000  503.025", "locked", erasures))
   })
 }
