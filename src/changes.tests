@@ -2,7 +2,7 @@ import random
 import ./model
 import ./plan { Plan }
 import ./reading { read_conflict }
-import ./samples { Margin, crowded_show_with_locks, stale_plan }
+import ./samples { Margin, crowded_show_with_locks, stale_plan, stale_spares }
 
 test "as printed, each device that changes is listed in order, with a reason that's real" (
   seed: u32,
@@ -36,6 +36,41 @@ test "as printed, each device that changes is listed in order, with a reason tha
 
   ending = if next == 1 { "None." } else { "Switch all of these off before tuning any." }
   expect lines[0] == "== Changes ==" and lines[next..] == [ending]
+}
+
+test "a device that stays is told to erase just the saved spares that aren't on its sheet" (
+  seed: u32,
+  band_edge: Margin,
+) {
+  var rng = random.new(seed)
+  show = crowded_show_with_locks(edit rng, band_edge)
+  var saved = stale_plan(show, edit rng)
+  for edit was in saved {
+    if show.devices[was.device].lock is some(lock) and rng.chance(0.5) { was.frequency = lock }
+  }
+
+  saved_spares = stale_spares(show, saved, edit rng)
+  (moves, wanted) = (rng.below(2), rng.below(4))
+  replan = Replan(show, saved, moves, 20, wanted, saved_spares)
+
+  var erasures = List<Text>()
+  for was in saved.filter(carrier => replan.plan.carriers.has(carrier)) {
+    own = saved_spares.filter(spare => spare.device == was.device)
+    gone = Set.of(own).difference(Set.of(replan.plan.spares + [was])).keys()
+    if gone.is_empty() { continue }
+
+    device = show.devices[was.device]
+    erasures.push(
+      "{device.name} ({show.areas[device.area]}): stays on {model.printed(was.frequency)}. "
+        + "Erase from its spares: {gone.map(spare => model.printed(spare.frequency)).join(" ")}"
+    )
+  }
+
+  // The other lines are as they would be with no saved spares.
+  plain = section(Replan(show, saved, moves, 20, wanted), [])
+  expected =
+    plain.lines().map(line => "{line}").filter(line => line != "None." or erasures.is_empty())
+  expect section(replan, []) == "{(expected + erasures).join("\n")}\n"
 }
 
 fn check_reason(plan: Plan, was: Carrier, reason: Str) {
