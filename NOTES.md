@@ -31,6 +31,8 @@ its saved frequency breaks no rule beside the locks and those settled before it.
 10. Without `--moves`, replanning an unchanged show from its own plan, with the same `--spares`, lists
     the same spares in the same order.
 11. Saved spares never change which devices are placed, or the frequency that any is told to tune to.
+12. A device that stays on its frequency never loses a saved spare, other than that frequency,
+    without Changes naming it.
 
 ## Other rules
 - A product that works out below zero counts at its size: 2 x 200 - 610 is a signal at 210 MHz.
@@ -65,8 +67,8 @@ its saved frequency breaks no rule beside the locks and those settled before it.
 - A device that stays on its frequency takes its saved spares first, in the saved order, up to
   `--spares`. Any more are newly chosen, and listed after them. One that's retuned or was off gets all
   new ones.
-- A saved spare that would now break rule 4 is dropped without a message, and the next takes its
-  place. So is a repeat, the device's own frequency, and any spare of a device that's now locked.
+- A saved spare that would now break rule 4 is dropped, and the next takes its place. So is a repeat,
+  the device's own frequency, and any spare of a device that's now locked.
 - A saved spare is kept even if a neighbor keeps it too, or if dropping it would make room for two.
   New spares, even a commentator's, are chosen around all those that are kept.
 - `--save` writes just the spares on the sheets, so a lower `--spares` forgets the rest.

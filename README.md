@@ -53,12 +53,16 @@ Before kickoff, a drone appears. Add `{ "name": "Drone", "from_mhz": 470.5, "to_
 
     tmp/freqplan show.json --from plan.json --save plan.json
 
-This comes before the new sheets. Hand those out too, since a saved spare that's no longer safe is
-replaced, and that isn't listed as a change.
+This comes before the new sheets. Hand those out too, since a spare that's gained isn't listed here.
 
     == Changes ==
     Analyst mic (Booth): tune to 471.400. Was 470.500: in or beside Drone (470.500)
     Switch all of these off before tuning any.
+
+If a device stays on its frequency but a saved spare has left its sheet, for whatever reason, a line
+at the end of the changes says so. Had the drone been on 501.775:
+
+    Lead mic (Booth): stays on 470.100. Erase from its spares: 501.775
 
 The saved plan lists each placed device, with its spares in the order of its sheet:
 
@@ -140,6 +144,8 @@ A replan is also checked for these. The claims are in src/replan.stet and src/ru
 - Saved spares never change which devices are placed, or their frequencies.
 - In a replan, a device that stays on its frequency lists its saved spares first, in the saved order,
   apart from those that step 6 above leaves out. How new ones are chosen is only tested.
+- Its spares to erase are just the saved ones that aren't on its sheet, other than its own frequency.
+  That Changes prints them, once each and in order, is only tested.
 - Switching devices off leaves the rest clear.
 - `--save` only writes after the sheets were printed without an error, and after checking the file
   that it would replace. That this check refuses the right files is only tested.

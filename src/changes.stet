@@ -1,4 +1,4 @@
-// Tells the crew what to retune after a replan.
+// Tells the crew what to retune, and which spares to erase, after a replan.
 import ./replan { Replan }
 import ./saved_file { SavedDevice }
 import ./show { Carrier, DeviceId }
@@ -17,7 +17,13 @@ pub fn section(replan: Replan, departed: [SavedDevice]) -> Text {
     )
   }
 
-  lines.push(if lines.is_empty() { "None." } else { "Switch all of these off before tuning any." })
+  if not lines.is_empty() { lines.push("Switch all of these off before tuning any.") }
+
+  for id in 0..replan.plan.show.devices.size {
+    if erasure(replan, id) is some(line) { lines.push(line) }
+  }
+
+  if lines.is_empty() { lines.push("None.") }
   "== Changes ==\n{lines.join("\n")}\n"
 }
 
@@ -36,6 +42,18 @@ fn change(replan: Replan, id: DeviceId) -> Text? {
   }
 
   "{device.name} ({show.areas[device.area]}): {action}. Was {history}"
+}
+
+fn erasure(replan: Replan, id: DeviceId) -> Text? {
+  spares = replan.spares_to_erase(id).map(spare => megahertz(spare.frequency))
+  if spares.is_empty() { return none }
+
+  show = replan.plan.show
+  device = show.devices[id]
+  now = replan.plan.carriers.first_where(carrier => carrier.device == id)
+    else panic("only a device that stays has spares to erase")
+  "{device.name} ({show.areas[device.area]}): stays on {megahertz(now.frequency)}. "
+    + "Erase from its spares: {spares.join(" ")}"
 }
 
 fn reason_text(replan: Replan, was: Carrier) -> Text {

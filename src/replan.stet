@@ -1,5 +1,5 @@
-// A plan that was made from a saved one. Its claims are rules 7, 8 and 11 in NOTES.md, and like
-// those on Plan, they hold whatever the search does.
+// A plan that was made from a saved one. Its claims are rules 7, 8, 11 and 12 in NOTES.md, and
+// like those on Plan, they hold whatever the search does.
 import ./baseline { Baseline }
 import ./faults { Fault, find_fault }
 import ./locks
@@ -10,7 +10,7 @@ import ./rules {
   is_real_fault, is_sound, keeps_settled_commentators, locks_can_be_kept, settled_in, without,
 }
 import ./search
-import ./show { Carrier, Show }
+import ./show { Carrier, DeviceId, Show }
 import ./soundness { optional_changes }
 import ./spares
 
@@ -21,6 +21,7 @@ pub type Replan {
   pub readonly plan: Plan,
   pub readonly saved: List<Carrier>,
   pub readonly reasons: List<Reason>,
+  presets: List<Carrier> = [],  // The saved spares of the devices that stay, in the saved order.
 }
   claim changes_nothing_needlessly(@plan.show, @saved, @plan.carriers)
   claim every was in @saved {
@@ -88,12 +89,38 @@ pub fn Replan.new(
     begins_with(result.plan.spares, kept_from(show, result.plan.carriers, presets, spares_each))
   }
 
+  // Rule 12, along with the claim on `spares_to_erase`.
+  claim if succeeds {
+    result.presets == presets_in(saved, saved_spares, result.plan.carriers)
+  }
+
   baseline = Baseline(show, locks.locked_carriers(show), saved)
   proposed = search.propose_again(show, baseline, moves, tries)
   presets = presets_of_those_staying(saved, saved_spares, proposed)
   plan = Plan.from_proposal(show, proposed, spares_each, presets)
-  checked(plan, saved, baseline.settled, moves)
+  replan = checked(plan, saved, baseline.settled, moves)
     else panic("the search proposed a change that breaks a rule")
+  Replan { ..replan, presets }
+}
+
+// The saved spares that are no longer on the sheet of a device that stays, in the saved order.
+pub fn Replan.spares_to_erase(self, id: DeviceId) -> List<Carrier> {
+  claim every spare: Carrier {
+    result.has(spare)
+      == (spare.device == id
+        and @presets.has(spare)
+        and not @plan.carriers.has(spare)
+        and not @plan.spares.has(spare))
+  }
+
+  var gone = List<Carrier>()
+  for preset in @presets {
+    if preset.device == id and not @plan.carriers.has(preset) and not @plan.spares.has(preset) {
+      gone.push_unique(preset)
+    }
+  }
+
+  gone
 }
 
 // A device that's retuned, or switched off, doesn't keep its saved spares.
