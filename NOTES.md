@@ -34,6 +34,10 @@ its saved frequency breaks no rule beside the locks and those settled before it.
 12. A device that stays on its frequency never loses a saved spare, other than that frequency,
     without Changes naming it.
 
+And for any run:
+
+13. The same files and options always give the same sheets, however slow the machine.
+
 ## Other rules
 - A product that works out below zero counts at its size: 2 x 200 - 610 is a signal at 210 MHz.
 - Commentators' devices all rank equally, and so do the rest. If only one of two fits, one that's in

@@ -36,7 +36,7 @@ pub fn Plan.new(
   take show: Show,
   tries: Size = search.default_tries,
   spares_each: Size = spares.default_count,
-) -> Plan {
+) -> Plan uses nothing {
   claim if succeeds { identical(result.show, old show) } else { not locks_can_be_kept(old show) }
 
   // Rule 5 again. Which commentators are on is settled before other equipment is looked at.

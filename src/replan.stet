@@ -41,7 +41,7 @@ pub fn Replan.new(
   tries: Size = search.default_tries,
   spares_each: Size = spares.default_count,
   saved_spares: [Carrier] = [],
-) -> Replan {
+) -> Replan uses nothing {
   claim if succeeds {
     identical(result.plan.show, show) and result.saved == saved
   } else {

@@ -51,6 +51,16 @@ def check(what, most_seconds, least_placed, show, *options):
     assert seconds <= most_seconds and placed >= least_placed
 
 
-# A replan takes at most ten times as long as the fresh plan.
-fresh, _ = run(venue(90, 30, 608), "--save", "plan.json")
-check("two new channels", 10 * fresh, 88, venue(90, 30, 608, television=482), "--from", "plan.json")
+# A replan takes at most ten times as long as the fresh plan, whichever stage has the work to do.
+newcomer = [microphone("New", 0, 500, 501, commentator=True)]
+for commentators, edit, least_placed, options in [
+    (30, {"television": 482}, 88, []),
+    (30, {"television": 494}, 87, []),
+    (30, {"television": 494}, 87, ["--moves", "5"]),
+    (8, {"more": newcomer}, 91, []),
+    (90, {"television": 494}, 90, []),
+]:
+    fresh, _ = run(venue(90, commentators, 608), "--save", "plan.json")
+    what = f"{commentators} commentators, {edit} {options}"
+    later = venue(90, commentators, 608, **edit)
+    check(what, 10 * fresh, least_placed, later, "--from", "plan.json", *options)
