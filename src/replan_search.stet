@@ -27,7 +27,7 @@ fn Search.make_way_for_commentators(edit self, tries: Size) {
   // A commentator that others gave way to has to stay, or they'd have changed for nothing.
   @fixed = @on_air.filter(carrier => {
     @baseline.settled.has(carrier)
-      or @survey_beside_settled(@on_air, carrier.device).conflict_at(carrier.frequency) is not none
+      or not @harmless_runs(@on_air, carrier.device).any(run => run.has(carrier.frequency))
   })
 }
 
@@ -44,7 +44,7 @@ fn Search.move_to_harmless_frequencies(edit self) {
     if @on_air == before { break }
   }
 
-  @on_air = join_each(@show, @on_air, @away(@on_air))
+  @on_air = with_each(@show, @on_air, @away(@on_air))
 }
 
 fn Search.disturb_fewer(edit self, tries: Size) {
@@ -81,14 +81,14 @@ fn Search.rearranged_around(edit self, home: Carrier) -> List<Carrier>? {
     if is_commentators(@show, carrier) { moved.has(carrier.device) or trial.has(carrier) }
   }
 
-  if not can_join(@show, trial, home) { return none }
+  if not fits(@show, trial, home) { return none }
   trial.push(home)
 
   @put_back(edit trial, moved)
   if not waiting(moved, trial).is_empty() { return none }
   prove every id in moved { not is_off_air(trial, id) and not is_off_air(@on_air, id) }
   prove have_same_commentators(@show, trial, @on_air)
-  join_each(@show, trial, @away(trial))
+  with_each(@show, trial, @away(trial))
 }
 
 // The homes of the settled devices that aren't on them.
@@ -105,7 +105,7 @@ fn Search.equipment_in(self, carriers: [Carrier]) -> List<Carrier> {
 
 // How many of those who gave way have nowhere else to go.
 fn Search.stranded_count(self, on_air: [Carrier]) -> Int {
-  @away(on_air).count(home => Survey(@show, on_air, home.device).clear.is_empty())
+  @away(on_air).count(home => clear_runs(@show, on_air, home.device).is_empty())
 }
 
 // Where a commentator that disturbs a settled device could go, and disturb none.
@@ -116,11 +116,11 @@ fn Search.harmless_alternative(self, on_air: [Carrier], carrier: Carrier) -> Car
     return none
   }
 
-  survey = @survey_beside_settled(on_air, carrier.device)
-  if survey.conflict_at(carrier.frequency) is none { return none }
+  harmless = @harmless_runs(on_air, carrier.device)
+  if harmless.any(run => run.has(carrier.frequency)) { return none }
 
   left_out = @commentators_left_out(:other)
-  for run in survey.clear {
+  for run in harmless {
     for frequency in [run.low, run.high] {
       moved = @show.carrier(carrier.device, frequency)
       trial = on_air.map(other => if other == carrier { moved } else { other })
@@ -131,11 +131,11 @@ fn Search.harmless_alternative(self, on_air: [Carrier], carrier: Carrier) -> Car
   none
 }
 
-// Surveys a commentator's dial beside the other commentators, and with every settled device home.
-fn Search.survey_beside_settled(self, on_air: [Carrier], id: DeviceId) -> Survey {
+// What's clear for a commentator beside the other commentators, with every settled device home.
+fn Search.harmless_runs(self, on_air: [Carrier], id: DeviceId) -> List<Run> {
   commentators = @show.with_priority(on_air)
     .filter(other => other.device != id and not @baseline.settled.has(other))
-  Survey(@show, @baseline.settled + commentators, id)
+  clear_runs(@show, @baseline.settled + commentators, id)
 }
 
 // Whether a try has moved the commentators so that one disturbs a settled device without need.
@@ -150,12 +150,12 @@ fn Search.place_the_rest(edit self, tries: Size) {
 
   // Those who gave way choose first, but needn't take a frequency that someone else could keep.
   homes = @equipment_in(@baseline.saved)
-  var everyone_home = join_each(@show, @on_air, homes)
+  var everyone_home = with_each(@show, @on_air, homes)
   fill(@show, edit everyone_home, @unfixed(:settled))
   @on_air = @down_to(:settled, everyone_home)
   @place(:settled, tries)
 
-  @on_air = join_each(@show, @on_air, homes)
+  @on_air = with_each(@show, @on_air, homes)
   @place(:saved, tries)
   @tidy()
 
@@ -173,14 +173,14 @@ fn Search.tidy(edit self) {
     for home in @equipment_in(@baseline.saved) {
       if @on_air.has(home) { continue }
       others = @on_air.filter(carrier => carrier.device != home.device)
-      if can_join(@show, others, home) { @on_air = others + [home] }
+      if fits(@show, others, home) { @on_air = others + [home] }
     }
 
     for rank in equipment_ranks {
       var ahead = @down_to(rank, @on_air)
       fill(@show, edit ahead, @unfixed(rank))
       if ahead.any(carrier => not @on_air.has(carrier)) {
-        @on_air = join_each(@show, ahead, @on_air)
+        @on_air = with_each(@show, ahead, @on_air)
       }
     }
 
@@ -245,14 +245,18 @@ fn Search.blockers_of(edit self, newcomer: DeviceId) -> List<DeviceId>? {
   }
 
   device = @show.devices[newcomer]
-  run = try @rng.choice(Survey(@show, @fixed, newcomer).clear)
+  run = try @rng.choice(clear_runs(@show, @fixed, newcomer))
   frequency = run.low + device.step * @rng.below(device.step_count(run))
+
+  // Surveying the rest of the dial too would take far longer.
+  var narrowed = copy @show
+  narrowed.devices[newcomer].tuning = Run { low: frequency, high: frequency }
 
   movable = @movable_near(device.area)
   var blockers = List<DeviceId>()
   while blockers.size <= max_moved {
     rest = @on_air.filter(carrier => not blockers.has(carrier.device))
-    conflict = Survey(@show, rest, newcomer).conflict_at(frequency) else return blockers
+    conflict = Survey(narrowed, rest, newcomer).conflict_at(frequency) else return blockers
     blockers.push(try @rng.choice(conflict.devices().filter(id => movable.has(id))))
   }
 

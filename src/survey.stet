@@ -87,8 +87,6 @@ pub fn Survey.conflict_at(self, frequency: Frequency) -> Conflict? {
   @blocked.first_where(blocked => blocked.run.has(frequency))?.conflict
 }
 
-pub fn Survey.clear_count(self) -> Int { @clear.sum(run => @device.step_count(run)) }
-
 pub fn Survey.keep_away_from(edit self, show: Show, other: Carrier) {
   @block_near(1, other.frequency, show.spacing.transmitter, :too_close(other.device))
 }
