@@ -64,3 +64,8 @@ for commentators, edit, least_placed, options in [
     what = f"{commentators} commentators, {edit} {options}"
     later = venue(90, commentators, 608, **edit)
     check(what, 10 * fresh, least_placed, later, "--from", "plan.json", *options)
+
+# Devices that can never all fit at most treble the time of a show that has room for the rest.
+fresh, _ = run(venue(100, 0, 1400))
+pair = [microphone(f"Fixed {n}", 1, 600, 600) for n in range(2)]
+check("two on one frequency", 3 * fresh, 101, venue(100, 0, 1400, pair))
