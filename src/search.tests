@@ -116,3 +116,27 @@ test "on small shows, it does as well as trying every plan" {
   allowed = plans.filter(plan => commentators_in(show, plan) == chosen)
   expect allowed.map(plan => plan.size).max() == proposed.size
 }
+
+// Each has a few frequencies within 300 kHz, so only one of them ever fits.
+fn rivals(edit rng: random.Rng) -> List<Device> {
+  low = 500_000 + 25 * rng.below(100)
+  List.filled_by(2 + rng.below(3), _ => microphone(low + 25 * rng.below(6), low + 300))
+}
+
+test "no tries are spent on the rest of the plan for devices that only block each other" (
+  seed: u32,
+) {
+  var rng = random.new(seed)
+  show = stadium(List.filled_by(8, _ => microphone(area: rng.below(4))) + rivals(edit rng))
+  expect propose(show, [], 100) == propose(show, [], 0)
+}
+
+test "devices that only block each other don't stop the tries that another device needs" (
+  seed: u32,
+) {
+  var rng = random.new(seed)
+  roomy = List.filled_by(8, _ => microphone(area: rng.below(4)))
+  moves_over = [commentator(540_000, 541_000), microphone(540_000, 540_000)]
+  show = stadium(roomy + moves_over + rivals(edit rng))
+  expect propose(show, [], 0).size == 10 and propose(show, [], default_tries).size == 11
+}

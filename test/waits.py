@@ -67,5 +67,15 @@ for commentators, edit, least_placed, options in [
 
 # Devices that can never all fit at most treble the time of a show that has room for the rest.
 fresh, _ = run(venue(100, 0, 1400))
-pair = [microphone(f"Fixed {n}", 1, 600, 600) for n in range(2)]
-check("two on one frequency", 3 * fresh, 101, venue(100, 0, 1400, pair))
+for what, least_placed, dials in [
+    ("two on one frequency", 101, [(600, 600)] * 2),
+    ("two on one narrow dial", 101, [(600, 600.2)] * 2),
+    ("three on two frequencies", 102, [(600, 601, False, 1000)] * 3),
+    ("a commentator and another", 101, [(600, 600.1, True), (600, 600)]),
+    ("three that mix", 102, [(600, 600), (601, 601), (602, 602)]),
+]:
+    rivals = [microphone(f"Rival {n}", 1, *dial) for n, dial in enumerate(dials)]
+    check(what, 3 * fresh, least_placed, venue(100, 0, 1400, rivals), "--save", "plan.json")
+
+# Nor do they hold up a replan that has moves to spend on them.
+check("moves", 3 * fresh, 102, venue(100, 0, 1400, rivals), "--from", "plan.json", "--moves", "5")
