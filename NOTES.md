@@ -56,6 +56,8 @@ And for any run:
   get fewer.
 - A blocked frequency is listed with just one conflict, the plainest: the bands, then an occupied
   channel, then a transmitter, then mixing. It may have others too.
+- The search stops early if those left out are blocked by just a few devices, and the same number
+  of tries can't fit one more even with the rest switched off.
 - An area with no devices gets no sheet.
 
 ### Saving and replanning

@@ -18,6 +18,9 @@ const max_moved = 4
 // Commentators matter most, and which of them are on is final once their own stage ends.
 const commentator_rounds = 2
 
+// Tries change who's in the way, so the search looks for a deadlock again after this many.
+const deadlock_interval = 200
+
 type Search {
   show: read Show,
   baseline: Baseline,
@@ -82,8 +85,9 @@ fn Search.place(edit self, rank: Rank, tries: Int) {
   fill(@show, edit @on_air, wanted)
 
   hopeful = with_room(@show, @fixed, wanted)
-  for _ in 0..tries {
+  for attempt in 0..tries {
     newcomer = @rng.choice(waiting(hopeful, @on_air)) else break
+    if attempt % deadlock_interval == 0 and @is_deadlocked(rank, hopeful, tries) { break }
     trial = @rearranged_for(newcomer)
 
     // A result that's only as good is kept too, which lets the search wander out of a dead end.
@@ -96,6 +100,35 @@ fn Search.place(edit self, rank: Rank, tries: Int) {
   }
 
   fill(@show, edit @on_air, wanted)
+}
+
+// Whether those who are waiting are shut out by a few devices, whatever becomes of the rest. It
+// makes the tries with the rest switched off, where they're both quicker and likelier to succeed.
+fn Search.is_deadlocked(self, rank: Rank, hopeful: [DeviceId], tries: Int) -> Bool {
+  stuck = waiting(hopeful, @on_air)
+  var involved = Set.of(stuck)
+  movable = @on_air.filter(carrier => not @fixed.has(carrier))
+  for id in stuck {
+    involved.extend(Survey(@show, @on_air, id).blocked.flat_map(each => each.conflict.devices()))
+
+    // With most of the plan involved, this would be no quicker than the real tries.
+    if 2 * movable.count(carrier => involved.has(carrier.device)) > movable.size { return false }
+  }
+
+  var few = Search {
+    ..self,
+    on_air: @fixed + movable.filter(carrier => involved.has(carrier.device)),
+  }
+
+  for _ in 0..tries {
+    newcomer = few.rng.choice(waiting(involved.keys(), few.on_air)) else panic("it has yet to grow")
+    trial = few.rearranged_for(newcomer)
+    if trial.size < few.on_air.size or not few.keeps_those_above(rank, trial) { continue }
+    if trial.size > few.on_air.size { return false }
+    few.on_air = trial
+  }
+
+  true
 }
 
 // More devices on the air is better, and after that, more of them on their saved frequencies.
