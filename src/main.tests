@@ -522,6 +522,66 @@ test "a settled device doesn't move for other equipment" with scenarios {
   })
 }
 
+// The commentator has to disturb either Goal, or both A and B.
+fn with_new_commentator(goal_range: Str, goal_step: Int) -> Text {
+  match_day("", [
+    commentator("Lead", range("500", "520"), 20_000),
+    on_pitch(microphone("Goal", goal_range, goal_step)),
+    on_pitch(microphone("A", range("519.8", "547.3"), 27_500)),
+    on_pitch(microphone("B", range("520.2", "585.7"), 65_500)),
+  ])
+}
+
+const goal_and_two = `
+  {"devices": [{"name": "Goal", "mhz": 500}, {"name": "A", "mhz": 519.8}, {"name": "B", "mhz": 520.2}]}
+  `
+
+test "keeping a device on the air comes before making fewer changes" with scenarios {
+  sheets = """
+    Derby
+    4 of 4 devices placed. Frequencies are in MHz.
+
+    == Changes ==
+    Lead (Booth): tune to 520.000. Was off
+    A (Pitch): tune to 547.300. Was 519.800: too close to Lead (520.000)
+    B (Pitch): tune to 585.700. Was 520.200: too close to Lead (520.000)
+    Switch all of these off before tuning any.
+
+    == Booth ==
+    Device  Kind                   Tune to  Spares
+    Lead    commentary microphone  520.000  none
+
+    == Pitch ==
+    Device  Kind        Tune to  Spares
+    Goal    microphone  500.000  none
+    A       microphone  547.300  none
+    B       microphone  585.700  none
+    """
+
+  with_tool(() => {
+    write_file("plan.json", goal_and_two)
+    check_run("--from plan.json", with_new_commentator(range("500", "500"), 25), 0, sheets)
+  })
+}
+
+test "where everyone stays on the air either way, a commentator disturbs fewer" with scenarios {
+  changes = """
+    == Changes ==
+    Lead (Booth): tune to 500.000. Was off
+    Goal (Pitch): tune to 571.100. Was 500.000: too close to Lead (500.000)
+    Switch all of these off before tuning any.
+    """
+
+  with_tool(() => {
+    write_file("plan.json", goal_and_two)
+    run = run_command(
+      "- --from plan.json",
+      input: with_new_commentator(range("500", "571.1"), 71_100),
+    )
+    expect run.exit_code == 0 and run.stdout.contains(changes)
+  })
+}
+
 test "a saved plan that's missing or has a mistake exits with 2, and is named" with scenarios {
   with_tool(() => {
     expect run_command("show.json --from plan.json")

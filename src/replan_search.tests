@@ -99,6 +99,13 @@ test "a device that can be retuned gives way rather than one that would be switc
   expect outcome(devices, [510_000, 520_000]) == [510_000, 547_000, 520_000]
 }
 
+test "two devices are retuned rather than one switched off" {
+  lead = either(500_000, 520_000, is_commentator: true)
+  devices = [microphone(500_000, 500_000), microphone(), microphone(), lead]
+  after = outcome(devices, [500_000, 519_800, 520_200])
+  expect after is [500_000, _, _, 520_000] and not after.has(0)
+}
+
 test "commentators trade frequencies to spare a settled device" {
   devices = [
     microphone(),

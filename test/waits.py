@@ -54,6 +54,7 @@ def check(what, most_seconds, least_placed, show, *options):
 # A replan takes at most ten times as long as the fresh plan, whichever stage has the work to do.
 newcomer = [microphone("New", 0, 500, 501, commentator=True)]
 for commentators, edit, least_placed, options in [
+    (30, {"television": 476}, 89, []),
     (30, {"television": 482}, 88, []),
     (30, {"television": 494}, 87, []),
     (30, {"television": 494}, 87, ["--moves", "5"]),
