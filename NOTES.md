@@ -33,10 +33,12 @@ its saved frequency breaks no rule beside the locks and those settled before it.
 11. Saved spares never change which devices are placed, or the frequency that any is told to tune to.
 12. A device that stays on its frequency never loses a saved spare, other than that frequency,
     without Changes naming it.
+13. Without `--moves`, and with the same commentators on, a replan never switches off more devices
+    than it does with `--tries 0`.
 
 And for any run:
 
-13. The same files and options always give the same sheets, however slow the machine.
+14. The same files and options always give the same sheets, however slow the machine.
 
 ## Other rules
 - A product that works out below zero counts at its size: 2 x 200 - 610 is a signal at 210 MHz.

@@ -16,6 +16,15 @@ pub fn propose_again(show: Show, baseline: Baseline, moves: Size, tries: Size) -
   search.on_air.sorted_by(carrier => carrier.device)
 }
 
+// Rule 13.
+pub proof fn tries_switch_no_more_off(show: Show, baseline: Baseline, tries: Size) {
+  spec tried = propose_again(show, baseline, 0, tries)
+  spec untried = propose_again(show, baseline, 0, 0)
+  claim if have_same_commentators(show, tried, untried) {
+    switched_off_by(baseline.saved, tried) <= switched_off_by(baseline.saved, untried)
+  }
+}
+
 // Puts on the settled devices that can stay beside the commentators, and fixes them there.
 fn Search.make_way_for_commentators(edit self, tries: Size) {
   claim @has_commentators_of(old self)

@@ -306,3 +306,68 @@ test "from one saved plan, other unlocked equipment never changes which commenta
     expect commentators_in(show, replanned(show, saved, tries)) == at_first
   }
 }
+
+fn switched_off(saved: [Carrier], on_air: [Carrier]) -> Int {
+  saved.count(was => not is_on(on_air, was.device))
+}
+
+// Equipment with few frequencies, and a new commentator whose two are each beside a saved one.
+fn cornered_commentator(edit rng: random.Rng) -> (Show, List<Carrier>) {
+  var show = stadium(List.filled_by(3 + rng.below(4), _ => {
+    low = 500_000 + 200 * rng.below(20)
+    step = 200 * (2 + rng.below(40))
+    Device { ..microphone(low, low + step * rng.below(3), area: rng.below(2)), step }
+  }))
+
+  saved = stale_plan(show, edit rng)
+
+  beside = rng.sample(saved, 2).map(was => was.frequency + 200 * rng.between(-1, 1)).sorted()
+  if beside is [low, high] { show.devices.push(either(low, high, is_commentator: true)) }
+  (show, saved)
+}
+
+// The search doesn't promise the best plan, so this measures it on a fixed set of shows.
+test "on small shows, a commentator who has to disturb someone switches off as few as any plan" {
+  set_time_limit(120s)
+  var rng = random.new(each(0..200))
+  (show, saved) = cornered_commentator(edit rng)
+  on_air = replanned(show, saved, default_tries)
+  if model.settled(show, saved).all(was => on_air.has(was)) { return }
+
+  fewer = clean_plans(show, [], 0).filter(plan => {
+    switched_off(saved, plan) < switched_off(saved, on_air)
+      and commentators_in(show, plan) == commentators_in(show, on_air)
+  })
+
+  expect fewer.all(plan => changes_for_no_commentator(show, saved, plan) > 0)
+}
+
+test "any number of devices are retuned rather than one switched off" {
+  // Areas that can't hear each other share the commentator's second frequency.
+  count = each(2, 5, 12)
+  var show = stadium(List.filled_by(count, id => microphone(area: 1 + id)))
+  show.neighbors = Set.of(List.filled_by(count, id => (Size(0), Size(1 + id))))
+  show.devices.append([
+    microphone(500_000, 500_000),
+    either(500_000, 520_000, is_commentator: true),
+  ])
+  saved = tuned(show, List.filled(count, 520_000) + [500_000])
+  expect replanned(show, saved, default_tries).size == count + 2
+}
+
+test "with the same commentators on, tries never switch more devices off" (seed: u32, tries: u8) {
+  var rng = random.new(seed)
+  for _ in 0..4 {
+    show = generated_show(edit rng, 0)
+    check_tries_lose_nobody(show, stale_plan(show, edit rng), tries)
+    (cornered, saved) = cornered_commentator(edit rng)
+    check_tries_lose_nobody(cornered, saved, tries)
+  }
+}
+
+fn check_tries_lose_nobody(show: Show, saved: [Carrier], tries: Size) {
+  (tried, untried) = (replanned(show, saved, tries), replanned(show, saved, 0))
+  if commentators_in(show, tried) == commentators_in(show, untried) {
+    expect switched_off(saved, tried) <= switched_off(saved, untried)
+  }
+}

@@ -313,6 +313,11 @@ pub spec fn changes_for_no_commentator(show: Show, settled: [Carrier], carriers:
   settled.count(was => not carriers.has(was) and is_sound(show, staying + [was]))
 }
 
+// Rule 13. Counts the unlocked devices that were on the air, and no longer are.
+pub spec fn switched_off_by(saved: [Carrier], carriers: [Carrier]) -> Int {
+  saved.count(was => is_off_air(carriers, was.device))
+}
+
 // The locks and the settled devices, for rules 7 and 8. `saved` is in the show's order.
 pub spec fn settled_in(show: Show, locks: [Carrier], saved: [Carrier]) -> [Carrier] {
   commentators = saved.filter(carrier => is_commentators(show, carrier))

@@ -3,7 +3,7 @@
 import random
 import ./baseline { Baseline, Rank }
 import ./room { clear_runs, fits, with_each }
-import ./rules { have_same_commentators, is_commentators, is_off_air }
+import ./rules { have_same_commentators, is_commentators, is_off_air, switched_off_by }
 import ./show { AreaId, Carrier, DeviceId, Show }
 import ./soundness { mixing_partners, optional_changes }
 import ./survey { Run, Survey }
