@@ -64,8 +64,8 @@ And for any run:
 
 ### Saving and replanning
 - A commentator's device that needs a frequency takes one that disturbs no settled device, where the
-  other commentators leave it one. Otherwise other equipment gives way. The search tries to disturb
-  few, and then to disturb those that can be retuned.
+  other commentators leave it one. Otherwise other equipment gives way. The search tries first to keep on
+  the air as many as it can of those that were on, settled or not, and then to disturb few.
 - A settled device that gave way is retuned if there's room, ahead of all the other equipment that
   needs a frequency.
 - A device that was on the air beats any number of its rank that weren't.

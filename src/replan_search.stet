@@ -3,6 +3,9 @@ part of search
 
 const equipment_ranks: List<Rank> = [:settled, :saved, :other]
 
+// A sweeping try checks every neighbor again, which is slow, so only one in this many is.
+const sweep_interval = 16
+
 pub fn propose_again(show: Show, baseline: Baseline, moves: Size, tries: Size) -> List<Carrier> {
   claim have_same_commentators(show, result, placed_first(show, baseline, tries))
 
@@ -31,7 +34,6 @@ fn Search.make_way_for_commentators(edit self, tries: Size) {
 
   @move_to_harmless_frequencies()
   @disturb_fewer(tries)
-  @move_to_harmless_frequencies()
 
   // A commentator that others gave way to has to stay, or they'd have changed for nothing.
   @fixed = @on_air.filter(carrier => {
@@ -56,24 +58,40 @@ fn Search.move_to_harmless_frequencies(edit self) {
   @on_air = with_each(@show, @on_air, @away(@on_air))
 }
 
+// Moves the commentators to keep more devices on the air, and after that, more of them home.
 fn Search.disturb_fewer(edit self, tries: Size) {
   claim @has_commentators_of(old self)
 
   left_out = @commentators_left_out(:other)
-  for _ in 0..tries {
+  var stranded = @stranded_count()
+  for attempt in 0..tries {
     home = @rng.choice(@away(@on_air)) else break
-    trial = @rearranged_around(home) else continue
-    if trial.size >= @on_air.size
-        and (trial.size > @on_air.size or @stranded_count(trial) <= @stranded_count(@on_air))
-        and not @leaves_room(trial, left_out) {
-      @on_air = trial
+
+    // Only a sweeping try may disturb more devices, which is of no use unless someone is stranded.
+    is_sweeping = stranded > 0 and attempt % sweep_interval == 0
+    trial = @rearranged_around(home, is_sweeping) else continue
+    if (trial.size < @on_air.size and not is_sweeping)
+        or trial.all(carrier => @on_air.has(carrier))
+        or @leaves_room(trial, left_out) {
+      continue
+    }
+
+    // A commentator has to take any harmless frequency, so that comes before judging the try.
+    before = replace(edit @on_air, trial)
+    @move_to_harmless_frequencies()
+    would_strand = @stranded_count()
+    if would_strand < stranded or (would_strand == stranded and @on_air.size >= before.size) {
+      stranded = would_strand
+    } else {
+      @on_air = before
     }
   }
 }
 
 // Sends a settled device home, and finds a few commentators new frequencies, for which a few other
-// settled devices may give way instead. Returns none if any of the commentators can't be placed.
-fn Search.rearranged_around(edit self, home: Carrier) -> List<Carrier>? {
+// settled devices may give way instead. In a sweeping try any number may. Returns none if any of
+// the commentators can't be placed.
+fn Search.rearranged_around(edit self, home: Carrier, is_sweeping: Bool) -> List<Carrier>? {
   proved require not is_commentators(@show, home)
   claim identical(@show, old @show) and @on_air == old @on_air
   claim if result is some(trial) { have_same_commentators(@show, trial, @on_air) }
@@ -82,7 +100,7 @@ fn Search.rearranged_around(edit self, home: Carrier) -> List<Carrier>? {
   moved = @rng.sample(suspects, 1 + @rng.below(max_moved))
   area = @show.devices[try moved.first()].area
   neighbors = @movable_near(area).filter(id => not @show.devices[id].is_commentator)
-  giving_way = @rng.sample(neighbors, @rng.below(max_moved))
+  giving_way = if is_sweeping { neighbors } else { @rng.sample(neighbors, @rng.below(max_moved)) }
 
   var trial =
     @on_air.filter(carrier => not moved.has(carrier.device) and not giving_way.has(carrier.device))
@@ -90,14 +108,19 @@ fn Search.rearranged_around(edit self, home: Carrier) -> List<Carrier>? {
     if is_commentators(@show, carrier) { moved.has(carrier.device) or trial.has(carrier) }
   }
 
-  if not fits(@show, trial, home) { return none }
-  trial.push(home)
+  // Half of the sweeping tries leave the device away, as a new frequency may be all it can get.
+  if not is_sweeping or @rng.chance(0.5) {
+    if not fits(@show, trial, home) { return none }
+    trial.push(home)
+  }
 
   @put_back(edit trial, moved)
   if not waiting(moved, trial).is_empty() { return none }
   prove every id in moved { not is_off_air(trial, id) and not is_off_air(@on_air, id) }
   prove have_same_commentators(@show, trial, @on_air)
-  with_each(@show, trial, @away(trial))
+
+  // Those who were home go first, so that the work of earlier tries isn't undone.
+  with_each(@show, trial, @equipment_in(@on_air) + @away(@on_air))
 }
 
 // The homes of the settled devices that aren't on them.
@@ -112,9 +135,13 @@ fn Search.equipment_in(self, carriers: [Carrier]) -> List<Carrier> {
   carriers.filter(carrier => not @show.devices[carrier.device].is_commentator)
 }
 
-// How many of those who gave way have nowhere else to go.
-fn Search.stranded_count(self, on_air: [Carrier]) -> Int {
-  @away(on_air).count(home => clear_runs(@show, on_air, home.device).is_empty())
+// About how many devices that were on the air would be switched off. It retunes them all together,
+// since each may have room alone but not beside the rest.
+fn Search.stranded_count(self) -> Int {
+  ids = @equipment_in(@baseline.saved).map(home => home.device)
+  var retuned = copy @on_air
+  fill(@show, edit retuned, ids)
+  waiting(ids, retuned).size
 }
 
 // Where a commentator that disturbs a settled device could go, and disturb none.

@@ -371,3 +371,9 @@ fn check_tries_lose_nobody(show: Show, saved: [Carrier], tries: Size) {
     expect switched_off(saved, tried) <= switched_off(saved, untried)
   }
 }
+
+test "a lock never gives way to keep a device on the air" {
+  lead = either(500_000, 520_000, is_commentator: true)
+  expect outcome([microphone(500_000, 500_000), locked(520_000), lead], [500_000])
+    == [0, 520_000, 500_000]
+}
