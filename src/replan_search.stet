@@ -243,7 +243,7 @@ fn Search.spend_moves(edit self, moves: Size, tries: Size) {
       // The early tries may spend only one move each, so that the moves go further.
       limit = min(moves, spent + 1 + attempt * max_moved / tries)
       newcomer = @rng.choice(waiting(hopeful, @on_air)) else break
-      if attempt % deadlock_interval == 0 and @is_deadlocked(rank, hopeful, tries) { break }
+      if deadlock_checks.has(attempt) and @is_deadlocked(rank, hopeful, tries) { break }
 
       // Moving devices at random suits a wide dial, but seldom clears a narrow one.
       trial = if attempt % 4 != 0 {

@@ -18,8 +18,9 @@ const max_moved = 4
 // Commentators matter most, and which of them are on is final once their own stage ends.
 const commentator_rounds = 2
 
-// Tries change who's in the way, so the search looks for a deadlock again after this many.
-const deadlock_interval = 200
+// The tries before which the search looks for a deadlock. Tries change who's in the way, so once
+// isn't enough, but looking can be slow beside many fixed devices.
+const deadlock_checks: List<Int> = [0, 200, 800]
 
 type Search {
   show: read Show,
@@ -87,7 +88,7 @@ fn Search.place(edit self, rank: Rank, tries: Int) {
   hopeful = with_room(@show, @fixed, wanted)
   for attempt in 0..tries {
     newcomer = @rng.choice(waiting(hopeful, @on_air)) else break
-    if attempt % deadlock_interval == 0 and @is_deadlocked(rank, hopeful, tries) { break }
+    if deadlock_checks.has(attempt) and @is_deadlocked(rank, hopeful, tries) { break }
     trial = @rearranged_for(newcomer)
 
     // A result that's only as good is kept too, which lets the search wander out of a dead end.
