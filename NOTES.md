@@ -68,6 +68,8 @@ And for any run:
   the air as many as it can of those that were on, settled or not, and then to disturb few.
 - A settled device that gave way is retuned if there's room, ahead of all the other equipment that
   needs a frequency.
+- Rule 13 outranks that order: if the tries would switch more devices off in all, the replan is the
+  one with `--tries 0`.
 - A device that was on the air beats any number of its rank that weren't.
 - With `--moves`, the plan is either the one without it, or has all of that one's devices on the air
   and more. The moves go first to bringing back devices that were on the air.

@@ -8,24 +8,104 @@ const sweep_interval = 16
 
 pub fn propose_again(show: Show, baseline: Baseline, moves: Size, tries: Size) -> List<Carrier> {
   claim have_same_commentators(show, result, placed_first(show, baseline, tries))
+  claim if moves == 0 { is_no_worse_for_tries(show, baseline, tries, result) }
+
+  var search = without_moves(show, baseline, tries)
+  search.spend_moves(moves, tries)
+
+  // The order decides who gets which spares, so it mustn't depend on how the search got here.
+  spec unsorted = search.on_air
+  sorted = search.on_air.sorted_by(carrier => carrier.device)
+  proof same_devices_same_count(baseline.saved, sorted, unsorted)
+  sorted
+}
+
+// Rule 13.
+pub fn tries_switch_no_more_off(show: Show, baseline: Baseline, tries: Size) -> ProofOnly<Bool> {
+  claim result
+
+  tried = propose_again(show, baseline, 0, tries)
+  untried = propose_again(show, baseline, 0, 0)
+  prove is_no_worse_for_tries(show, baseline, tries, tried)
+  prove is_no_worse_for_tries(show, baseline, 0, untried)
+  prove have_same_commentators(show, untried, placed_first(show, baseline, 0))
+  prove if have_same_commentators(show, tried, untried) {
+    have_same_commentators(show, tried, placed_first(show, baseline, 0))
+  }
+
+  proof_only(
+    if have_same_commentators(show, tried, untried) {
+      switched_off_by(baseline.saved, tried) <= switched_off_by(baseline.saved, untried)
+    }
+  )
+}
+
+spec fn is_no_worse_for_tries(
+  show: Show,
+  baseline: Baseline,
+  tries: Size,
+  on_air: [Carrier],
+) -> Bool {
+  off = switched_off_by(baseline.saved, on_air)
+  most = switched_off_by(baseline.saved, run_stages(show, baseline, 0).on_air)
+  if tries == 0 {
+    off == most
+  } else {
+    off <= most or not have_same_commentators(show, on_air, placed_first(show, baseline, 0))
+  }
+}
+
+proof fn same_devices_same_count(saved: [Carrier], a: [Carrier], b: [Carrier]) {
+  require every id: DeviceId { is_off_air(a, id) == is_off_air(b, id) }
+  claim switched_off_by(saved, a) == switched_off_by(saved, b)
+}
+
+// Each stage's tries look after one rank, so they can leave the next with less room than it had. If
+// that switches more devices off, the plan with no tries is taken instead.
+fn without_moves(show: Show, baseline: Baseline, tries: Size) -> Search {
+  claim identical(result.show, show)
+  claim have_same_commentators(show, result.on_air, placed_first(show, baseline, tries))
+  claim is_no_worse_for_tries(show, baseline, tries, result.on_air)
+
+  untried = run_stages(show, baseline, 0)
+  if tries == 0 { return untried }
+
+  tried = run_stages(show, baseline, tries)
+  is_worse = commentators_match(show, tried.on_air, untried.on_air)
+    and switched_off_count(baseline.saved, tried.on_air)
+      > switched_off_count(baseline.saved, untried.on_air)
+  if is_worse { untried } else { tried }
+}
+
+fn run_stages(show: Show, baseline: Baseline, tries: Size) -> Search {
+  claim identical(result.show, show)
+  claim have_same_commentators(show, result.on_air, placed_first(show, baseline, tries))
 
   var search = place_commentators(show, baseline, tries)
   search.baseline = baseline
   search.make_way_for_commentators(tries)
   search.place_the_rest(tries)
-  search.spend_moves(moves, tries)
-
-  // The order decides who gets which spares, so it mustn't depend on how the search got here.
-  search.on_air.sorted_by(carrier => carrier.device)
+  search
 }
 
-// Rule 13.
-pub proof fn tries_switch_no_more_off(show: Show, baseline: Baseline, tries: Size) {
-  spec tried = propose_again(show, baseline, 0, tries)
-  spec untried = propose_again(show, baseline, 0, 0)
-  claim if have_same_commentators(show, tried, untried) {
-    switched_off_by(baseline.saved, tried) <= switched_off_by(baseline.saved, untried)
+fn commentators_match(show: Show, a: [Carrier], b: [Carrier]) -> Bool {
+  claim result == have_same_commentators(show, a, b)
+
+  for id, device in show.devices {
+    if device.is_commentator and has_device(a, id) != has_device(b, id) { return false }
   }
+
+  true
+}
+
+fn switched_off_count(saved: [Carrier], on_air: [Carrier]) -> Int {
+  claim result == switched_off_by(saved, on_air)
+
+  saved.count(was => not has_device(on_air, was.device))
+}
+
+fn has_device(on_air: [Carrier], id: DeviceId) -> Bool {
+  on_air.any(carrier => carrier.device == id)
 }
 
 // Puts on the settled devices that can stay beside the commentators, and fixes them there.
@@ -227,6 +307,7 @@ fn Search.tidy(edit self) {
 // Retunes up to `moves` more settled devices. Each try that's kept adds a device, and loses none.
 fn Search.spend_moves(edit self, moves: Size, tries: Size) {
   claim @has_commentators_of(old self)
+  claim if moves == 0 { @on_air == old @on_air }
 
   if moves == 0 { return }
 

@@ -365,6 +365,15 @@ test "with the same commentators on, tries never switch more devices off" (seed:
   }
 }
 
+test "where the stages' tries would switch more devices off, the plan with no tries is taken" {
+  var rng = random.new(each(1947, 10_814))
+  (show, saved) = cornered_commentator(edit rng)
+  untried = replanned(show, saved, 0)
+  staged = run_stages(show, Baseline(show, [], saved), 40).on_air
+  expect switched_off(saved, staged) > switched_off(saved, untried)
+  expect replanned(show, saved, 40) == untried
+}
+
 fn check_tries_lose_nobody(show: Show, saved: [Carrier], tries: Size) {
   (tried, untried) = (replanned(show, saved, tries), replanned(show, saved, 0))
   if commentators_in(show, tried) == commentators_in(show, untried) {
