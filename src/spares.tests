@@ -33,6 +33,14 @@ test "neighbors get different spares where there's room, and a commentator choos
     == [(1, 500_700), (0, 500_700)]
 }
 
+test "spreading the spares out doesn't share one that there's room not to" {
+  var show = stadium([microphone(501_500, 503_500), microphone(500_000, 502_000)])
+  show.spacing.fifth_order = 50
+  spares = propose(show, tuned(show, [501_500, 500_000]), 3)
+  expect spares.size == 6
+  expect spares.all(a => spares.all(b => a == b or (a.frequency - b.frequency).abs() >= 350))
+}
+
 test "devices out of range of each other may have the same spare" {
   devices = [microphone(500_000, 520_000), microphone(500_000, 520_000, area: 2)]
   expect listed(devices, [500_000, 500_000], 1) == [(0, 520_000), (1, 520_000)]
