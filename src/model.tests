@@ -165,6 +165,23 @@ pub fn most_apart(frequencies: [Int], gap: Int) -> Int {
   most_ending_at.max() else 0
 }
 
+// Of all the sets of `count` of these rising frequencies that are at least `gap` apart, the fewest
+// that any has among `shared`. It's none if there's no such set.
+pub fn fewest_shared(frequencies: [Int], shared: [Int], gap: Int, count: Int) -> Int? {
+  if count == 0 { return 0 }
+
+  // For sets of one size after another, the fewest in any that ends on each frequency.
+  var fewest: List<Int?> = frequencies.map(frequency => some(Int(shared.has(frequency))))
+  for _ in 1..count {
+    fewest = frequencies.map(frequency => {
+      below = frequencies.count(earlier => frequency - earlier >= gap)
+      fewest[..below].filter_map(each => each).min().map(least => least + Int(shared.has(frequency)))
+    })
+  }
+
+  fewest.filter_map(each => each).min()
+}
+
 // Whether this conflict really arises, and involves the newcomer, when it joins the others.
 pub fn is_real(show: Show, others: [Carrier], newcomer: Carrier, conflict: Conflict) -> Bool {
   on_air = Map.of(others + [newcomer], carrier => (carrier.device, carrier))

@@ -1,4 +1,7 @@
-import ./samples { commentator, locked, microphone, stadium, tuned }
+import random
+import ./model { is_apart }
+import ./samples { commentator, locked, microphone, stadium, stale_plan, stale_spares, tuned }
+import ./soundness { join_each }
 
 fn listed(take devices: List<Device>, frequencies: [Int], count: Size) -> List<(Int, Int)> {
   show = stadium(devices)
@@ -80,4 +83,32 @@ test "a commentator's new spare avoids a neighbor's preset, but both may keep th
 
   same = tuned(show, [520_000, 520_000])
   expect propose(show, on_air, 1, same) == same
+}
+
+test "no other choice of as many new spares would share fewer with those listed nearby" (
+  seed: u32,
+) {
+  var rng = random.new(seed)
+  show = stadium(List.filled_by(2 + rng.below(3), _ => {
+    low = 500_000 + 100 * rng.below(30)
+    Device { ..microphone(low, low + rng.below(4000), rng.below(3)), step: 50 * rng.between(1, 4) }
+  }))
+
+  on_air = join_each(show, [], stale_plan(show, edit rng))
+  presets = stale_spares(show, on_air, edit rng).filter(_ => rng.chance(0.1))
+  wanted = rng.below(7)
+  spares = propose(show, on_air, wanted, presets)
+
+  for carrier in on_air {
+    kept = model.kept_spares(show, on_air, carrier, on_air, presets, wanted)
+    chosen = spares.filter(spare => spare.device == carrier.device and not kept.has(spare))
+    first = spares.find_where(spare => chosen.has(spare)) else continue
+    nearby = spares[..first].filter(other => model.hears(show, other, carrier))
+
+    room = model.clear_frequencies(show, on_air.filter(other => other != carrier), carrier.device)
+      .filter(frequency => is_apart(show, frequency, kept + [carrier]))
+    shared = room.filter(frequency => not is_apart(show, frequency, nearby))
+    expect chosen.count(spare => shared.has(spare.frequency))
+      == model.fewest_shared(room, shared, show.spacing.transmitter, chosen.size)
+  }
 }
