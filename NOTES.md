@@ -55,7 +55,7 @@ And for any run:
 - Microphones and earpieces follow the same rules. The kind is only a label on the sheet.
 - A device's frequency and its spares are all at least the transmitter spacing apart. Newly chosen
   spares are spread over its range, and shared with a device in range only when it would otherwise
-  get fewer.
+  get fewer. Then it shares as few as it can. Sharing fewer comes before spreading them out.
 - A blocked frequency is listed with just one conflict, the plainest: the bands, then an occupied
   channel, then a transmitter, then mixing. It may have others too.
 - The search stops early if those left out are blocked by just a few devices, and the same number

@@ -175,7 +175,10 @@ pub fn fewest_shared(frequencies: [Int], shared: [Int], gap: Int, count: Int) ->
   for _ in 1..count {
     fewest = frequencies.map(frequency => {
       below = frequencies.count(earlier => frequency - earlier >= gap)
-      fewest[..below].filter_map(each => each).min().map(least => least + Int(shared.has(frequency)))
+      fewest[..below]
+        .filter_map(each => each)
+        .min()
+        .map(least => least + Int(shared.has(frequency)))
     })
   }
 

@@ -77,28 +77,82 @@ fn spares_for(
   count: Size,
 ) -> List<Carrier> {
   var usable = Survey(show, on_air.filter(other => other.device != carrier.device), carrier.device)
-  var chosen: List<Carrier> = [carrier] + kept
-  for own in chosen { usable.keep_away_from(show, own) }
+  own: List<Carrier> = [carrier] + kept
+  for each in own { usable.keep_away_from(show, each) }
 
   // Neighbors only share a spare when the device would otherwise get fewer.
   var unshared = copy usable
   for spare in listed_nearby { unshared.keep_away_from(show, spare) }
 
-  device = show.devices[carrier.device]
+  spread = spread_out(show, usable, unshared, own, count)
+  shared_count = spread.count(spare => not unshared.clear.any(run => run.has(spare.frequency)))
+  if shared_count == 0 { return spread }
+
+  // Spreading them out may have used up room that they need to stay unshared.
+  gap = show.spacing.transmitter.round_up(show.devices[carrier.device].step)
+  packing = least_shared(usable.clear, unshared.clear, gap, spread.size)
+  if packing.shared.size == shared_count { return spread }
+  (packing.unshared + packing.shared).map(frequency => show.carrier(carrier.device, frequency))
+}
+
+// Chooses as many as there's room for, up to `count`, each far from the device's `own` frequencies.
+fn spread_out(
+  show: Show,
+  take usable: Survey,
+  take unshared: Survey,
+  own: [Carrier],
+  count: Size,
+) -> List<Carrier> {
+  id = own[0].device
+  device = show.devices[id]
   gap = show.spacing.transmitter.round_up(device.step)
+
+  var chosen = copy own
   for listed in 0..count {
     windows = windows_that_leave_room(usable.clear, gap, count - listed)
     frequency = farthest(device, overlaps(unshared.clear, windows), chosen)
       else farthest(device, overlaps(usable.clear, windows), chosen)
       else break
 
-    spare = show.carrier(carrier.device, frequency)
+    spare = show.carrier(id, frequency)
     usable.keep_away_from(show, spare)
     unshared.keep_away_from(show, spare)
     chosen.push(spare)
   }
 
-  chosen.split_off(1 + kept.size)
+  chosen.split_off(own.size)
+}
+
+// Spares that are packed up from the bottom of the dial. Another could go no lower than `next`.
+data Packing { unshared: List<Frequency> = [], shared: List<Frequency> = [], next: Int = 0 }
+
+// Packs `count` spares with as few as possible outside `unshared`. `usable` has room for them all.
+fn least_shared(usable: [Run], unshared: [Run], gap: Int, count: Size) -> Packing {
+  var packings: List<Packing> = [Packing {}]
+  for _ in 0..count {
+    var longer = List<Packing>()
+    for packing in packings {
+      apart = lowest_from(unshared, packing.next)
+      if apart is some(low) {
+        longer.push(Packing { ..packing, unshared: packing.unshared + [low], next: low + gap })
+      }
+
+      if lowest_from(usable, packing.next) is some(low) and low != apart {
+        longer.push(Packing { ..packing, shared: packing.shared + [low], next: low + gap })
+      }
+    }
+
+    // Of those that share equally many, only the one that leaves the most room matters.
+    packings = longer.sorted_by(packing => (packing.shared.size, packing.next))
+    packings.dedup_by(packing => packing.shared.size)
+  }
+
+  packings[0]
+}
+
+fn lowest_from(runs: [Run], next: Int) -> Frequency? {
+  run = try runs.first_where(each => each.high >= next)
+  max(run.low, next)
 }
 
 // Where one of `count` spares can go without crowding out another. Each can be no lower than when
