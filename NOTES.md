@@ -1,9 +1,7 @@
 # Notes
 
 ## Open questions
-- Should a replan keep a saved spare that's safe, but nearer than the transmitter spacing to its
-  device's own frequency or to a spare kept before it? That takes an edit to the list, or a wider
-  spacing. For now it's dropped, since whatever spoils one of the two would likely spoil both.
+None.
 
 ## Rules that must always hold
 1. Every frequency on my sheets, spares and locks too, is a whole number of kilohertz that the device
@@ -66,11 +64,13 @@ And for any run:
 - A commentator's device that needs a frequency takes one that disturbs no settled device, where the
   other commentators leave it one. Otherwise other equipment gives way. The search tries first to keep on
   the air as many as it can of those that were on, settled or not, and then to disturb few.
+- A commentator never disturbs more devices just to make room for one that wasn't on the air.
 - A settled device that gave way is retuned if there's room, ahead of all the other equipment that
   needs a frequency.
 - Rule 13 outranks that order: if the tries would switch more devices off in all, the replan is the
   one with `--tries 0`.
-- A device that was on the air beats any number of its rank that weren't.
+- A device that was on the air beats any number of its rank that weren't, except under `--moves`, as
+  the owner decided below.
 - With `--moves`, the plan is either the one without it, or has all of that one's devices on the air
   and more. The moves go first to bringing back devices that were on the air.
 - A commentator's reason for changing never blames other unlocked equipment, as under "Left out".
@@ -99,14 +99,27 @@ And for any run:
   hears both is accepted, though P + tunnel - booth is 25 kHz from it.
 - Television takes no part in mixing, and a product may land in an occupied channel.
 - If the locked frequencies break a rule themselves, the command prints no plan, and names each bad
-  lock and its conflict. Leaving one out would plan over a transmitter that may well stay on.
+  lock and its conflict. Leaving one out would plan over a transmitter that may well stay on. That
+  holds for a replan too.
 - Locks are checked in the file's order, each against the good ones before it. So of two that
   conflict the later is reported, and a conflict with a lock that's already reported isn't.
 - A locked device gets no spares.
 - One more device matters more than a spare, so in a full band even a commentator may have none.
-- The largest possible plan isn't promised.
+- The largest possible plan isn't promised. A device with only one frequency may be left out where
+  locking it would fit everyone.
 - Which commentators are on comes first in a replan. If a commentator's only harmless frequency would
   leave room for another whom the search failed to fit, the settled device gives way instead.
 - Two names count as the same if they differ only in case, in spaces at either end, or in how an
   accent was typed. So "tunnel" in a device or in `in_range` means the area "Tunnel", and no two areas
   or two devices may have such names. A sheet spells its area as `areas` does.
+- A saved spare is dropped if it's nearer than the transmitter spacing to its device's frequency or to
+  a spare kept before it, even if it's safe.
+- `--moves` never retunes a settled commentator's device, even if that leaves another commentator off.
+- `--moves` keeps on everyone who's on without it, even a new device that keeps out one that was on
+  the air.
+- The reason for a change is a real conflict with the new plan, but needn't be the one that forced it.
+- `--save` without `--from` replaces a saved plan with a fresh one, and gives no warning. Nor does it
+  refuse to save fewer spares than the file had.
+- `--save` doesn't notice an edit that's made to the saved plan during a replan, and overwrites it.
+- An area that's in no `in_range` group, and an occupied channel that's far from every band, are
+  accepted without a warning.

@@ -78,13 +78,26 @@ You can edit it, say after someone takes a spare. Names and frequencies are read
 2. A settled commentator's device never moves.
 3. A commentator's device that needs a frequency takes one that disturbs no settled device, where the
    other commentators leave it one. Otherwise other equipment gives way, and is retuned if there's
-   room, else switched off. [NOTES.md](NOTES.md) has one rare exception, which the owner decided.
+   room, else switched off. Keeping devices on the air then comes before making fewer changes.
+   [NOTES.md](NOTES.md) has one rare exception, which the owner decided.
 4. Everyone else fits around these or is left out. Of two of equal rank, one that was on the air wins.
 5. `--moves N` lets up to N more settled devices be retuned, only if that puts more devices on the
-   air. None is switched off for it.
+   air. Everyone who's on without it stays on, even a new device that keeps out an old one.
 6. Spares come last. A device that stays on its frequency takes its saved ones first, in the
    saved order, up to `--spares`. It passes over any that's unsafe in the new plan, or nearer than the
    `transmitter` spacing to its frequency or to one that it has kept. New ones make up the rest.
+
+## Take care
+
+The program won't warn you of these.
+
+- `--save` without `--from` replaces the morning's plan with a fresh one, and lists no changes. Give
+  the same `--spares` each time too, since a lower number drops the rest from the file.
+- A change's reason is a real conflict, but may not be what forced it. Removing the device that it
+  names may not undo the change.
+- Don't edit the saved plan while a replan is running. `--save` will overwrite the edit.
+- An area that's missing from `in_range` counts as out of everyone's range, and may be given their
+  frequencies. An occupied channel that's typed in kHz, or as its number, blocks nothing.
 
 ## The show file
 
@@ -141,6 +154,10 @@ A replan is also checked for these. The claims are in src/replan.stet and src/ru
 - Locks are only refused when no plan at all could keep them.
 - The commentators' devices are placed first, beside only the locks. Placing the other equipment may
   retune them, but never changes which of them are on.
+- Without `--moves`, and with the same commentators on, a replan never switches off more devices than
+  it does with `--tries 0`.
+- Planning reads no clock or anything else outside your files and options, so a slow machine makes
+  the same plan.
 - Saved spares never change which devices are placed, or their frequencies.
 - In a replan, a device that stays on its frequency lists its saved spares first, in the saved order,
   apart from those that step 6 above leaves out. How new ones are chosen is only tested.
@@ -159,13 +176,14 @@ A replan is also checked for these. The claims are in src/replan.stet and src/ru
   which commentators' devices are placed.
 - In a replan, a commentator takes a frequency that disturbs nobody where there is one, and a device
   that was on the air beats one of its rank that wasn't.
+- A commentator who has to disturb someone retunes more devices rather than switching one off.
 - `--moves` retunes at most that many more settled devices than the same replan without it. It either
   adds devices or changes nothing, and switches none off.
 - A failed or interrupted save leaves the old file whole.
 - A blocked frequency is given just one conflict, the plainest, and a commentator's conflicts and
   reasons never blame other unlocked equipment.
 - A device gets as many spares as were asked for, if there's room beside those that it keeps. New ones
-  are spread out, and only shared nearby when the device would otherwise get fewer. A device that's
+  are spread out, and it shares as few nearby as it can without getting fewer. A device that's
   retuned gets only new ones.
 - Without `--moves`, a replan of an unchanged show from its own saved file, with the same `--spares`,
   lists the same spares in the same order.
@@ -177,11 +195,22 @@ A replan is also checked for these. The claims are in src/replan.stet and src/ru
 **Not promised:** the largest possible plan, even for commentators. On 200 small shows the search
 fits as many commentators as an exhaustive one, and as many other devices as fit beside those it
 chose. But in a crowded band more `--tries` may fit a few more devices. So may locking any device
-that has only one frequency. Nor does a replan promise to disturb the fewest devices, or to make the
-best use of `--moves`.
+that has only one frequency. Nor does a replan promise to switch off or disturb the fewest devices, or
+to make the best use of `--moves`. On about 3 in 1,000 small shows where a commentator has to disturb
+someone, an exhaustive search keeps more on.
 
-Thirty devices that fit take a fraction of a second, and an overfull show of 200 in ten areas takes
-about eight seconds. The time grows steeply with how many can mix: with one area in range of all the
-rest, 200 devices that fit take about ten seconds, and 300 take a minute.
-A replan of the overfull show takes up to three times as long as its first plan, and about five times
-as long with `--moves`, or if all the commentators need frequencies.
+## How long it takes
+
+Nothing is printed until the plan is done. The time grows steeply with how many devices can mix, as
+they all can when one area is in range of all the rest.
+
+| Show | First plan | Replan after new TV channels |
+|-|-|-|
+| 30 devices | under a second | under a second |
+| 200 in a row of ten areas, of which 130 fit | about 1 s | about 1 s, or 2 s with `--moves` |
+| 90 that all mix, in a band that's nearly full | about 1 s | up to 7 s, or about 10 s with 1 kHz steps |
+| 200 that all mix | 10 to 20 s | about as long |
+| 300 that all mix | a minute and a half | not measured |
+
+Those are the longest waits that were found with the default options. Many `--spares` or `--tries`
+take longer. A few devices that can never all fit add little.

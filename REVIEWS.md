@@ -162,3 +162,8 @@ README.md or NOTES.md allows each of these, but they could hurt on the day.
     to `in_range`, and replan. It's told to tune to 470.100, which is Lead mic's frequency. And an
     occupied channel typed in kilohertz (476000 to 482000), or as its number (15 to 15), is accepted
     and blocks nothing. Should an area that's in no group, or a channel far from every band, be noted?
+
+## Since these reviews
+
+Bugs 1 to 3 and questions 1 and 6 are fixed. The owner has decided the other questions, and NOTES.md
+has the answers.

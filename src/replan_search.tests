@@ -150,6 +150,14 @@ test "the one move goes to the device that was on the air" {
     == [0, 500_000, 547_000, 590_000]
 }
 
+test "moves keep a new device on, even where it keeps out one that was on the air" {
+  // The second was on a frequency that's now a television channel.
+  (reporter, coach) = (either(500_000, 510_000), either(500_000, 570_000))
+  expect outcome([reporter, coach], [500_000, 570_000], moves: 1) == [510_000, 500_000]
+  expect outcome([reporter, coach, either(510_000, 510_000)], [500_000, 570_000], moves: 5)
+    == [500_000, 0, 510_000]
+}
+
 test "two moves aren't spent where one would do" {
   settled = List.filled(4, microphone())
   devices = settled + [either(500_000, 553_000), either(591_000, 591_000)]
