@@ -62,8 +62,8 @@ And for any run:
 
 ### Saving and replanning
 - A commentator's device that needs a frequency takes one that disturbs no settled device, where the
-  other commentators leave it one. Otherwise other equipment gives way. The search tries first to keep on
-  the air as many as it can of those that were on, settled or not, and then to disturb few.
+  other commentators leave it one. Otherwise other equipment gives way. The search tries first to
+  keep on the air as many as it can of those that were on, settled or not, and then to disturb few.
 - A commentator never disturbs more devices just to make room for one that wasn't on the air.
 - A settled device that gave way is retuned if there's room, ahead of all the other equipment that
   needs a frequency.
