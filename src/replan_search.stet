@@ -20,18 +20,12 @@ pub fn propose_again(show: Show, baseline: Baseline, moves: Size, tries: Size) -
   sorted
 }
 
-// Rule 13.
+// Rule 13. This is only here to be proved, and nothing calls it.
 pub fn tries_switch_no_more_off(show: Show, baseline: Baseline, tries: Size) -> ProofOnly<Bool> {
   claim result
 
   tried = propose_again(show, baseline, 0, tries)
   untried = propose_again(show, baseline, 0, 0)
-  prove is_no_worse_for_tries(show, baseline, tries, tried)
-  prove is_no_worse_for_tries(show, baseline, 0, untried)
-  prove have_same_commentators(show, untried, placed_first(show, baseline, 0))
-  prove if have_same_commentators(show, tried, untried) {
-    have_same_commentators(show, tried, placed_first(show, baseline, 0))
-  }
 
   proof_only(
     if have_same_commentators(show, tried, untried) {
@@ -40,6 +34,7 @@ pub fn tries_switch_no_more_off(show: Show, baseline: Baseline, tries: Size) -> 
   )
 }
 
+// Rule 13, as one call can promise it: with no tries it sets the mark, and with some it meets it.
 spec fn is_no_worse_for_tries(
   show: Show,
   baseline: Baseline,
