@@ -180,7 +180,7 @@ A replan is also checked for these. The claims are in src/replan.stet and src/ru
 - `--moves` retunes at most that many more settled devices than the same replan without it. It either
   adds devices or changes nothing, and switches none off.
 - On a crowded show of 90, six replans each take at most ten times as long as the first plan. On a
-  roomy show of 100, a few devices that can never all fit at most treble the time.
+  roomy show of 100, a few devices that can never all fit at most treble the first plan's time.
 - A failed or interrupted save leaves the old file whole.
 - A blocked frequency is given just one conflict, the plainest, and a commentator's conflicts and
   reasons never blame other unlocked equipment.

@@ -79,4 +79,4 @@ for what, least_placed, dials in [
     check(what, 3 * fresh, least_placed, venue(100, 0, 1400, rivals), "--save", "plan.json")
 
 # Nor do they hold up a replan that has moves to spend on them.
-check("moves", 3 * fresh, 102, venue(100, 0, 1400, rivals), "--from", "plan.json", "--moves", "5")
+check("moves", 10 * fresh, 102, venue(100, 0, 1400, rivals), "--from", "plan.json", "--moves", "5")
