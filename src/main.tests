@@ -3,12 +3,19 @@ import server/scenarios {
   CommandResult, check_all_or_nothing, check_concurrent, read_file, run_command, set_disk_fault,
   start_command, write_file,
 }
-
-const cup_final: Str = embed "../examples/cup-final.json"
-const cup_final_sheets: Str = embed "../examples/cup-final.txt"
+import ./sample_files {
+  channel, commentator, cup_final, cup_final_plan, cup_final_sheets, cup_final_with,
+  cup_final_with_bad_lock, derby, drone, edited, entry, locked_on_pitch, match_day, microphone,
+  on_pitch, plan_file, range, tight_fit,
+}
 
 fn with_tool(scene: fn()) {
   scenarios.run(main, autostart: false, files: [("show.json", cup_final)], scene)
+}
+
+fn check_run(options: Str, input: Str, exit_code: u8, sheets: Str) {
+  expect run_command("- {options}", input: input)
+    == CommandResult { exit_code, stdout: "{sheets}\n" }
 }
 
 test "the example's sheets, from a file or from standard input" with scenarios {
@@ -21,7 +28,7 @@ test "the example's sheets, from a file or from standard input" with scenarios {
 
 test "it exits with 0 when every device is placed" with scenarios {
   with_tool(() => {
-    run = run_command("-", input: cup_final.replace("519.6", "534"))
+    run = run_command("-", input: edited(cup_final, "519.6", "534"))
     expect run.exit_code == 0 and run.stdout.contains("10 of 10 devices placed")
     expect not run.stdout.contains("KEEP OFF")
   })
@@ -37,7 +44,7 @@ test "locks that can't be kept are explained, and no sheets are printed" with sc
     )
     stderr = "freqplan: no plan can keep these locks, so change or remove them:\n"
       + "  Stadium host, locked to {lock}: {reason}\n"
-    expect run_command("-", input: cup_final.replace("519.05", lock))
+    expect run_command("-", input: edited(cup_final, "519.05", lock))
       == CommandResult { exit_code: 2, stderr }
   })
 }
@@ -69,8 +76,9 @@ test "--spares sets how many spares are listed" with scenarios {
 
 test "--all-conflicts lists what the summary leaves out" with scenarios {
   slivers = List.filled_by(5, n => "\{ \"from_mhz\": 554.{n}, \"to_mhz\": 554.{n} }").join(", ")
-  without_margin = cup_final.replace(`"band_edge": 100`, `"band_edge": 0`)
-  input = without_margin.replace(
+  without_margin = edited(cup_final, `"band_edge": 100`, `"band_edge": 0`)
+  input = edited(
+    without_margin,
     `{ "from_mhz": 470, "to_mhz": 608 }`,
     slivers + `, { "from_mhz": 518.5, "to_mhz": 519.05 }`,
   )
@@ -82,75 +90,21 @@ test "--all-conflicts lists what the summary leaves out" with scenarios {
   })
 }
 
-// The commentator's lowest frequency is the only one that the guest has.
-const tight_fit = `
-  {
-    "bands": [{ "from_mhz": 500, "to_mhz": 501 }],
-    "occupied": [],
-    "spacing_khz": {
-      "transmitter": 350, "occupied": 350, "third_order": 350, "three_way": 350, "fifth_order": 350
-    },
-    "areas": ["Booth"],
-    "in_range": [],
-    "devices": [
-      { "name": "Guest", "kind": "microphone", "area": "booth",
-        "tuning": { "from_mhz": 500, "to_mhz": 500, "step_khz": 1 } },
-      { "name": "Lead", "kind": "microphone", "area": "BOOTH", "commentator": true,
-        "tuning": { "from_mhz": 500, "to_mhz": 501, "step_khz": 1 } }
-    ]
-  }
-  `
-
 test "--tries sets whether a plan is rearranged" with scenarios {
   with_tool(() => {
-    expect run_command("- --tries 0", input: tight_fit).exit_code == 1
-    run = run_command("-", input: tight_fit)
+    expect run_command("- --tries 0", input: tight_fit()).exit_code == 1
+    run = run_command("-", input: tight_fit())
     expect run.exit_code == 0 and run.stdout.contains("== Booth ==")
   })
 }
 
 test "a dial and limits as wide as all of radio are planned without a panic" with scenarios {
-  (limit, placed) = each(("1", 2), ("2999999999", 2), ("3000000000", 1))
-  input = tight_fit.replace("500", "0.001").replace("501", "3000000").replace("350", limit)
+  (limit, placed) = each((1, 2), (2_999_999_999, 2), (3_000_000_000, 1))
+  input = tight_fit("0.001", "3000000", limit)
   with_tool(() => {
     run = run_command("-", input: input)
     expect run.stderr == "" and run.stdout.contains("{placed} of 2 devices placed")
   })
-}
-
-fn range(from_mhz: Str, to_mhz: Str) -> Text { "\"from_mhz\": {from_mhz}, \"to_mhz\": {to_mhz}" }
-
-// `more` is any further fields, each after a comma.
-fn microphone(name: Str, tuning: Str, step_khz: Int = 25, more: Str = "") -> Text {
-  """
-    \{ "name": "{name}", "kind": "microphone", "area": "Booth",
-      "tuning": \{ {tuning}, "step_khz": {step_khz} }{more} }
-    """
-}
-
-fn commentator(name: Str, tuning: Str, step_khz: Int = 25) -> Text {
-  microphone(name, tuning, step_khz, `, "commentator": true`)
-}
-
-fn derby(bands: [Text], devices: [Text]) -> Text {
-  band_list = bands.map(band => "\{ {band} }").join(", ")
-  """
-    \{
-      "title": "Derby", "bands": [{band_list}], "occupied": [],
-      "spacing_khz": \{
-        "transmitter": 350, "occupied": 250, "third_order": 100, "three_way": 50, "fifth_order": 50
-      },
-      "areas": ["Booth"], "in_range": [], "devices": [{devices.join(", ")}]
-    }
-    """
-}
-
-fn with_band_edge(show: Str, khz: Int) -> Text {
-  show.replace(`"transmitter"`, "\"band_edge\": {khz}, \"transmitter\"")
-}
-
-fn check_sheets(input: Str, exit_code: u8, sheets: Str) {
-  expect run_command("-", input: input) == CommandResult { exit_code, stdout: "{sheets}\n" }
 }
 
 test "a guest doesn't change which of two clashing commentators is on" with scenarios {
@@ -195,14 +149,15 @@ test "a guest doesn't change which of two clashing commentators is on" with scen
     """
 
   with_tool(() => {
-    check_sheets(derby(bands, [lead, analyst]), 1, alone)
-    check_sheets(derby(bands, [lead, analyst, guest]), 1, with_guest)
+    check_run("", derby(bands, [lead, analyst]), 1, alone)
+    check_run("", derby(bands, [lead, analyst, guest]), 1, with_guest)
   })
 }
 
 test "with a band_edge of 0, a commentator moves to the very edge for a guest" with scenarios {
   lead = commentator("Lead", range("500", "501"), 1000)
-  show = derby([range("500", "501")], [lead, microphone("Guest", range("500", "500"))])
+  show =
+    derby([range("500", "501")], [lead, microphone("Guest", range("500", "500"))], band_edge: 0)
   sheets = """
     Derby
     2 of 2 devices placed. Frequencies are in MHz.
@@ -213,13 +168,13 @@ test "with a band_edge of 0, a commentator moves to the very edge for a guest" w
     Guest   microphone             500.000  none
     """
 
-  with_tool(() => check_sheets(with_band_edge(show, 0), 0, sheets))
+  with_tool(() => check_run("", show, 0, sheets))
 }
 
 test "a frequency exactly band_edge from an end is permitted" with scenarios {
   low = microphone("Low", range("499.9", "500.1"), 1)
   high = microphone("High", range("500.5", "500.7"), 1)
-  show = derby([range("500", "500.6")], [low, high])
+  show = derby([range("500", "500.6")], [low, high], band_edge: 100)
   sheets = """
     Derby
     2 of 2 devices placed. Frequencies are in MHz.
@@ -230,12 +185,12 @@ test "a frequency exactly band_edge from an end is permitted" with scenarios {
     High    microphone  500.500  none
     """
 
-  with_tool(() => check_sheets(with_band_edge(show, 100), 0, sheets))
+  with_tool(() => check_run("", show, 0, sheets))
 }
 
 test "no spare is in a margin, or in a band that's too narrow for its margins" with scenarios {
   guest = microphone("Guest", range("500", "502"), 500)
-  show = derby([range("500", "501"), range("501.95", "502.1")], [guest])
+  show = derby([range("500", "501"), range("501.95", "502.1")], [guest], band_edge: 100)
   sheets = """
     Derby
     1 of 1 device placed. Frequencies are in MHz.
@@ -245,12 +200,12 @@ test "no spare is in a margin, or in a band that's too narrow for its margins" w
     Guest   microphone  500.500  none
     """
 
-  with_tool(() => check_sheets(with_band_edge(show, 100), 0, sheets))
+  with_tool(() => check_run("", show, 0, sheets))
 }
 
 test "bands that touch each keep their own margins" with scenarios {
   guest = microphone("Guest", range("505.925", "506.075"))
-  show = derby([range("500", "506"), range("506", "512")], [guest])
+  show = derby([range("500", "506"), range("506", "512")], [guest], band_edge: 100)
   sheets = """
     Derby
     0 of 1 device placed. Frequencies are in MHz.
@@ -265,13 +220,13 @@ test "bands that touch each keep their own margins" with scenarios {
       505.925-506.075  outside or at the edge of the permitted bands
     """
 
-  with_tool(() => check_sheets(with_band_edge(show, 100), 1, sheets))
+  with_tool(() => check_run("", show, 1, sheets))
 }
 
 test "a lock in a margin is refused" with scenarios {
   lock = each("470.075", "607.925")
-  referee = microphone("Referee", range("470", "608"), more: ", \"locked_mhz\": {lock}")
-  input = with_band_edge(derby([range("470", "608")], [referee]), 100)
+  referee = microphone("Referee", range("470", "608"), lock: lock)
+  input = derby([range("470", "608")], [referee], band_edge: 100)
   stderr = "freqplan: no plan can keep these locks, so change or remove them:\n"
     + "  Referee, locked to {lock}: outside or at the edge of the permitted bands\n"
 
@@ -281,31 +236,15 @@ test "a lock in a margin is refused" with scenarios {
 }
 
 test "a band_edge below 0 is refused" with scenarios {
-  show = derby([range("470", "608")], [microphone("Guest", range("470", "534"))])
+  show = derby([range("470", "608")], [microphone("Guest", range("470", "534"))], band_edge: -1)
   stderr = "freqplan: line 4: \"spacing_khz.band_edge\": must be 0 to 3000000000\n"
 
   with_tool(() => {
-    expect run_command("-", input: with_band_edge(show, -1))
-      == CommandResult { exit_code: 2, stderr }
+    expect run_command("-", input: show) == CommandResult { exit_code: 2, stderr }
   })
 }
 
-const old_plan = `{"devices": [{"name": "Runner", "mhz": 540}]}`
-
-const cup_final_plan = """
-  \{"devices": [
-    \{"name": "Lead mic", "mhz": 470.100, "spares": [534.000, 501.775]},
-    \{"name": "Lead ear", "mhz": 554.000, "spares": [607.900, 581.500]},
-    \{"name": "Analyst mic", "mhz": 470.500, "spares": [533.650, 502.125]},
-    \{"name": "Analyst ear", "mhz": 554.350, "spares": [607.550, 581.150]},
-    \{"name": "Referee", "mhz": 518.500, "spares": []},
-    \{"name": "Reporter mic", "mhz": 471.000, "spares": [533.300, 502.475]},
-    \{"name": "Reporter ear", "mhz": 554.800, "spares": [607.200, 580.800]},
-    \{"name": "Stadium host", "mhz": 519.050, "spares": []},
-    \{"name": "Interview mic", "mhz": 470.100, "spares": [534.000, 502.125]}
-  ]}
-
-  """
+const old_plan = plan_file([entry("Runner", "540")])
 
 test "--save writes the placed devices to a new file, an empty one or an old plan" with scenarios {
   before: Str? = each(none, some(""), some(old_plan))
@@ -323,8 +262,8 @@ test "--save refuses to replace anything else, and prints no sheets" with scenar
     "\n",
     "notes",
     `{}`,
-    old_plan.replace("mhz", "khz"),
-    old_plan.replace("540", `540, "spares": 510`),
+    edited(old_plan, "mhz", "khz"),
+    plan_file([entry("Runner", "540", spares: "510")]),
   )
   with_tool(() => {
     write_file("other.json", contents)
@@ -337,8 +276,7 @@ test "--save refuses to replace anything else, and prints no sheets" with scenar
 test "nothing is saved if there's no plan, or the sheets are lost" with scenarios {
   with_tool(() => {
     write_file("plan.json", old_plan)
-    expect run_command("- --save plan.json", input: cup_final.replace("519.05", "518.6")).exit_code
-      == 2
+    expect run_command("- --save plan.json", input: cup_final_with_bad_lock()).exit_code == 2
 
     process = start_command("show.json --save plan.json")
     process.close_output()
@@ -362,33 +300,8 @@ test "a failed save exits with 3 after the sheets, and leaves the old plan" with
 test "a crash or a failing disk leaves the old plan or the new one" with scenarios {
   with_tool(() => {
     write_file("plan.json", old_plan)
-    check_all_or_nothing("- --save plan.json", input: tight_fit)
+    check_all_or_nothing("- --save plan.json", input: tight_fit())
   })
-}
-
-// `derby` with one band, a pitch in range of the booth, and these occupied channels.
-fn match_day(occupied: Str, devices: [Text]) -> Text {
-  derby([range("470", "608")], devices)
-    .replace(`"occupied": []`, "\"occupied\": [{occupied}]")
-    .replace(`["Booth"], "in_range": []`, `["Booth", "Pitch"], "in_range": [["Booth", "Pitch"]]`)
-}
-
-fn on_pitch(device: Str) -> Text { device.replace("Booth", "Pitch") }
-
-fn referee(lock: Str) -> Text {
-  on_pitch(microphone("Referee", range("470", "534"), more: ", \"locked_mhz\": {lock}"))
-}
-
-const drone = `{ "name": "Drone", "from_mhz": 500, "to_mhz": 500 }`
-
-fn write_plan(devices: [(Str, Int)]) {
-  entries = devices.map(((name, mhz)) => "\{\"name\": \"{name}\", \"mhz\": {mhz}}")
-  write_file("plan.json", "\{\"devices\": [{entries.join(", ")}]}")
-}
-
-fn check_run(options: Str, input: Str, exit_code: u8, sheets: Str) {
-  expect run_command("- {options}", input: input)
-    == CommandResult { exit_code, stdout: "{sheets}\n" }
 }
 
 test "a plan is saved in the morning, replanned in place, and then needs no changes"
@@ -397,7 +310,7 @@ test "a plan is saved in the morning, replanned in place, and then needs no chan
     commentator("Lead", range("500", "510"), 10_000),
     microphone("Guest", range("520", "531"), 11_000),
   ]
-  link = `{ "name": "Link", "from_mhz": 510, "to_mhz": 520 }`
+  link = channel("Link", range("510", "520"))
   morning = """
     Derby
     2 of 2 devices placed. Frequencies are in MHz.
@@ -437,20 +350,22 @@ test "a plan is saved in the morning, replanned in place, and then needs no chan
     Only one device in the whole venue may be on a spare at a time.
     """
 
+  with_drone = match_day(devices, occupied: [drone("500")])
   with_tool(() => {
-    check_run("--save plan.json", match_day(link, devices), 0, morning)
-    check_run("--from plan.json --save plan.json", match_day(drone, devices), 0, evening)
-    check_run("--from plan.json", match_day(drone, devices), 0, later)
+    check_run("--save plan.json", match_day(devices, occupied: [link]), 0, morning)
+    check_run("--from plan.json --save plan.json", with_drone, 0, evening)
+    check_run("--from plan.json", with_drone, 0, later)
   })
 }
 
 test "each kind of reason is given, and those who left the show come last" with scenarios {
-  show = match_day(drone, [
+  devices = [
     microphone("Guest", range("510", "547"), 37_000),
     commentator("Lead", range("500", "520"), 10_000),
-    referee("473"),
-    on_pitch(microphone("Coach", range("590", "590"))),
-  ])
+    locked_on_pitch("Referee", "473"),
+    on_pitch("Coach", range("590", "590")),
+  ]
+  show = match_day(devices, occupied: [drone("500")])
   sheets = """
     Derby
     4 of 4 devices placed. Frequencies are in MHz.
@@ -474,8 +389,15 @@ test "each kind of reason is given, and those who left the show come last" with 
     Coach    microphone  590.000  none
     """
 
+  saved = plan_file([
+    entry("runner", "540"),
+    entry("lead", "500"),
+    entry("GUEST", "510"),
+    entry("Referee", "480"),
+    entry("Coach", "591"),
+  ])
   with_tool(() => {
-    write_plan([("runner", 540), ("lead", 500), ("GUEST", 510), ("Referee", 480), ("Coach", 591)])
+    write_file("plan.json", saved)
     check_run("--from plan.json", show, 0, sheets)
   })
 }
@@ -483,13 +405,16 @@ test "each kind of reason is given, and those who left the show come last" with 
 // The referee's new lock makes a product that lands on the coach, who can only go where the runner
 // is.
 fn with_new_lock() -> Text {
-  match_day("", [
-    on_pitch(microphone("Reporter", range("500", "500"))),
-    on_pitch(microphone("Coach", range("502", "507"), 5000)),
-    on_pitch(microphone("Runner", range("507", "530"), 23_000)),
-    referee("501"),
+  match_day([
+    on_pitch("Reporter", range("500", "500")),
+    on_pitch("Coach", range("502", "507"), 5000),
+    on_pitch("Runner", range("507", "530"), 23_000),
+    locked_on_pitch("Referee", "501"),
   ])
 }
+
+const before_new_lock =
+  plan_file([entry("Runner", "507"), entry("Coach", "502"), entry("Reporter", "500")])
 
 test "a settled device doesn't move for other equipment" with scenarios {
   sheets = """
@@ -517,24 +442,23 @@ test "a settled device doesn't move for other equipment" with scenarios {
     """
 
   with_tool(() => {
-    write_plan([("Runner", 507), ("Coach", 502), ("Reporter", 500)])
+    write_file("plan.json", before_new_lock)
     check_run("--from plan.json", with_new_lock(), 1, sheets)
   })
 }
 
 // The commentator has to disturb either Goal, or both A and B.
 fn with_new_commentator(goal_range: Str, goal_step: Int) -> Text {
-  match_day("", [
+  match_day([
     commentator("Lead", range("500", "520"), 20_000),
-    on_pitch(microphone("Goal", goal_range, goal_step)),
-    on_pitch(microphone("A", range("519.8", "547.3"), 27_500)),
-    on_pitch(microphone("B", range("520.2", "585.7"), 65_500)),
+    on_pitch("Goal", goal_range, goal_step),
+    on_pitch("A", range("519.8", "547.3"), 27_500),
+    on_pitch("B", range("520.2", "585.7"), 65_500),
   ])
 }
 
-const goal_and_two = `
-  {"devices": [{"name": "Goal", "mhz": 500}, {"name": "A", "mhz": 519.8}, {"name": "B", "mhz": 520.2}]}
-  `
+const before_new_commentator =
+  plan_file([entry("Goal", "500"), entry("A", "519.8"), entry("B", "520.2")])
 
 test "keeping a device on the air comes before making fewer changes" with scenarios {
   sheets = """
@@ -559,7 +483,7 @@ test "keeping a device on the air comes before making fewer changes" with scenar
     """
 
   with_tool(() => {
-    write_file("plan.json", goal_and_two)
+    write_file("plan.json", before_new_commentator)
     check_run("--from plan.json", with_new_commentator(range("500", "500"), 25), 0, sheets)
   })
 }
@@ -573,7 +497,7 @@ test "where everyone stays on the air either way, a commentator disturbs fewer" 
     """
 
   with_tool(() => {
-    write_file("plan.json", goal_and_two)
+    write_file("plan.json", before_new_commentator)
     run = run_command(
       "- --from plan.json",
       input: with_new_commentator(range("500", "571.1"), 71_100),
@@ -587,32 +511,33 @@ test "a saved plan that's missing or has a mistake exits with 2, and is named" w
     expect run_command("show.json --from plan.json")
       == CommandResult { exit_code: 2, stderr: "freqplan: \"plan.json\": no such file or folder\n" }
 
-    write_plan([("Lead", 510), ("lead ", 500)])
+    write_file("plan.json", plan_file([entry("Lead", "510"), entry("lead ", "500")]))
     expect run_command("show.json --from plan.json") == CommandResult {
       exit_code: 2,
       stderr: "freqplan: plan.json: two devices are named \"lead \"\n",
     }
 
-    write_file("plan.json", each("", cup_final, old_plan.replace("540", `540, "x": 1`)))
+    write_file("plan.json", each("", cup_final, edited(old_plan, "540", `540, "x": 1`)))
     run = run_command("show.json --from plan.json")
     expect run.exit_code == 2 and run.stdout == "" and run.stderr.contains("plan.json")
   })
 }
 
 test "spares that aren't a list make the saved plan malformed" with scenarios {
-  show = match_day("", [
+  show = match_day([
     commentator("Lead", range("500", "510"), 10_000),
     microphone("Guest", range("541", "548"), 7000),
   ])
+  saved = plan_file([entry("Lead", "500", spares: "510")])
   with_tool(() => {
-    write_file("plan.json", `{"devices": [{"name": "Lead", "mhz": 500, "spares": 510}]}`)
+    write_file("plan.json", saved)
     run = run_command("- --from plan.json", input: show)
     expect run.exit_code == 2 and run.stdout == "" and run.stderr.contains("plan.json")
   })
 }
 
 test "bad locks are refused in a replan as in a fresh plan" with scenarios {
-  input = cup_final.replace("519.05", "518.6")
+  input = cup_final_with_bad_lock()
   with_tool(() => {
     write_file("plan.json", cup_final_plan)
     expect run_command("- --from plan.json", input: input) == run_command("-", input: input)
@@ -639,19 +564,20 @@ test "--moves retunes a settled device to put another on the air" with scenarios
     """
 
   with_tool(() => {
-    write_plan([("Runner", 507), ("Coach", 502), ("Reporter", 500)])
+    write_file("plan.json", before_new_lock)
     check_run("--from plan.json --moves 1", with_new_lock(), 0, sheets)
   })
 }
 
 test "--moves never moves a settled commentator, or switches a device off" with scenarios {
-  show = match_day(drone, [
+  devices = [
     commentator("Lead", range("500", "510"), 10_000),
     commentator("Analyst", range("551", "570"), 19_000),
-    on_pitch(microphone("Mascot", range("523", "523"))),
+    on_pitch("Mascot", range("523", "523")),
     microphone("Guest", range("510", "523"), 13_000),
-    on_pitch(microphone("Coach", range("551", "551"))),
-  ])
+    on_pitch("Coach", range("551", "551")),
+  ]
+  show = match_day(devices, occupied: [drone("500")])
   sheets = """
     Derby
     3 of 5 devices placed. Frequencies are in MHz.
@@ -683,8 +609,9 @@ test "--moves never moves a settled commentator, or switches a device off" with 
       551.000  too close to Analyst (551.000)
     """
 
+  saved = plan_file([entry("Lead", "500"), entry("Analyst", "551"), entry("Guest", "510")])
   with_tool(() => {
-    write_plan([("Lead", 500), ("Analyst", 551), ("Guest", 510)])
+    write_file("plan.json", saved)
     check_run("--from plan.json --moves 2", show, 1, sheets)
   })
 }
@@ -699,15 +626,14 @@ test "--moves without --from exits with 2" with scenarios {
 test "two runs that save at once leave one whole plan" with scenarios {
   with_tool(() => {
     write_file("plan.json", old_plan)
-    write_file("first.json", tight_fit)
-    write_file("second.json", tight_fit.replace("Guest", "Coach"))
+    write_file("first.json", tight_fit())
+    write_file("second.json", tight_fit(guest: "Coach"))
     check_concurrent("first.json --save plan.json", "second.json --save plan.json")
   })
 }
 
 test "the replan in README.md" with scenarios {
-  drone_at_kickoff = `{ "name": "Drone", "from_mhz": 470.5, "to_mhz": 470.5 },`
-  evening = cup_final.replace(`"occupied": [`, `"occupied": [` + drone_at_kickoff)
+  evening = cup_final_with(drone("470.5"))
   changes = """
     == Changes ==
     Analyst mic (Booth): tune to 471.400. Was 470.500: in or beside Drone (470.500)
@@ -720,7 +646,8 @@ test "the replan in README.md" with scenarios {
       .contains(changes)
 
     // Only the analyst's line changes, and its new spares avoid the ones that others keep.
-    expect read_file("plan.json") == cup_final_plan.replace(
+    expect read_file("plan.json") == edited(
+      cup_final_plan,
       `470.500, "spares": [533.650, 502.125]`,
       `471.400, "spares": [533.650, 502.825]`,
     )
@@ -729,17 +656,6 @@ test "the replan in README.md" with scenarios {
 
 fn lead_and_guest() -> List<Text> {
   [commentator("Lead", range("500", "530")), microphone("Guest", range("540", "560"))]
-}
-
-// `lead` and `guest` are the lists of spares, for devices on 500.000 and 541.000.
-fn write_spares(lead: Str, guest: Str) {
-  saved = """
-    \{"devices": [
-      \{"name": "Lead", "mhz": 500, "spares": {lead}},
-      \{"name": "Guest", "mhz": 541, "spares": {guest}}
-    ]}
-    """
-  write_file("plan.json", saved)
 }
 
 fn unchanged_booth(lead: Str, guest: Str, changes: Str = "None.") -> Text {
@@ -759,15 +675,13 @@ fn unchanged_booth(lead: Str, guest: Str, changes: Str = "None.") -> Text {
 }
 
 test "devices that stay keep their spares, through a replan in place and the next" with scenarios {
-  coach = on_pitch(microphone("Coach", range("580", "597"), 17_000))
-  show = match_day(drone.replace("500", "580"), lead_and_guest() + [coach])
-  saved = `
-    {"devices": [
-      {"name": "Lead", "mhz": 500, "spares": [512.5, 503.025]},
-      {"name": "guest", "mhz": 541, "spares": [547, 555.75]},
-      {"name": "Coach", "mhz": 580, "spares": []}
-    ]}
-    `
+  coach = on_pitch("Coach", range("580", "597"), 17_000)
+  show = match_day(lead_and_guest() + [coach], occupied: [drone("580")])
+  saved = plan_file([
+    entry("Lead", "500", spares: "[512.5, 503.025]"),
+    entry("guest", "541", spares: "[547, 555.75]"),
+    entry("Coach", "580", spares: "[]"),
+  ])
   change = """
     Coach (Pitch): tune to 597.000. Was 580.000: in or beside Drone (580.000)
     Switch all of these off before tuning any.
@@ -794,7 +708,7 @@ test "devices that stay keep their spares, through a replan in place and the nex
   with_tool(() => {
     write_file("plan.json", saved)
     check_run("--from plan.json --save plan.json", show, 0, sheets)
-    check_run("--from plan.json", show, 0, sheets.replace(change, "None."))
+    check_run("--from plan.json", show, 0, edited(sheets, change, "None."))
   })
 }
 
@@ -807,30 +721,35 @@ test "saved spares are listed in the saved order, up to --spares" with scenarios
     (1, unchanged_booth("512.500", "555.750", erasures)),
     (3, unchanged_booth("512.500  503.025  520.000", "555.750  547.000  544.000")),
   )
-  show = match_day("", lead_and_guest())
+  show = match_day(lead_and_guest())
+  saved = plan_file([
+    entry("Lead", "500", spares: "[512.5, 503.025, 520]"),
+    entry("Guest", "541", spares: "[555.75, 547, 544]"),
+  ])
   with_tool(() => {
-    write_spares("[512.5, 503.025, 520]", "[555.75, 547, 544]")
+    write_file("plan.json", saved)
     check_run("--spares {count} --from plan.json", show, 0, sheets)
   })
 }
 
 test "a device that's short of spares gets more, after the saved ones" with scenarios {
-  show = match_day("", [
+  show = match_day([
     commentator("Lead", range("500", "520"), 10_000),
     microphone("Guest", range("541", "555"), 7000),
   ])
+  saved = plan_file([entry("Lead", "500", spares: "[510]"), entry("Guest", "541", spares: "[548]")])
   with_tool(() => {
-    write_spares("[510]", "[548]")
+    write_file("plan.json", saved)
     check_run("--from plan.json", show, 0, unchanged_booth("510.000  520.000", "548.000  555.000"))
   })
 }
 
 test "a device whose entry has no spares, or an empty list, gets new ones" with scenarios {
-  show = match_day("", [
+  show = match_day([
     commentator("Lead", range("500", "510"), 10_000),
     microphone("Guest", range("541", "548"), 7000),
   ])
-  saved = `{"devices": [{"name": "Lead", "mhz": 500}, {"name": "Guest", "mhz": 541, "spares": []}]}`
+  saved = plan_file([entry("Lead", "500"), entry("Guest", "541", spares: "[]")])
   with_tool(() => {
     write_file("plan.json", saved)
     check_run("--from plan.json", show, 0, unchanged_booth("510.000", "548.000"))
@@ -839,19 +758,22 @@ test "a device whose entry has no spares, or an empty list, gets new ones" with 
 
 test "a saved spare that a new channel covers is replaced, and is named until the plan is saved"
     with scenarios {
-  show = match_day(drone.replace("500", "512.5"), lead_and_guest())
+  show = match_day(lead_and_guest(), occupied: [drone("512.5")])
   erasure = "Lead (Booth): stays on 500.000. Erase from its spares: 512.500"
   sheets = unchanged_booth("503.025  530.000", "547.000  555.750", erasure)
+  saved = plan_file([
+    entry("Lead", "500", spares: "[512.5, 503.025]"),
+    entry("Guest", "541", spares: "[547, 555.75]"),
+  ])
   with_tool(() => {
-    write_spares("[512.5, 503.025]", "[547, 555.75]")
+    write_file("plan.json", saved)
     check_run("--from plan.json", show, 0, sheets)
     check_run("--from plan.json --save plan.json", show, 0, sheets)
-    check_run("--from plan.json", show, 0, sheets.replace(erasure, "None."))
+    check_run("--from plan.json", show, 0, edited(sheets, erasure, "None."))
   })
 }
 
 test "a signal on one of the cup final's spares is a change" with scenarios {
-  signal = `{ "name": "Link", "from_mhz": 501.775, "to_mhz": 501.775 },`
   changes = """
     == Changes ==
     Lead mic (Booth): stays on 470.100. Erase from its spares: 501.775
@@ -860,29 +782,25 @@ test "a signal on one of the cup final's spares is a change" with scenarios {
 
   with_tool(() => {
     write_file("plan.json", cup_final_plan)
-    input = cup_final.replace(`"occupied": [`, `"occupied": [` + signal)
+    input = cup_final_with(channel("Link", range("501.775", "501.775")))
     expect run_command("- --from plan.json", input: input).stdout.contains("{changes}\n== Booth")
   })
 }
 
 test "the spares to erase come after all other changes, in the show's order" with scenarios {
-  signals = `
-    { "name": "Drone", "from_mhz": 580, "to_mhz": 580 },
-    { "name": "Taxi", "from_mhz": 520, "to_mhz": 520 }
-    `
-  show = match_day(signals, [
+  signals = [drone("580"), channel("Taxi", range("520", "520"))]
+  devices = [
     commentator("Lead", range("500", "530"), 10_000),
-    on_pitch(microphone("Coach", range("548", "580"), 32_000)),
+    on_pitch("Coach", range("548", "580"), 32_000),
     microphone("Guest", range("541", "555"), 7000),
+  ]
+  show = match_day(devices, occupied: signals)
+  saved = plan_file([
+    entry("guest", "541", spares: "[548, 555]"),
+    entry("Coach", "580", spares: "[548]"),
+    entry("Crowd", "600", spares: "[602]"),
+    entry("Lead", "500", spares: "[520, 510]"),
   ])
-  saved = `
-    {"devices": [
-      {"name": "guest", "mhz": 541, "spares": [548, 555]},
-      {"name": "Coach", "mhz": 580, "spares": [548]},
-      {"name": "Crowd", "mhz": 600, "spares": [602]},
-      {"name": "Lead", "mhz": 500, "spares": [520, 510]}
-    ]}
-    `
   sheets = """
     Derby
     3 of 3 devices placed. Frequencies are in MHz.
@@ -913,17 +831,21 @@ test "the spares to erase come after all other changes, in the show's order" wit
 
 test "each spare to erase is named once, a locked device's too, but never the device's own frequency"
     with scenarios {
-  show = match_day("", [
+  show = match_day([
     commentator("Lead", range("500", "530")),
-    microphone("Guest", range("540", "560"), more: `, "locked_mhz": 541`),
+    microphone("Guest", range("540", "560"), lock: "541"),
   ])
   erasures = """
     Lead (Booth): stays on 500.000. Erase from its spares: 520.100 500.100
     Guest (Booth): stays on 541.000. Erase from its spares: 555.750 547.000
     """
 
+  saved = plan_file([
+    entry("Lead", "500", spares: "[500, 520, 520.1, 500.1, 520, 520.1, 503.025]"),
+    entry("Guest", "541", spares: "[555.75, 547]"),
+  ])
   with_tool(() => {
-    write_spares("[500, 520, 520.1, 500.1, 520, 520.1, 503.025]", "[555.75, 547]")
+    write_file("plan.json", saved)
     check_run("--from plan.json", show, 0, unchanged_booth("520.000  503.025", "locked", erasures))
   })
 }
