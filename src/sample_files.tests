@@ -18,6 +18,8 @@ pub const cup_final_plan = """
 
   """
 
+pub const old_plan = plan_file([entry("Runner", "540")])
+
 // Unlike `replace`, this fails the test if there's nothing to change.
 pub fn edited(text: Str, before: Str, after: Str) -> Text {
   expect text.contains(before)
