@@ -2,7 +2,8 @@
 // the main_*.tests files have the other topics.
 import server/scenarios { CommandResult, run_command, start_command }
 import ./sample_files {
-  commentator, cup_final, cup_final_sheets, derby, edited, microphone, range, tight_fit,
+  channel, commentator, cup_final, cup_final_sheets, derby, edited, locked_on_pitch, match_day,
+  microphone, on_pitch, range, tight_fit,
 }
 
 pub fn with_tool(scene: fn()) {
@@ -21,6 +22,44 @@ test "the example's sheets, from a file or from standard input" with scenarios {
     expect run_command("show.json") == expected
     expect run_command("-", input: cup_final) == expected
   })
+}
+
+test "a sheet lists commentators first, and an area with no devices gets none" with scenarios {
+  show = `
+    {
+      "bands": [{ "from_mhz": 470, "to_mhz": 608 }],
+      "occupied": [],
+      "spacing_khz": {
+        "transmitter": 350, "occupied": 250, "third_order": 100, "three_way": 50, "fifth_order": 50,
+        "band_edge": 100
+      },
+      "areas": ["Booth", "Pitch", "Tunnel"],
+      "in_range": [["Booth", "Pitch"], ["Pitch", "Tunnel"]],
+      "devices": [
+        { "name": "Guest ear", "kind": "earpiece", "area": "Booth",
+          "tuning": { "from_mhz": 560, "to_mhz": 560, "step_khz": 25 } },
+        { "name": "Lead ear", "kind": "earpiece", "area": "Booth", "commentator": true,
+          "tuning": { "from_mhz": 500, "to_mhz": 500, "step_khz": 25 } },
+        { "name": "Interview", "kind": "microphone", "area": "Tunnel",
+          "tuning": { "from_mhz": 500, "to_mhz": 500, "step_khz": 25 } }
+      ]
+    }
+    `
+  sheets = """
+    Frequency plan
+    3 of 3 devices placed. Frequencies are in MHz.
+
+    == Booth ==
+    Device     Kind                 Tune to  Spares
+    Lead ear   commentary earpiece  500.000  none
+    Guest ear  earpiece             560.000  none
+
+    == Tunnel ==
+    Device     Kind        Tune to  Spares
+    Interview  microphone  500.000  none
+    """
+
+  with_tool(() => check_run("", show, 0, sheets))
 }
 
 test "it exits with 0 when every device is placed" with scenarios {
@@ -77,6 +116,86 @@ test "--all-conflicts lists what the summary leaves out" with scenarios {
     expect not run_command("-", input: input).stdout.contains(narrow_gap)
     expect run_command("- --all-conflicts", input: input).stdout.contains(narrow_gap)
   })
+}
+
+test "only the four widest conflicts of a cause are listed, unless all are asked for"
+    with scenarios {
+  occupied = [
+    channel("Link 1", range("500", "502")),
+    channel("Link 2", range("503", "505")),
+    channel("Drone", range("506", "507")),
+    channel("Link 3", range("508", "510")),
+    channel("Link 4", range("511", "513")),
+  ]
+  show = match_day([microphone("Guest", range("500", "513"), 1000)], occupied, band_edge: 100)
+  start = """
+    Derby
+    0 of 1 device placed. Frequencies are in MHz.
+
+    == Booth ==
+    Device  Kind         Tune to  Spares
+    Guest   microphone  KEEP OFF
+
+    == Left out ==
+    Guest (Booth) tunes 500.000-513.000 in steps of 1000 kHz.
+    Every frequency is blocked: 14 by occupied channels.
+    """
+
+  widest = """
+      500.000-502.000  in or beside Link 1 (500.000-502.000)
+      503.000-505.000  in or beside Link 2 (503.000-505.000)
+      508.000-510.000  in or beside Link 3 (508.000-510.000)
+      511.000-513.000  in or beside Link 4 (511.000-513.000)
+      Run with --all-conflicts to see the other 2 frequencies.
+    """
+
+  every_one = """
+      500.000-502.000  in or beside Link 1 (500.000-502.000)
+      503.000-505.000  in or beside Link 2 (503.000-505.000)
+      506.000-507.000  in or beside Drone (506.000-507.000)
+      508.000-510.000  in or beside Link 3 (508.000-510.000)
+      511.000-513.000  in or beside Link 4 (511.000-513.000)
+    """
+
+  with_tool(() => {
+    check_run("", show, 1, "{start}\n{widest}")
+    check_run("--all-conflicts", show, 1, "{start}\n{every_one}")
+  })
+}
+
+test "each kind of product is spelled out, with the device as its victim or a source"
+    with scenarios {
+  devices = [
+    locked_on_pitch("Host", "500"),
+    locked_on_pitch("Referee", "501"),
+    locked_on_pitch("Coach", "510"),
+    on_pitch("Goal", range("503", "505"), 2000),
+    on_pitch("Crowd", range("511", "511")),
+  ]
+  sheets = """
+    Derby
+    3 of 5 devices placed. Frequencies are in MHz.
+
+    == Pitch ==
+    Device   Kind         Tune to  Spares
+    Host     microphone   500.000  locked
+    Referee  microphone   501.000  locked
+    Coach    microphone   510.000  locked
+    Goal     microphone  KEEP OFF
+    Crowd    microphone  KEEP OFF
+
+    == Left out ==
+    Goal (Pitch) tunes 503.000-505.000 in steps of 2000 kHz.
+    Every frequency is blocked: 2 by mixing.
+      503.000  3 x Referee (501.000) - 2 x Host (500.000) hits this device
+      505.000  2 x this device - Host (500.000) hits Coach (510.000)
+
+    Crowd (Pitch) tunes 511.000 in steps of 25 kHz.
+    Every frequency is blocked: 1 by mixing.
+      511.000  Coach (510.000) + Referee (501.000) - Host (500.000) hits this device
+    """
+
+  with_tool(() => check_run("", match_day(devices, band_edge: 100), 1, sheets))
 }
 
 test "--tries sets whether a plan is rearranged" with scenarios {

@@ -327,6 +327,41 @@ test "--moves never moves a settled commentator, or switches a device off" with 
   })
 }
 
+test "--moves keeps a new device on, though it keeps out one that was on the air" with scenarios {
+  devices = [
+    on_pitch("Reporter", range("500", "510"), 10_000),
+    on_pitch("Coach", range("500", "520"), 20_000),
+    on_pitch("Guest", range("510", "510")),
+  ]
+  show = match_day(devices, occupied: [drone("520")], band_edge: 100)
+  sheets = """
+    Derby
+    2 of 3 devices placed. Frequencies are in MHz.
+
+    == Changes ==
+    Coach (Pitch): switch off. Was 520.000: in or beside Drone (520.000)
+    Guest (Pitch): tune to 510.000. Was off
+    Switch all of these off before tuning any.
+
+    == Pitch ==
+    Device    Kind         Tune to  Spares
+    Reporter  microphone   500.000  none
+    Coach     microphone  KEEP OFF
+    Guest     microphone   510.000  none
+
+    == Left out ==
+    Coach (Pitch) tunes 500.000-520.000 in steps of 20000 kHz.
+    Every frequency is blocked: 1 by occupied channels, 1 by transmitters.
+      500.000  too close to Reporter (500.000)
+      520.000  in or beside Drone (520.000)
+    """
+
+  with_tool(() => {
+    write_file("plan.json", plan_file([entry("Reporter", "500"), entry("Coach", "520")]))
+    check_run("--from plan.json --moves 5", show, 1, sheets)
+  })
+}
+
 test "--moves without --from exits with 2" with scenarios {
   with_tool(() => {
     run = run_command("show.json --moves {each(0, 1)}")

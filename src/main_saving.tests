@@ -5,8 +5,12 @@ import server/scenarios {
 }
 import ./main { with_tool }
 import ./sample_files {
-  cup_final, cup_final_plan, cup_final_sheets, cup_final_with_bad_lock, edited, entry, old_plan,
-  plan_file, tight_fit,
+  cup_final, cup_final_plan, cup_final_sheets, cup_final_with_bad_lock, edited, entry, match_day,
+  microphone, old_plan, plan_file, range, tight_fit,
+}
+
+fn lone_guest() -> Text {
+  match_day([microphone("Guest", range("540", "540"))], band_edge: 100)
 }
 
 test "--save writes the placed devices to a new file, an empty one or an old plan" with scenarios {
@@ -36,6 +40,15 @@ test "--save refuses to replace anything else, and prints no sheets" with scenar
   })
 }
 
+test "--save won't replace the show that it's planning" with scenarios {
+  with_tool(() => {
+    write_file("show.json", lone_guest())
+    run = run_command("--save show.json show.json")
+    expect run.exit_code == 2 and run.stdout == "" and run.stderr.contains("won't replace")
+    expect read_file("show.json") == lone_guest()
+  })
+}
+
 test "nothing is saved if there's no plan, or the sheets are lost" with scenarios {
   with_tool(() => {
     write_file("plan.json", old_plan)
@@ -45,6 +58,25 @@ test "nothing is saved if there's no plan, or the sheets are lost" with scenario
     process.close_output()
     expect process.wait_for_exit(1m) == 3
     expect read_file("plan.json") == old_plan
+  })
+}
+
+test "--save into a missing folder prints the sheets, saves nothing and exits with 3"
+    with scenarios {
+  sheets = """
+    Derby
+    1 of 1 device placed. Frequencies are in MHz.
+
+    == Booth ==
+    Device  Kind        Tune to  Spares
+    Guest   microphone  540.000  none
+    """
+
+  with_tool(() => {
+    write_file("show.json", lone_guest())
+    run = run_command("--save missing/plan.json show.json")
+    expect run.exit_code == 3 and run.stdout == "{sheets}\n" and run.stderr.contains("wasn't saved")
+    expect read_file("missing/plan.json") is none and read_file("plan.json") is none
   })
 }
 

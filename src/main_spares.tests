@@ -116,6 +116,32 @@ test "a device whose entry has no spares, or an empty list, gets new ones" with 
   })
 }
 
+test "new spares are packed together to avoid those that a neighbor keeps" with scenarios {
+  devices = [
+    on_pitch("A", range("501.4", "503.5"), 350),
+    on_pitch("B", range("500", "501.75"), 350),
+  ]
+  saved = plan_file([entry("A", "503.5", spares: "[501.4, 501.75, 502.8]"), entry("B", "500")])
+  sheets = """
+    Derby
+    2 of 2 devices placed. Frequencies are in MHz.
+
+    == Changes ==
+    None.
+
+    == Pitch ==
+    Device  Kind        Tune to  Spares
+    A       microphone  503.500  501.400  501.750  502.800
+    B       microphone  500.000  501.050  500.350  500.700
+    Only one device in the whole venue may be on a spare at a time.
+    """
+
+  with_tool(() => {
+    write_file("plan.json", saved)
+    check_run("--spares 3 --from plan.json", match_day(devices, band_edge: 100), 0, sheets)
+  })
+}
+
 test "spares that aren't a list make the saved plan malformed" with scenarios {
   show = match_day([
     commentator("Lead", range("500", "510"), 10_000),
