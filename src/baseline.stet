@@ -1,6 +1,6 @@
 // What a search starts from: the locks, and in a replan the saved frequencies too.
 import ./rules { settled_in }
-import ./show { Carrier, DeviceId, Show }
+import ./show { Carrier, DeviceId, Show, carrier_for }
 import ./soundness { join_each }
 
 // If only one of two devices fits, the one whose rank is listed first wins.
@@ -27,9 +27,7 @@ pub fn Baseline.new(show: Show, locked: [Carrier], saved: [Carrier]) -> Baseline
   }
 }
 
-pub fn Baseline.saved_for(self, id: DeviceId) -> Carrier? {
-  @saved.first_where(carrier => carrier.device == id)
-}
+pub fn Baseline.saved_for(self, id: DeviceId) -> Carrier? { carrier_for(@saved, id) }
 
 pub fn Baseline.rank(self, show: Show, id: DeviceId) -> Rank {
   device = show.devices[id]

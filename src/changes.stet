@@ -1,7 +1,7 @@
 // Tells the crew what to retune, and which spares to erase, after a replan.
 import ./replan { Replan }
 import ./saved_file { SavedDevice }
-import ./show { Carrier, DeviceId }
+import ./show { Carrier, DeviceId, all_but, carrier_for }
 import ./wording { fault_text, megahertz }
 
 // `departed` are the saved plan's devices that are no longer in the show.
@@ -28,8 +28,8 @@ pub fn section(replan: Replan, departed: [SavedDevice]) -> Text {
 }
 
 fn change(replan: Replan, id: DeviceId) -> Text? {
-  before = replan.saved.first_where(carrier => carrier.device == id)
-  after = replan.plan.carriers.first_where(carrier => carrier.device == id)
+  before = carrier_for(replan.saved, id)
+  after = carrier_for(replan.plan.carriers, id)
   if before == after { return none }
 
   show = replan.plan.show
@@ -50,7 +50,7 @@ fn erasure(replan: Replan, id: DeviceId) -> Text? {
 
   show = replan.plan.show
   device = show.devices[id]
-  now = replan.plan.carriers.first_where(carrier => carrier.device == id)
+  now = carrier_for(replan.plan.carriers, id)
     else panic("only a device that stays has spares to erase")
   "{device.name} ({show.areas[device.area]}): stays on {megahertz(now.frequency)}. "
     + "Erase from its spares: {spares.join(" ")}"
@@ -62,6 +62,5 @@ fn reason_text(replan: Replan, was: Carrier) -> Text {
 
   reason = replan.reasons.first_where(each => each.was == was)
     else panic("a Replan has a reason for each change")
-  others = replan.plan.carriers.filter(carrier => carrier.device != was.device)
-  fault_text(show, others, was.device, reason.fault)
+  fault_text(show, all_but(replan.plan.carriers, was.device), was.device, reason.fault)
 }

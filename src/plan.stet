@@ -9,7 +9,7 @@ import ./rules {
   puts_commentators_first, switching_off_is_safe,
 }
 import ./search
-import ./show { Carrier, DeviceId, Show }
+import ./show { Carrier, DeviceId, Show, all_but, carrier_for }
 import ./soundness { can_join }
 import ./spares
 import ./survey { Blocked, Survey }
@@ -112,13 +112,7 @@ fn justify(show: Show, carriers: [Carrier], id: DeviceId) -> LeftOut? {
   proved require has_no_repeats(carriers), is_off_air(carriers, id)
   claim if result is some(entry) { entry.device == id and is_justified(show, carriers, entry) }
 
-  // Other equipment has to give way to a commentator, so it's no excuse for leaving one out.
-  in_the_way = if show.devices[id].is_commentator {
-    show.with_priority(carriers)
-  } else {
-    copy carriers
-  }
-
+  in_the_way = show.in_the_way_of(id, carriers)
   survey = Survey(show, in_the_way, id)
   if not survey.clear.is_empty() { return none }
 
@@ -138,12 +132,12 @@ spec fn is_justified(show: Show, carriers: [Carrier], entry: LeftOut) -> Bool {
 }
 
 fn Plan.add_spare(edit self, spare: Carrier) -> Bool {
-  current = @carriers.first_where(carrier => carrier.device == spare.device) else return false
+  current = carrier_for(@carriers, spare.device) else return false
   if current.frequency == spare.frequency or @show.devices[spare.device].lock is not none {
     return false
   }
 
-  others = @carriers.filter(carrier => carrier.device != spare.device)
+  others = all_but(@carriers, spare.device)
   proof switching_off_is_safe(@show, @carriers, others)
   if not can_join(@show, others, spare) { return false }
 

@@ -10,7 +10,7 @@ import ./rules {
   is_real_fault, is_sound, keeps_settled_commentators, locks_can_be_kept, settled_in, without,
 }
 import ./search
-import ./show { Carrier, DeviceId, Show }
+import ./show { Carrier, DeviceId, Show, all_but }
 import ./soundness { optional_changes }
 import ./spares
 
@@ -166,14 +166,8 @@ fn justify(show: Show, carriers: [Carrier], was: Carrier) -> Fault? {
       and not is_sound(show, without(carriers, was.device) + [was])
   }
 
-  // As when it's left out, a commentator's reason can't be equipment that would have given way.
-  others = carriers.filter(carrier => carrier.device != was.device)
-  in_the_way = if show.devices[was.device].is_commentator {
-    show.with_priority(others)
-  } else {
-    copy others
-  }
-
+  others = all_but(carriers, was.device)
+  in_the_way = show.in_the_way_of(was.device, others)
   fault = try find_fault(show, in_the_way, was)
   proof a_fault_still_holds(show, in_the_way, others, was, fault)
   fault

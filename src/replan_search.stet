@@ -87,7 +87,7 @@ fn commentators_match(show: Show, a: [Carrier], b: [Carrier]) -> Bool {
   claim result == have_same_commentators(show, a, b)
 
   for id, device in show.devices {
-    if device.is_commentator and has_device(a, id) != has_device(b, id) { return false }
+    if device.is_commentator and is_on_air(a, id) != is_on_air(b, id) { return false }
   }
 
   true
@@ -96,11 +96,7 @@ fn commentators_match(show: Show, a: [Carrier], b: [Carrier]) -> Bool {
 fn switched_off_count(saved: [Carrier], on_air: [Carrier]) -> Int {
   claim result == switched_off_by(saved, on_air)
 
-  saved.count(was => not has_device(on_air, was.device))
-}
-
-fn has_device(on_air: [Carrier], id: DeviceId) -> Bool {
-  on_air.any(carrier => carrier.device == id)
+  saved.count(was => not is_on_air(on_air, was.device))
 }
 
 // Puts on the settled devices that can stay beside the commentators, and fixes them there.
@@ -244,8 +240,8 @@ fn Search.harmless_alternative(self, on_air: [Carrier], carrier: Carrier) -> Car
 
 // What's clear for a commentator beside the other commentators, with every settled device home.
 fn Search.harmless_runs(self, on_air: [Carrier], id: DeviceId) -> List<Run> {
-  commentators = @show.with_priority(on_air)
-    .filter(other => other.device != id and not @baseline.settled.has(other))
+  commentators =
+    all_but(@show.with_priority(on_air), id).filter(other => not @baseline.settled.has(other))
   clear_runs(@show, @baseline.settled + commentators, id)
 }
 
@@ -283,7 +279,7 @@ fn Search.tidy(edit self) {
     before = copy @on_air
     for home in @equipment_in(@baseline.saved) {
       if @on_air.has(home) { continue }
-      others = @on_air.filter(carrier => carrier.device != home.device)
+      others = all_but(@on_air, home.device)
       if fits(@show, others, home) { @on_air = others + [home] }
     }
 
@@ -339,7 +335,7 @@ fn Search.spend_moves(edit self, moves: Size, tries: Size) {
       before = replace(edit @on_air, trial)
       @tidy()
       cost = @moves_spent(@on_air, gave_way)
-      loses_nobody = before.all(was => @on_air.any(now => now.device == was.device))
+      loses_nobody = before.all(was => is_on_air(@on_air, was.device))
       if cost <= limit and loses_nobody and @on_air.size > before.size {
         spent = cost
       } else {

@@ -2,7 +2,7 @@
 import unicode
 import ./left_out { Detail }
 import ./plan { Plan }
-import ./show { AreaId, Device, DeviceId }
+import ./show { AreaId, Device, DeviceId, carrier_for }
 import ./wording { megahertz }
 
 // `changes` is the section that a replan puts before the first sheet.
@@ -49,8 +49,7 @@ fn tuning_sheet(plan: Plan, area: AreaId) -> Text {
 
 fn sheet_row(plan: Plan, id: DeviceId) -> List<Text> {
   device = plan.show.devices[id]
-  carrier = plan.carriers.first_where(placed => placed.device == id)
-    else return [device.name, kind_text(device), "KEEP OFF"]
+  carrier = carrier_for(plan.carriers, id) else return [device.name, kind_text(device), "KEEP OFF"]
 
   [device.name, kind_text(device), megahertz(carrier.frequency), spares_text(plan, id)]
 }

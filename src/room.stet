@@ -4,7 +4,7 @@
 // Those visit each three transmitters in turn. This visits only each two, and keeps their sums and
 // differences as bits, which a third transmitter then shifts onto the dial all at once.
 import ./marks { Marks, Offset }
-import ./show { AreaId, Band, Carrier, DeviceId, Frequency, PositiveDistance, Show }
+import ./show { AreaId, Band, Carrier, DeviceId, Frequency, PositiveDistance, Show, is_on_air }
 import ./soundness { can_join, mixing_partners, quartet_can_mix, trio_can_mix }
 import ./survey { Run, Survey }
 
@@ -24,7 +24,7 @@ pub fn fits(show: Show, others: [Carrier], newcomer: Carrier) -> Bool {
   if not sieve.is_worthwhile() { return can_join(show, others, newcomer) }
 
   can_join(show, [], newcomer)
-    and others.all(other => other.device != newcomer.device)
+    and not is_on_air(others, newcomer.device)
     and not sieve.sift([dial]).is_empty()
 }
 

@@ -4,7 +4,7 @@ import random
 import ./baseline { Baseline, Rank }
 import ./room { clear_runs, fits, with_each }
 import ./rules { have_same_commentators, is_commentators, is_off_air, switched_off_by }
-import ./show { AreaId, Carrier, DeviceId, Show }
+import ./show { AreaId, Carrier, DeviceId, Show, all_but, is_on_air }
 import ./soundness { mixing_partners, optional_changes }
 import ./survey { Run, Survey }
 
@@ -166,9 +166,7 @@ fn Search.keeps_those_above(self, rank: Rank, trial: [Carrier]) -> Bool {
     }
   }
 
-  @on_air.all(
-    was => not @rank(was.device).beats(rank) or trial.any(now => now.device == was.device)
-  )
+  @on_air.all(was => not @rank(was.device).beats(rank) or is_on_air(trial, was.device))
 }
 
 // Whether any of those left out would fit, if everyone of a lower rank were switched off.

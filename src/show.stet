@@ -77,12 +77,30 @@ pub fn Show.in_range(self, a: AreaId, b: AreaId) -> Bool {
 // A device that's on the air.
 pub data Carrier { device: DeviceId, area: AreaId, frequency: Frequency }
 
+pub fn is_on_air(on_air: [Carrier], id: DeviceId) -> Bool {
+  on_air.any(carrier => carrier.device == id)
+}
+
+pub fn carrier_for(on_air: [Carrier], id: DeviceId) -> Carrier? {
+  on_air.first_where(carrier => carrier.device == id)
+}
+
+pub fn all_but(on_air: [Carrier], id: DeviceId) -> List<Carrier> {
+  on_air.filter(carrier => carrier.device != id)
+}
+
 pub fn Show.carrier(self, device: DeviceId, frequency: Frequency) -> Carrier {
   Carrier { device, area: @devices[device].area, frequency }
 }
 
 pub fn Show.with_priority(self, on_air: [Carrier]) -> List<Carrier> {
   on_air.filter(carrier => @devices[carrier.device].has_priority())
+}
+
+// Those that may be blamed for keeping a device off a frequency. Other equipment has to give way to
+// a commentator, so it's no excuse for leaving one out or for retuning one.
+pub fn Show.in_the_way_of(self, id: DeviceId, others: [Carrier]) -> List<Carrier> {
+  if @devices[id].is_commentator { @with_priority(others) } else { copy others }
 }
 
 pub fn Show.off_air(self, on_air: [Carrier]) -> List<DeviceId> {
@@ -93,7 +111,7 @@ pub fn Show.off_air(self, on_air: [Carrier]) -> List<DeviceId> {
 
   var ids = List<DeviceId>()
   for id in 0..@devices.size {
-    if not on_air.any(carrier => carrier.device == id) { ids.push(id) }
+    if not is_on_air(on_air, id) { ids.push(id) }
   }
 
   ids

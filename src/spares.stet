@@ -3,7 +3,7 @@ import ./rules {
   begins_with, has_a_place, is_off_air, is_replacement, is_sound, keeps_locks, kept_from,
   switching_off_is_safe,
 }
-import ./show { Carrier, Device, Frequency, Show, max_khz }
+import ./show { Carrier, Device, Frequency, Show, all_but, max_khz }
 import ./soundness { can_join }
 import ./survey { Run, Survey }
 
@@ -55,7 +55,7 @@ fn can_keep(show: Show, on_air: [Carrier], kept: [Carrier], preset: Carrier, cou
   claim result
     == (is_replacement(show, on_air, preset) and has_a_place(show, on_air, kept, preset, count))
 
-  others = on_air.filter(other => other.device != preset.device)
+  others = all_but(on_air, preset.device)
   proof switching_off_is_safe(show, on_air, others)
 
   show.devices[preset.device].lock is none
@@ -76,7 +76,7 @@ fn spares_for(
   listed_nearby: [Carrier],
   count: Size,
 ) -> List<Carrier> {
-  var usable = Survey(show, on_air.filter(other => other.device != carrier.device), carrier.device)
+  var usable = Survey(show, all_but(on_air, carrier.device), carrier.device)
   own: List<Carrier> = [carrier] + kept
   for each in own { usable.keep_away_from(show, each) }
 

@@ -1,7 +1,7 @@
 // How frequencies and conflicts are put to the engineer.
 import ./faults { Fault }
 import ./locks { BadLock, BadLocks }
-import ./show { Band, Carrier, Device, DeviceId, Frequency, Show }
+import ./show { Band, Carrier, Device, DeviceId, Frequency, Show, carrier_for }
 import ./survey { Conflict, Product }
 
 pub fn megahertz(frequency: Frequency) -> Text {
@@ -50,7 +50,7 @@ fn product_text(product: Product, name: fn(DeviceId) -> Text) -> Text {
 }
 
 fn device_text(show: Show, on_air: [Carrier], id: DeviceId) -> Text {
-  carrier = on_air.first_where(other => other.device == id) else return "this device"
+  carrier = carrier_for(on_air, id) else return "this device"
   "{show.devices[id].name} ({megahertz(carrier.frequency)})"
 }
 
