@@ -1,17 +1,15 @@
 // Tells the crew what to retune, and which spares to erase, after a replan.
 import ./replan { Replan }
-import ./saved_file { SavedDevice }
 import ./show { Carrier, DeviceId, all_but, carrier_for }
 import ./wording { fault_text, megahertz }
 
-// `departed` are the saved plan's devices that are no longer in the show.
-pub fn section(replan: Replan, departed: [SavedDevice]) -> Text {
+pub fn section(replan: Replan) -> Text {
   var lines = List<Text>()
   for id in 0..replan.plan.show.devices.size {
     if change(replan, id) is some(line) { lines.push(line) }
   }
 
-  for device in departed {
+  for device in replan.saved.departed {
     lines.push(
       "{device.name}: switch off. Was {megahertz(device.frequency)}: no longer in the show"
     )
@@ -28,7 +26,7 @@ pub fn section(replan: Replan, departed: [SavedDevice]) -> Text {
 }
 
 fn change(replan: Replan, id: DeviceId) -> Text? {
-  before = carrier_for(replan.saved, id)
+  before = carrier_for(replan.saved.carriers, id)
   after = carrier_for(replan.plan.carriers, id)
   if before == after { return none }
 

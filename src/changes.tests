@@ -2,7 +2,9 @@ import random
 import ./model
 import ./plan { Plan }
 import ./reading { read_conflict }
+import ./replan { ReplanOptions }
 import ./samples { Margin, crowded_show_with_locks, stale_plan, stale_spares }
+import ./saved_plan { SavedPlan }
 
 test "as printed, each device that changes is listed in order, with a reason that's real" (
   seed: u32,
@@ -11,9 +13,9 @@ test "as printed, each device that changes is listed in order, with a reason tha
   var rng = random.new(seed)
   show = crowded_show_with_locks(edit rng, band_edge)
   saved = stale_plan(show, edit rng)
-  replan = Replan(show, saved, tries: 20)
+  replan = Replan(show, SavedPlan { carriers: saved }, ReplanOptions { tries: 20 })
 
-  text = section(replan, [])
+  text = section(replan)
   lines = text.lines()
   var next = 1
   for id, device in show.devices {
@@ -50,8 +52,8 @@ test "a device that stays is told to erase just the saved spares that aren't on 
   }
 
   saved_spares = stale_spares(show, saved, edit rng)
-  (moves, wanted) = (rng.below(2), rng.below(4))
-  replan = Replan(show, saved, moves, 20, wanted, saved_spares)
+  options = ReplanOptions { moves: rng.below(2), tries: 20, spares_each: rng.below(4) }
+  replan = Replan(show, SavedPlan { carriers: saved, spares: saved_spares }, options)
 
   var erasures = List<Text>()
   for was in saved.filter(carrier => replan.plan.carriers.has(carrier)) {
@@ -67,10 +69,10 @@ test "a device that stays is told to erase just the saved spares that aren't on 
   }
 
   // The other lines are as they would be with no saved spares.
-  plain = section(Replan(show, saved, moves, 20, wanted), [])
+  plain = section(Replan(show, SavedPlan { carriers: saved }, options))
   expected =
     plain.lines().map(line => "{line}").filter(line => line != "None." or erasures.is_empty())
-  expect section(replan, []) == "{(expected + erasures).join("\n")}\n"
+  expect section(replan) == "{(expected + erasures).join("\n")}\n"
 }
 
 fn check_reason(plan: Plan, was: Carrier, reason: Str) {

@@ -8,7 +8,7 @@ import ./input { InvalidFile }
 import ./left_out { Detail }
 import ./locks { BadLocks }
 import ./plan { Plan }
-import ./replan { Replan }
+import ./replan { Replan, ReplanOptions }
 import ./report
 import ./saved_file
 import ./search
@@ -74,9 +74,13 @@ fn plan_show(show: Show, options: Options) -> (Plan, Text?) {
     fail InvalidFile { message: "{file}: {mistake.message}" }
   }
 
-  replan =
-    Replan(show, saved.carriers, options.moves else 0, options.tries, options.spares, saved.spares)
-  (replan.plan, changes.section(replan, saved.departed))
+  replan = Replan(show, saved, ReplanOptions {
+    moves: options.moves else 0,
+    tries: options.tries,
+    spares_each: options.spares,
+  })
+
+  (replan.plan, changes.section(replan))
 }
 
 fn main() -> u8 {

@@ -1,4 +1,4 @@
-// A finished plan. The claims on its type are the six rules in NOTES.md, and they hold whatever the
+// A finished plan. The claims on its type are rules 1 to 6 in NOTES.md, and they hold whatever the
 // search does.
 import ./baseline { Baseline }
 import ./locks
@@ -6,8 +6,9 @@ import ./rules {
   an_explained_device_has_no_room, an_explanation_still_holds, begins_with, kept_from, explains,
   has_no_repeats, has_room, have_same_commentators, is_off_air, is_replacement, is_sound,
   keeps_locks, locks_and_commentators, locks_can_be_kept, places_everyone_who_fits,
-  puts_commentators_first, switching_off_is_safe,
+  puts_commentators_first, spares_of_those_staying, switching_off_is_safe,
 }
+import ./saved_plan { SavedPlan }
 import ./search
 import ./show { Carrier, DeviceId, Show, all_but, carrier_for }
 import ./soundness { can_join }
@@ -52,20 +53,22 @@ pub fn Plan.new(
   Plan.from_proposal(show, proposed, spares_each)
 }
 
-// Checks what a search has proposed, and adds the spares. `presets` are spares that placed devices
-// already have, and should keep if they can.
+// Checks what a search has proposed, and adds the spares. A device that stays where `saved` has it
+// keeps its saved spares if it can.
 pub fn Plan.from_proposal(
   take show: Show,
   proposed: [Carrier],
   spares_each: Size,
-  presets: [Carrier] = [],
+  saved: SavedPlan = SavedPlan {},
 ) -> Plan {
-  proved require every preset in presets { not is_off_air(proposed, preset.device) }
   claim identical(result.show, old show) and result.carriers == proposed
-  claim begins_with(result.spares, kept_from(old show, proposed, presets, spares_each))
+  claim begins_with(
+    result.spares,
+    kept_from(old show, proposed, spares_of_those_staying(saved, proposed), spares_each),
+  )
 
   var plan = checked(show, proposed) else panic("the search proposed a plan that breaks a rule")
-  chosen = spares.propose(plan.show, plan.carriers, spares_each, presets)
+  chosen = spares.propose(plan.show, plan.carriers, spares_each, saved)
   for index, spare in chosen {
     invariant plan.spares == chosen[..index]
 

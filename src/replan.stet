@@ -5,10 +5,12 @@ import ./faults { Fault, find_fault }
 import ./locks
 import ./plan { Plan }
 import ./rules {
-  a_fault_still_holds, begins_with, kept_from, presets_in, changes_for_no_commentator,
+  a_fault_still_holds, begins_with, kept_from, changes_for_no_commentator,
   changes_nothing_needlessly, has_no_repeats, leaves_unlocked, have_same_commentators,
-  is_real_fault, is_sound, keeps_settled_commentators, locks_can_be_kept, settled_in, without,
+  is_real_fault, is_sound, keeps_settled_commentators, locks_can_be_kept, settled_in,
+  spares_of_those_staying, without,
 }
+import ./saved_plan { SavedPlan }
 import ./search
 import ./show { Carrier, DeviceId, Show, all_but }
 import ./soundness { optional_changes }
@@ -17,14 +19,19 @@ import ./spares
 // Why an unlocked device left its saved frequency.
 pub data Reason { was: Carrier, fault: Fault }
 
+pub data ReplanOptions {
+  moves: Size = 0,
+  tries: Size = search.default_tries,
+  spares_each: Size = spares.default_count,
+}
+
 pub type Replan {
   pub readonly plan: Plan,
-  pub readonly saved: List<Carrier>,
+  pub readonly saved: SavedPlan,
   pub readonly reasons: List<Reason>,
-  presets: List<Carrier> = [],  // The saved spares of the devices that stay, in the saved order.
 }
-  claim changes_nothing_needlessly(@plan.show, @saved, @plan.carriers)
-  claim every was in @saved {
+  claim changes_nothing_needlessly(@plan.show, @saved.carriers, @plan.carriers)
+  claim every was in @saved.carriers {
     if leaves_unlocked(@plan.show, @plan.carriers, was) {
       any reason in @reasons { reason.was == was }
     }
@@ -33,15 +40,8 @@ pub type Replan {
     is_real_fault(@plan.show, without(@plan.carriers, reason.was.device), reason.was, reason.fault)
   }
 
-// `saved` is in the show's order.
-pub fn Replan.new(
-  show: Show,
-  saved: [Carrier],
-  moves: Size = 0,
-  tries: Size = search.default_tries,
-  spares_each: Size = spares.default_count,
-  saved_spares: [Carrier] = [],
-) -> Replan uses nothing {
+pub fn Replan.new(show: Show, saved: SavedPlan, options: ReplanOptions = ReplanOptions {}) -> Replan
+    uses nothing {
   claim if succeeds {
     identical(result.plan.show, show) and result.saved == saved
   } else {
@@ -51,7 +51,7 @@ pub fn Replan.new(
   claim if succeeds {
     keeps_settled_commentators(
       show,
-      settled_in(show, locks.locked_carriers(show), saved),
+      settled_in(show, locks.locked_carriers(show), saved.carriers),
       result.plan.carriers,
     )
   }
@@ -59,9 +59,9 @@ pub fn Replan.new(
   claim if succeeds {
     changes_for_no_commentator(
       show,
-      settled_in(show, locks.locked_carriers(show), saved),
+      settled_in(show, locks.locked_carriers(show), saved.carriers),
       result.plan.carriers,
-    ) <= moves
+    ) <= options.moves
   }
 
   // Rule 5, as for a fresh plan.
@@ -69,7 +69,11 @@ pub fn Replan.new(
     have_same_commentators(
       show,
       result.plan.carriers,
-      search.placed_first(show, Baseline(show, locks.locked_carriers(show), saved), tries),
+      search.placed_first(
+        show,
+        Baseline(show, locks.locked_carriers(show), saved.carriers),
+        options.tries,
+      ),
     )
   }
 
@@ -77,64 +81,52 @@ pub fn Replan.new(
   claim if succeeds {
     result.plan.carriers == search.propose_again(
       show,
-      Baseline(show, locks.locked_carriers(show), saved),
-      moves,
-      tries,
+      Baseline(show, locks.locked_carriers(show), saved.carriers),
+      options.moves,
+      options.tries,
     )
   }
 
   // A device that stays lists its saved spares first, in their order, as far as it can keep them.
   claim if succeeds {
-    presets = presets_in(saved, saved_spares, result.plan.carriers)
-    begins_with(result.plan.spares, kept_from(show, result.plan.carriers, presets, spares_each))
+    saved_spares = spares_of_those_staying(saved, result.plan.carriers)
+    begins_with(
+      result.plan.spares,
+      kept_from(show, result.plan.carriers, saved_spares, options.spares_each),
+    )
   }
 
-  // Rule 12, along with the claim on `spares_to_erase`.
-  claim if succeeds {
-    result.presets == presets_in(saved, saved_spares, result.plan.carriers)
-  }
-
-  baseline = Baseline(show, locks.locked_carriers(show), saved)
-  proposed = search.propose_again(show, baseline, moves, tries)
-  presets = presets_of_those_staying(saved, saved_spares, proposed)
-  plan = Plan.from_proposal(show, proposed, spares_each, presets)
-  replan = checked(plan, saved, baseline.settled, moves)
+  baseline = Baseline(show, locks.locked_carriers(show), saved.carriers)
+  proposed = search.propose_again(show, baseline, options.moves, options.tries)
+  plan = Plan.from_proposal(show, proposed, options.spares_each, saved)
+  checked(plan, saved, baseline.settled, options.moves)
     else panic("the search proposed a change that breaks a rule")
-  Replan { ..replan, presets }
 }
 
-// The saved spares that are no longer on the sheet of a device that stays, in the saved order.
+// Rule 12. The saved spares that are no longer on the sheet of a device that stays, each once, in
+// the saved order.
 pub fn Replan.spares_to_erase(self, id: DeviceId) -> List<Carrier> {
   claim every spare: Carrier {
     result.has(spare)
       == (spare.device == id
-        and @presets.has(spare)
+        and spares_of_those_staying(@saved, @plan.carriers).has(spare)
         and not @plan.carriers.has(spare)
         and not @plan.spares.has(spare))
   }
 
   var gone = List<Carrier>()
-  for preset in @presets {
-    if preset.device == id and not @plan.carriers.has(preset) and not @plan.spares.has(preset) {
-      gone.push_unique(preset)
+  if not @saved.stays(id, @plan.carriers) { return gone }
+
+  for spare in @saved.spares {
+    if spare.device == id and not @plan.carriers.has(spare) and not @plan.spares.has(spare) {
+      gone.push_unique(spare)
     }
   }
 
   gone
 }
 
-// A device that's retuned, or switched off, doesn't keep its saved spares.
-fn presets_of_those_staying(
-  saved: [Carrier],
-  saved_spares: [Carrier],
-  on_air: [Carrier],
-) -> List<Carrier> {
-  claim result == presets_in(saved, saved_spares, on_air)
-
-  saved_spares.filter(spare => saved.any(was => was.device == spare.device and on_air.has(was)))
-}
-
-fn checked(take plan: Plan, saved: [Carrier], settled: [Carrier], moves: Size) -> Replan? {
+fn checked(take plan: Plan, saved: SavedPlan, settled: [Carrier], moves: Size) -> Replan? {
   claim if result is some(replan) {
     identical(replan.plan, old plan)
       and replan.saved == saved
@@ -150,7 +142,7 @@ fn checked(take plan: Plan, saved: [Carrier], settled: [Carrier], moves: Size) -
   if optional_changes(show, settled, plan.carriers) > moves { return none }
 
   var reasons = List<Reason>()
-  for was in saved {
+  for was in saved.carriers {
     if show.devices[was.device].lock is not none or plan.carriers.has(was) { continue }
     reasons.push(Reason { was, fault: try justify(show, plan.carriers, was) })
   }

@@ -10,8 +10,8 @@ import ./show { Device }
 // Whether the check lets the show's first devices go from one set of frequencies to the other.
 fn accepts(take devices: List<Device>, before: [Int], after: [Int], moves: Size = 0) -> Bool {
   show = stadium(devices)
-  saved = tuned(show, before)
-  settled = Baseline(show, locks.locked_carriers(show), saved).settled
+  saved = SavedPlan { carriers: tuned(show, before) }
+  settled = Baseline(show, locks.locked_carriers(show), saved.carriers).settled
   checked(Plan.from_proposal(show, tuned(show, after), 0), saved, settled, moves) is not none
 }
 
@@ -41,9 +41,9 @@ test "the check refuses to move an unsettled device whose frequency has come cle
 
 test "a device that's retuned gets new spares, though its saved ones would work" {
   show = stadium([microphone(500_000, 520_000)])
-  saved_spares = tuned(show, [507_000])
   for (was, spare) in [(500_000, 507_000), (590_000, 520_000)] {
-    plan = Replan(show, tuned(show, [was]), spares_each: 1, saved_spares: saved_spares).plan
+    saved = SavedPlan { carriers: tuned(show, [was]), spares: tuned(show, [507_000]) }
+    plan = Replan(show, saved, ReplanOptions { spares_each: 1 }).plan
     expect (plan.carriers, plan.spares) == (tuned(show, [500_000]), tuned(show, [spare]))
   }
 }
@@ -55,7 +55,7 @@ test "a commentator's reason doesn't blame equipment that would have given way" 
     commentator(502_000, 530_000),
     microphone(502_200, 502_200),
   ])
-  replan = Replan(show, [show.carrier(2, 502_000)])
+  replan = Replan(show, SavedPlan { carriers: [show.carrier(2, 502_000)] })
   expect replan.plan.carriers.size == 4
   expect replan.reasons.map(reason => reason.fault) == [:conflict(:mixing(:third_order(1, 0), 2))]
 }
@@ -73,10 +73,11 @@ test "the model's saved spares come first, then new ones, and no frequency chang
   saved = stale_plan(show, edit rng)
   saved_spares = stale_spares(show, saved, edit rng)
   (moves, wanted) = (rng.below(2), rng.below(6))
-  replan = Replan(show, saved, moves, 20, wanted, saved_spares)
+  options = ReplanOptions { moves, tries: 20, spares_each: wanted }
+  replan = Replan(show, SavedPlan { carriers: saved, spares: saved_spares }, options)
   plan = replan.plan
 
-  plain = Replan(show, saved, moves, 20, wanted)
+  plain = Replan(show, SavedPlan { carriers: saved }, options)
   expect (plan.carriers, plan.left_out, replan.reasons)
     == (plain.plan.carriers, plain.plan.left_out, plain.reasons)
 
@@ -125,11 +126,16 @@ test "an unchanged show lists the same spares, from the file of its own plan or 
   show = crowded_show_with_locks(edit rng, band_edge)
   stale = stale_plan(show, edit rng)
   wanted = rng.below(10)
-  replan = Replan(show, stale, rng.below(2), 20, wanted, stale_spares(show, stale, edit rng))
+  options = ReplanOptions { moves: rng.below(2), tries: 20, spares_each: wanted }
+  replan = Replan(
+    show,
+    SavedPlan { carriers: stale, spares: stale_spares(show, stale, edit rng) },
+    options,
+  )
 
   for before in [Plan(show, 20, wanted), replan.plan] {
     saved = saved_file.parse_for(show, saved_file.render(show, before.carriers, before.spares))
-    after = Replan(show, saved.carriers, 0, rng.below(20), wanted, saved.spares).plan
+    after = Replan(show, saved, ReplanOptions { tries: rng.below(20), spares_each: wanted }).plan
     for id in 0..show.devices.size { expect spares_of(after, id) == spares_of(before, id) }
   }
 }

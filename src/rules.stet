@@ -3,6 +3,7 @@
 // These read the show's fields and call none of the program's functions. Keep it that way, or a
 // slip in a shared function would change a rule along with the code that's proved to keep it.
 import ./faults { Fault }
+import ./saved_plan { SavedPlan }
 import ./show { AreaId, Band, Carrier, Device, DeviceId, Frequency, Show }
 import ./survey { Blocked, Conflict, Product }
 
@@ -333,25 +334,22 @@ pub spec fn joined(show: Show, first: [Carrier], candidates: [Carrier]) -> [Carr
 }
 
 // The saved spares of the devices that stay on their saved frequencies.
-pub spec fn presets_in(
-  saved: [Carrier],
-  saved_spares: [Carrier],
-  carriers: [Carrier],
-) -> [Carrier] {
-  saved_spares.filter(spare => any was in saved {
+pub spec fn spares_of_those_staying(saved: SavedPlan, carriers: [Carrier]) -> [Carrier] {
+  saved.spares.filter(spare => any was in saved.carriers {
     was.device == spare.device and carriers.has(was)
   })
 }
 
-// Takes each preset in turn, and keeps it if it meets rule 4 and its device has a place for it.
+// Takes each saved spare in turn, and keeps it if it meets rule 4 and its device has a place for
+// it.
 pub spec fn kept_from(
   show: Show,
   carriers: [Carrier],
-  presets: [Carrier],
+  saved_spares: [Carrier],
   count: Int,
 ) -> [Carrier] {
-  last = presets.last() else return []
-  before = kept_from(show, carriers, presets[..presets.size - 1], count)
+  last = saved_spares.last() else return []
+  before = kept_from(show, carriers, saved_spares[..saved_spares.size - 1], count)
   if is_replacement(show, carriers, last) and has_a_place(show, carriers, before, last, count) {
     before + [last]
   } else {

@@ -1,17 +1,9 @@
 // Writes a plan to a JSON file, and reads it back after the engineer may have edited it.
 import json { Json }
 import ./input { Megahertz, Name, NameIndex }
-import ./show { Carrier, Frequency, Show }
+import ./saved_plan { SavedDevice, SavedPlan }
+import ./show { Carrier, Show }
 import ./wording { megahertz }
-
-pub data SavedDevice { name: Text, frequency: Frequency, spares: List<Frequency> = [] }
-
-// A saved plan, as it bears on today's show.
-pub data SavedPlan {
-  carriers: List<Carrier>,      // These are in the show's order.
-  spares: List<Carrier>,        // These are in the file's order, and may no longer be usable.
-  departed: List<SavedDevice>,  // These are no longer in the show, and are in the file's order.
-}
 
 data DeviceEntry { name: Name, mhz: Megahertz, spares: List<Megahertz> = [] }
 data SavedFile { devices: List<DeviceEntry> }
@@ -30,7 +22,7 @@ pub fn parse(source: [u8]) -> List<SavedDevice> {
 
 pub fn parse_for(show: Show, source: [u8]) -> SavedPlan {
   ids = NameIndex("devices", show.devices.map(device => device.name))
-  var plan = SavedPlan { carriers: [], spares: [], departed: [] }
+  var plan = SavedPlan {}
   for device in parse(source) {
     match ids.find(device.name) {
       some(id) => {

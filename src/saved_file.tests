@@ -1,6 +1,6 @@
 import ./input { InvalidFile }
 import ./samples { microphone, stadium }
-import ./show { Device }
+import ./show { Device, Frequency }
 
 const valid = `{"devices": [{"name": "Lead", "mhz": 500.025}, {"name": "Zoë", "mhz": 531}]}`
 

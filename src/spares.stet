@@ -1,27 +1,27 @@
 // Chooses spare frequencies. These are only proposals, which Plan checks.
 import ./rules {
   begins_with, has_a_place, is_off_air, is_replacement, is_sound, keeps_locks, kept_from,
-  switching_off_is_safe,
+  spares_of_those_staying, switching_off_is_safe,
 }
+import ./saved_plan { SavedPlan }
 import ./show { Carrier, Device, Frequency, Show, all_but, max_khz }
 import ./soundness { can_join }
 import ./survey { Run, Survey }
 
 pub const default_count = 2
 
-// Finds up to `count` spares for each unlocked device. All the presets that can be kept come first,
-// so that new spares avoid them. Then commentators choose before the rest.
+// Finds up to `count` spares for each unlocked device. All the saved spares that can be kept come
+// first, so that new spares avoid them. Then commentators choose before the rest.
 pub fn propose(
   show: Show,
   on_air: [Carrier],
   count: Size,
-  presets: [Carrier] = [],
+  saved: SavedPlan = SavedPlan {},
 ) -> List<Carrier> {
   proved require is_sound(show, on_air), keeps_locks(show, on_air)
-  proved require every preset in presets { not is_off_air(on_air, preset.device) }
-  claim begins_with(result, kept_from(show, on_air, presets, count))
+  claim begins_with(result, kept_from(show, on_air, spares_of_those_staying(saved, on_air), count))
 
-  var spares = keep(show, on_air, presets, count)
+  var spares = keep(show, on_air, saved.spares_of_devices_that_stay(on_air), count)
   for carrier in on_air.sorted_by(placed => not show.devices[placed.device].is_commentator) {
     if show.devices[carrier.device].lock is not none { continue }
 
@@ -35,36 +35,37 @@ pub fn propose(
   spares
 }
 
-// Takes each preset in turn, and keeps it if its device is short of spares and can still use it.
-fn keep(show: Show, on_air: [Carrier], presets: [Carrier], count: Size) -> List<Carrier> {
+// Takes each saved spare in turn, and keeps it if its device is short of spares and can still use
+// it.
+fn keep(show: Show, on_air: [Carrier], saved_spares: [Carrier], count: Size) -> List<Carrier> {
   proved require is_sound(show, on_air), keeps_locks(show, on_air)
-  proved require every preset in presets { not is_off_air(on_air, preset.device) }
-  claim result == kept_from(show, on_air, presets, count)
+  proved require every spare in saved_spares { not is_off_air(on_air, spare.device) }
+  claim result == kept_from(show, on_air, saved_spares, count)
 
   var kept = List<Carrier>()
-  for preset in presets {
-    if can_keep(show, on_air, kept, preset, count) { kept.push(preset) }
+  for spare in saved_spares {
+    if can_keep(show, on_air, kept, spare, count) { kept.push(spare) }
   }
 
   kept
 }
 
-fn can_keep(show: Show, on_air: [Carrier], kept: [Carrier], preset: Carrier, count: Size) -> Bool {
+fn can_keep(show: Show, on_air: [Carrier], kept: [Carrier], spare: Carrier, count: Size) -> Bool {
   proved require is_sound(show, on_air), keeps_locks(show, on_air)
-  proved require not is_off_air(on_air, preset.device)
+  proved require not is_off_air(on_air, spare.device)
   claim result
-    == (is_replacement(show, on_air, preset) and has_a_place(show, on_air, kept, preset, count))
+    == (is_replacement(show, on_air, spare) and has_a_place(show, on_air, kept, spare, count))
 
-  others = all_but(on_air, preset.device)
+  others = all_but(on_air, spare.device)
   proof switching_off_is_safe(show, on_air, others)
 
-  show.devices[preset.device].lock is none
-    and kept.count(spare => spare.device == preset.device) < count
+  show.devices[spare.device].lock is none
+    and kept.count(other => other.device == spare.device) < count
     and (on_air + kept).all(own => {
-      own.device != preset.device
-        or (own.frequency - preset.frequency).abs() >= show.spacing.transmitter
+      own.device != spare.device
+        or (own.frequency - spare.frequency).abs() >= show.spacing.transmitter
     })
-    and can_join(show, others, preset)
+    and can_join(show, others, spare)
 }
 
 // Chooses up to `count` more spares for a device, beside those that it has kept.

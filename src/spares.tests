@@ -49,40 +49,46 @@ test "devices out of range of each other may have the same spare" {
   expect listed(devices, [500_000, 500_000], 1) == [(0, 520_000), (1, 520_000)]
 }
 
-// The spares of a device on 500.000 that has these presets, beside a lock on 505.000.
-fn with_presets(presets: [Int], count: Size = 2) -> List<Int> {
+// What's proposed when every device stays on its saved frequency, and has these saved spares.
+fn keeping(show: Show, on_air: [Carrier], count: Size, spares: [Carrier]) -> List<Carrier> {
+  propose(show, on_air, count, SavedPlan { carriers: on_air, spares })
+}
+
+// The spares of a device on 500.000 that has these saved spares, beside a lock on 505.000.
+fn with_saved(spares: [Int], count: Size = 2) -> List<Int> {
   show = stadium([microphone(500_000, 580_000), locked(505_000)])
-  propose(show, tuned(show, [500_000, 505_000]), count, presets.map(khz => show.carrier(0, khz)))
+  on_air = tuned(show, [500_000, 505_000])
+  keeping(show, on_air, count, spares.map(khz => show.carrier(0, khz)))
     .map(spare => Int(spare.frequency))
 }
 
-test "presets are kept in their order, up to the count, and new spares come after them" {
-  expect with_presets([530_000, 510_000, 520_000]) == [530_000, 510_000]
-  expect with_presets([530_000], count: 0).is_empty()
-  expect with_presets([530_000]) == [530_000, 580_000]
+test "saved spares are kept in their order, up to the count, and new spares come after them" {
+  expect with_saved([530_000, 510_000, 520_000]) == [530_000, 510_000]
+  expect with_saved([530_000], count: 0).is_empty()
+  expect with_saved([530_000]) == [530_000, 580_000]
 }
 
-test "a preset that's unusable, or crowds the device's others, gives its place to the next" {
+test "a saved spare that's unusable, or crowds the device's others, gives its place to the next" {
   (off_dial, between_steps, on_television, near_the_lock) = (590_000, 510_010, 570_000, 505_325)
   dropped =
     each(off_dial, between_steps, on_television, near_the_lock, 500_000, 500_325, 530_000, 529_675)
-  expect with_presets([530_000, dropped, 520_000]) == [530_000, 520_000]
-  expect with_presets([500_350, 500_700]) == [500_350, 500_700]
+  expect with_saved([530_000, dropped, 520_000]) == [530_000, 520_000]
+  expect with_saved([500_350, 500_700]) == [500_350, 500_700]
 }
 
-test "a locked device keeps no presets" {
+test "a locked device keeps no saved spares" {
   show = stadium([locked(500_000)])
-  expect propose(show, tuned(show, [500_000]), 2, tuned(show, [510_000])).is_empty()
+  expect keeping(show, tuned(show, [500_000]), 2, tuned(show, [510_000])).is_empty()
 }
 
-test "a commentator's new spare avoids a neighbor's preset, but both may keep the same one" {
+test "a commentator's new spare avoids a neighbor's saved one, but both may keep the same" {
   show = stadium([commentator(500_000, 520_000), microphone(500_000, 520_000)])
   on_air = tuned(show, [500_000, 500_350])
-  preset = show.carrier(1, 520_000)
-  expect propose(show, on_air, 1, [preset]) == [preset, show.carrier(0, 519_650)]
+  kept = show.carrier(1, 520_000)
+  expect keeping(show, on_air, 1, [kept]) == [kept, show.carrier(0, 519_650)]
 
   same = tuned(show, [520_000, 520_000])
-  expect propose(show, on_air, 1, same) == same
+  expect keeping(show, on_air, 1, same) == same
 }
 
 test "no other choice of as many new spares would share fewer with those listed nearby" (
@@ -95,12 +101,12 @@ test "no other choice of as many new spares would share fewer with those listed 
   }))
 
   on_air = join_each(show, [], stale_plan(show, edit rng))
-  presets = stale_spares(show, on_air, edit rng).filter(_ => rng.chance(0.1))
+  saved_spares = stale_spares(show, on_air, edit rng).filter(_ => rng.chance(0.1))
   wanted = rng.below(7)
-  spares = propose(show, on_air, wanted, presets)
+  spares = keeping(show, on_air, wanted, saved_spares)
 
   for carrier in on_air {
-    kept = model.kept_spares(show, on_air, carrier, on_air, presets, wanted)
+    kept = model.kept_spares(show, on_air, carrier, on_air, saved_spares, wanted)
     chosen = spares.filter(spare => spare.device == carrier.device and not kept.has(spare))
     first = spares.find_where(spare => chosen.has(spare)) else continue
     nearby = spares[..first].filter(other => model.hears(show, other, carrier))
