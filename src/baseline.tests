@@ -16,7 +16,7 @@ test "of saved frequencies that clash, a commentator's is settled, or else the f
     stadium([microphone(), microphone(), microphone(), lead, locked(520_000), lead, microphone()])
   saved = tuned(show, [500_000, 540_100, 540_000, 500_100, 533_000])
 
-  expect Baseline(show, locked_carriers(show), saved).settled
+  expect Baseline(show, locked_carriers(show), saved).locked_and_settled
     == [show.carrier(4, 520_000), saved[3], saved[1]]
   expect ranks(show, saved)
     == [:saved, :settled, :saved, :saved_commentator, :locked, :commentator, :other]
@@ -27,5 +27,5 @@ test "the settled devices are the model's" (seed: u32, band_edge: Margin) {
   show = crowded_show_with_locks(edit rng, band_edge)
   saved = stale_plan(show, edit rng)
   locks = locked_carriers(show)
-  expect Baseline(show, locks, saved).settled == locks + model.settled(show, saved)
+  expect Baseline(show, locks, saved).locked_and_settled == locks + model.settled(show, saved)
 }

@@ -45,7 +45,11 @@ pub fn Plan.new(
     have_same_commentators(
       old show,
       result.carriers,
-      search.placed_first(old show, Baseline { settled: locks.locked_carriers(old show) }, tries),
+      search.placed_first(
+        old show,
+        Baseline { locked_and_settled: locks.locked_carriers(old show) },
+        tries,
+      ),
     )
   }
 

@@ -7,7 +7,7 @@ import ./plan { Plan }
 import ./rules {
   a_fault_still_holds, begins_with, kept_from, changes_for_no_commentator,
   changes_nothing_needlessly, has_no_repeats, leaves_unlocked, have_same_commentators,
-  is_real_fault, is_sound, keeps_settled_commentators, locks_can_be_kept, settled_in,
+  is_real_fault, is_sound, keeps_settled_commentators, locks_can_be_kept, locked_and_settled_in,
   spares_of_those_staying, without,
 }
 import ./saved_plan { SavedPlan }
@@ -51,7 +51,7 @@ pub fn Replan.new(show: Show, saved: SavedPlan, options: ReplanOptions = ReplanO
   claim if succeeds {
     keeps_settled_commentators(
       show,
-      settled_in(show, locks.locked_carriers(show), saved.carriers),
+      locked_and_settled_in(show, locks.locked_carriers(show), saved.carriers),
       result.plan.carriers,
     )
   }
@@ -59,7 +59,7 @@ pub fn Replan.new(show: Show, saved: SavedPlan, options: ReplanOptions = ReplanO
   claim if succeeds {
     changes_for_no_commentator(
       show,
-      settled_in(show, locks.locked_carriers(show), saved.carriers),
+      locked_and_settled_in(show, locks.locked_carriers(show), saved.carriers),
       result.plan.carriers,
     ) <= options.moves
   }
@@ -99,7 +99,7 @@ pub fn Replan.new(show: Show, saved: SavedPlan, options: ReplanOptions = ReplanO
   baseline = Baseline(show, locks.locked_carriers(show), saved.carriers)
   proposed = search.propose_again(show, baseline, options.moves, options.tries)
   plan = Plan.from_proposal(show, proposed, options.spares_each, saved)
-  checked(plan, saved, baseline.settled, options.moves)
+  checked(plan, saved, baseline.locked_and_settled, options.moves)
     else panic("the search proposed a change that breaks a rule")
 }
 
@@ -126,20 +126,26 @@ pub fn Replan.spares_to_erase(self, id: DeviceId) -> List<Carrier> {
   gone
 }
 
-fn checked(take plan: Plan, saved: SavedPlan, settled: [Carrier], moves: Size) -> Replan? {
+fn checked(
+  take plan: Plan,
+  saved: SavedPlan,
+  locked_and_settled: [Carrier],
+  moves: Size,
+) -> Replan? {
   claim if result is some(replan) {
     identical(replan.plan, old plan)
       and replan.saved == saved
-      and keeps_settled_commentators(replan.plan.show, settled, replan.plan.carriers)
-      and changes_for_no_commentator(replan.plan.show, settled, replan.plan.carriers) <= moves
+      and keeps_settled_commentators(replan.plan.show, locked_and_settled, replan.plan.carriers)
+      and changes_for_no_commentator(replan.plan.show, locked_and_settled, replan.plan.carriers)
+        <= moves
   }
 
   show = plan.show
-  for was in settled {
+  for was in locked_and_settled {
     if show.devices[was.device].is_commentator and not plan.carriers.has(was) { return none }
   }
 
-  if optional_changes(show, settled, plan.carriers) > moves { return none }
+  if optional_changes(show, locked_and_settled, plan.carriers) > moves { return none }
 
   var reasons = List<Reason>()
   for was in saved.carriers {

@@ -11,8 +11,10 @@ import ./show { Device }
 fn accepts(take devices: List<Device>, before: [Int], after: [Int], moves: Size = 0) -> Bool {
   show = stadium(devices)
   saved = SavedPlan { carriers: tuned(show, before) }
-  settled = Baseline(show, locks.locked_carriers(show), saved.carriers).settled
-  checked(Plan.from_proposal(show, tuned(show, after), 0), saved, settled, moves) is not none
+  locked_and_settled =
+    Baseline(show, locks.locked_carriers(show), saved.carriers).locked_and_settled
+  checked(Plan.from_proposal(show, tuned(show, after), 0), saved, locked_and_settled, moves)
+    is not none
 }
 
 test "the check refuses to move a settled commentator, even for another" {

@@ -16,7 +16,7 @@ pub fn propose_again(show: Show, baseline: Baseline, moves: Size, tries: Size) -
   // The order decides who gets which spares, so it mustn't depend on how the search got here.
   spec unsorted = search.on_air
   sorted = search.on_air.sorted_by(carrier => carrier.device)
-  proof same_devices_same_count(baseline.saved, sorted, unsorted)
+  proof same_devices_same_count(baseline.homes, sorted, unsorted)
   sorted
 }
 
@@ -29,7 +29,7 @@ pub fn tries_switch_no_more_off(show: Show, baseline: Baseline, tries: Size) -> 
 
   proof_only(
     if have_same_commentators(show, tried, untried) {
-      switched_off_by(baseline.saved, tried) <= switched_off_by(baseline.saved, untried)
+      switched_off_by(baseline.homes, tried) <= switched_off_by(baseline.homes, untried)
     }
   )
 }
@@ -41,8 +41,8 @@ spec fn is_no_worse_for_tries(
   tries: Size,
   on_air: [Carrier],
 ) -> Bool {
-  off = switched_off_by(baseline.saved, on_air)
-  most = switched_off_by(baseline.saved, run_stages(show, baseline, 0).on_air)
+  off = switched_off_by(baseline.homes, on_air)
+  most = switched_off_by(baseline.homes, run_stages(show, baseline, 0).on_air)
   if tries == 0 {
     off == most
   } else {
@@ -50,9 +50,9 @@ spec fn is_no_worse_for_tries(
   }
 }
 
-proof fn same_devices_same_count(saved: [Carrier], a: [Carrier], b: [Carrier]) {
+proof fn same_devices_same_count(homes: [Carrier], a: [Carrier], b: [Carrier]) {
   require every id: DeviceId { is_off_air(a, id) == is_off_air(b, id) }
-  claim switched_off_by(saved, a) == switched_off_by(saved, b)
+  claim switched_off_by(homes, a) == switched_off_by(homes, b)
 }
 
 // Each stage's tries look after one rank, so they can leave the next with less room than it had. If
@@ -67,8 +67,8 @@ fn without_moves(show: Show, baseline: Baseline, tries: Size) -> Search {
 
   tried = run_stages(show, baseline, tries)
   is_worse = commentators_match(show, tried.on_air, untried.on_air)
-    and switched_off_count(baseline.saved, tried.on_air)
-      > switched_off_count(baseline.saved, untried.on_air)
+    and switched_off_count(baseline.homes, tried.on_air)
+      > switched_off_count(baseline.homes, untried.on_air)
   if is_worse { untried } else { tried }
 }
 
@@ -93,10 +93,10 @@ fn commentators_match(show: Show, a: [Carrier], b: [Carrier]) -> Bool {
   true
 }
 
-fn switched_off_count(saved: [Carrier], on_air: [Carrier]) -> Int {
-  claim result == switched_off_by(saved, on_air)
+fn switched_off_count(homes: [Carrier], on_air: [Carrier]) -> Int {
+  claim result == switched_off_by(homes, on_air)
 
-  saved.count(was => not is_on_air(on_air, was.device))
+  homes.count(was => not is_on_air(on_air, was.device))
 }
 
 // Puts on the settled devices that can stay beside the commentators, and fixes them there.
@@ -108,7 +108,7 @@ fn Search.make_way_for_commentators(edit self, tries: Size) {
 
   // A commentator that others gave way to has to stay, or they'd have changed for nothing.
   @fixed = @on_air.filter(carrier => {
-    @baseline.settled.has(carrier)
+    @baseline.locked_and_settled.has(carrier)
       or not @harmless_runs(@on_air, carrier.device).any(run => run.has(carrier.frequency))
   })
 }
@@ -196,7 +196,7 @@ fn Search.rearranged_around(edit self, home: Carrier, is_sweeping: Bool) -> List
 
 // The homes of the settled devices that aren't on them.
 fn Search.away(self, on_air: [Carrier]) -> List<Carrier> {
-  @equipment_in(@baseline.settled).filter(home => not on_air.has(home))
+  @equipment_in(@baseline.locked_and_settled).filter(home => not on_air.has(home))
 }
 
 // Only these are ever sent home, since a commentator is either fixed there or shut out of it.
@@ -209,7 +209,7 @@ fn Search.equipment_in(self, carriers: [Carrier]) -> List<Carrier> {
 // About how many devices that were on the air would be switched off. It retunes them all together,
 // since each may have room alone but not beside the rest.
 fn Search.stranded_count(self) -> Int {
-  ids = @equipment_in(@baseline.saved).map(home => home.device)
+  ids = @equipment_in(@baseline.homes).map(home => home.device)
   var retuned = copy @on_air
   fill(@show, edit retuned, ids)
   waiting(ids, retuned).size
@@ -219,7 +219,7 @@ fn Search.stranded_count(self) -> Int {
 fn Search.harmless_alternative(self, on_air: [Carrier], carrier: Carrier) -> Carrier? {
   claim if result is some(moved) { moved.device == carrier.device }
 
-  if not @show.devices[carrier.device].is_commentator or @baseline.settled.has(carrier) {
+  if not @show.devices[carrier.device].is_commentator or @baseline.locked_and_settled.has(carrier) {
     return none
   }
 
@@ -240,9 +240,9 @@ fn Search.harmless_alternative(self, on_air: [Carrier], carrier: Carrier) -> Car
 
 // What's clear for a commentator beside the other commentators, with every settled device home.
 fn Search.harmless_runs(self, on_air: [Carrier], id: DeviceId) -> List<Run> {
-  commentators =
-    all_but(@show.with_priority(on_air), id).filter(other => not @baseline.settled.has(other))
-  clear_runs(@show, @baseline.settled + commentators, id)
+  commentators = all_but(@show.with_priority(on_air), id)
+    .filter(other => not @baseline.locked_and_settled.has(other))
+  clear_runs(@show, @baseline.locked_and_settled + commentators, id)
 }
 
 // Whether a try has moved the commentators so that one disturbs a settled device without need.
@@ -256,7 +256,7 @@ fn Search.place_the_rest(edit self, tries: Size) {
   claim @has_commentators_of(old self)
 
   // Those who gave way choose first, but needn't take a frequency that someone else could keep.
-  homes = @equipment_in(@baseline.saved)
+  homes = @equipment_in(@baseline.homes)
   var everyone_home = with_each(@show, @on_air, homes)
   fill(@show, edit everyone_home, @unfixed(:settled))
   @on_air = @down_to(:settled, everyone_home)
@@ -277,7 +277,7 @@ fn Search.tidy(edit self) {
 
   loop {
     before = copy @on_air
-    for home in @equipment_in(@baseline.saved) {
+    for home in @equipment_in(@baseline.homes) {
       if @on_air.has(home) { continue }
       others = all_but(@on_air, home.device)
       if fits(@show, others, home) { @on_air = others + [home] }
@@ -376,6 +376,6 @@ fn Search.blockers_of(edit self, newcomer: DeviceId) -> List<DeviceId>? {
 fn Search.moves_spent(self, on_air: [Carrier], gave_way: [Carrier]) -> Int {
   max(
     @away(on_air).count(home => not gave_way.has(home)),
-    optional_changes(@show, @baseline.settled, on_air),
+    optional_changes(@show, @baseline.locked_and_settled, on_air),
   )
 }

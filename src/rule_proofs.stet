@@ -131,12 +131,12 @@ pub proof fn an_unchanged_show_changes_nothing(
   require is_sound(show, saved), keeps_locks(show, saved), every lock in locks { saved.has(lock) }
   require puts_commentators_first(show, saved), places_everyone_who_fits(show, saved)
   require is_sound(show, carriers), keeps_locks(show, carriers)
-  require keeps_settled_commentators(show, settled_in(show, locks, saved), carriers)
-  require changes_for_no_commentator(show, settled_in(show, locks, saved), carriers) <= 0
+  require keeps_settled_commentators(show, locked_and_settled_in(show, locks, saved), carriers)
+  require changes_for_no_commentator(show, locked_and_settled_in(show, locks, saved), carriers) <= 0
   claim every was in saved { carriers.has(was) }
   claim every now in carriers { saved.has(now) }
 
-  spec settled = settled_in(show, locks, saved)
+  spec locked_and_settled = locked_and_settled_in(show, locks, saved)
   all_of_a_sound_plan_is_settled(show, locks, saved)
 
   // No commentator can have come on, so nothing stands in a saved device's way.
@@ -148,7 +148,8 @@ pub proof fn an_unchanged_show_changes_nothing(
     a_newcomer_had_room(show, priority, carriers, now)
   }
 
-  spec staying = carriers.filter(carrier => is_commentators(show, carrier) or settled.has(carrier))
+  spec staying =
+    carriers.filter(carrier => is_commentators(show, carrier) or locked_and_settled.has(carrier))
   prove every was in saved { carriers.has(was) } by {
     switching_off_is_safe(show, saved, staying + [was])
   }
@@ -167,8 +168,8 @@ proof fn a_newcomer_had_room(show: Show, few: [Carrier], more: [Carrier], newcom
 
 proof fn all_of_a_sound_plan_is_settled(show: Show, locks: [Carrier], saved: [Carrier]) {
   require is_sound(show, saved), every lock in locks { saved.has(lock) }
-  claim every was in saved { settled_in(show, locks, saved).has(was) }
-  claim every was in settled_in(show, locks, saved) { saved.has(was) }
+  claim every was in saved { locked_and_settled_in(show, locks, saved).has(was) }
+  claim every was in locked_and_settled_in(show, locks, saved) { saved.has(was) }
 
   spec commentators = saved.filter(carrier => is_commentators(show, carrier))
   spec others = saved.filter(carrier => not is_commentators(show, carrier))

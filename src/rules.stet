@@ -272,8 +272,12 @@ pub spec fn carrier_of(carriers: [Carrier], id: DeviceId) -> Carrier? {
 }
 
 // Rule 7. An unlocked device that leaves its saved frequency couldn't be on it beside the others.
-pub spec fn changes_nothing_needlessly(show: Show, saved: [Carrier], carriers: [Carrier]) -> Bool {
-  every was in saved {
+pub spec fn changes_nothing_needlessly(
+  show: Show,
+  saved_carriers: [Carrier],
+  carriers: [Carrier],
+) -> Bool {
+  every was in saved_carriers {
     if leaves_unlocked(show, carriers, was) {
       not is_sound(show, without(carriers, was.device) + [was])
     }
@@ -299,30 +303,39 @@ pub spec fn is_real_fault(show: Show, others: [Carrier], carrier: Carrier, fault
 // Rule 8.
 pub spec fn keeps_settled_commentators(
   show: Show,
-  settled: [Carrier],
+  locked_and_settled: [Carrier],
   carriers: [Carrier],
 ) -> Bool {
-  every was in settled {
+  every was in locked_and_settled {
     if is_commentators(show, was) { carriers.has(was) }
   }
 }
 
 // Rule 8. Counts the settled devices that change although they'd fit beside the locks, the
 // commentators and the settled devices that stay.
-pub spec fn changes_for_no_commentator(show: Show, settled: [Carrier], carriers: [Carrier]) -> Int {
-  staying = carriers.filter(carrier => is_commentators(show, carrier) or settled.has(carrier))
-  settled.count(was => not carriers.has(was) and is_sound(show, staying + [was]))
+pub spec fn changes_for_no_commentator(
+  show: Show,
+  locked_and_settled: [Carrier],
+  carriers: [Carrier],
+) -> Int {
+  staying =
+    carriers.filter(carrier => is_commentators(show, carrier) or locked_and_settled.has(carrier))
+  locked_and_settled.count(was => not carriers.has(was) and is_sound(show, staying + [was]))
 }
 
 // Rule 13. Counts the unlocked devices that were on the air, and no longer are.
-pub spec fn switched_off_by(saved: [Carrier], carriers: [Carrier]) -> Int {
-  saved.count(was => is_off_air(carriers, was.device))
+pub spec fn switched_off_by(homes: [Carrier], carriers: [Carrier]) -> Int {
+  homes.count(was => is_off_air(carriers, was.device))
 }
 
-// The locks and the settled devices, for rules 7 and 8. `saved` is in the show's order.
-pub spec fn settled_in(show: Show, locks: [Carrier], saved: [Carrier]) -> [Carrier] {
-  commentators = saved.filter(carrier => is_commentators(show, carrier))
-  others = saved.filter(carrier => not is_commentators(show, carrier))
+// For rules 7 and 8. `saved_carriers` are in the show's order.
+pub spec fn locked_and_settled_in(
+  show: Show,
+  locks: [Carrier],
+  saved_carriers: [Carrier],
+) -> [Carrier] {
+  commentators = saved_carriers.filter(carrier => is_commentators(show, carrier))
+  others = saved_carriers.filter(carrier => not is_commentators(show, carrier))
   joined(show, [], locks + commentators + others)
 }
 

@@ -36,10 +36,10 @@ pub fn propose(show: Show, locked: [Carrier], tries: Size) -> List<Carrier> {
   claim have_same_commentators(
     show,
     result,
-    placed_first(show, Baseline { settled: locked }, tries),
+    placed_first(show, Baseline { locked_and_settled: locked }, tries),
   )
 
-  var search = place_commentators(show, Baseline { settled: locked }, tries)
+  var search = place_commentators(show, Baseline { locked_and_settled: locked }, tries)
   search.place(:other, tries)
   search.on_air
 }
@@ -56,10 +56,10 @@ fn place_commentators(show: Show, baseline: Baseline, tries: Size) -> Search {
       and (device.lock is not none or device.is_commentator)
   }
 
-  fixed = show.with_priority(baseline.settled)
+  fixed = show.with_priority(baseline.locked_and_settled)
   var search = Search {
     show,
-    baseline: Baseline { saved: show.with_priority(baseline.saved), settled: fixed },
+    baseline: Baseline { homes: show.with_priority(baseline.homes), locked_and_settled: fixed },
     fixed,
     on_air: fixed,
     rng: random.new(0),  // The seed is fixed, so that reprinting a show gives the same sheets.
@@ -134,7 +134,7 @@ fn Search.is_deadlocked(self, rank: Rank, hopeful: [DeviceId], tries: Int) -> Bo
 
 // More devices on the air is better, and after that, more of them on their saved frequencies.
 fn Search.merit(self, on_air: [Carrier]) -> (Int, Int) {
-  (on_air.size, @baseline.saved.count(carrier => on_air.has(carrier)))
+  (on_air.size, @baseline.homes.count(carrier => on_air.has(carrier)))
 }
 
 fn Search.rank(self, id: DeviceId) -> Rank { @baseline.rank(@show, id) }
@@ -149,7 +149,7 @@ fn Search.unfixed(self, rank: Rank) -> List<DeviceId> {
 fn Search.commentators_left_out(self, rank: Rank) -> List<DeviceId> {
   ids = @show.off_air(@on_air)
     .filter(id => @show.devices[id].is_commentator and @rank(id).beats(rank))
-  with_room(@show, @show.with_priority(@baseline.settled), ids)
+  with_room(@show, @show.with_priority(@baseline.locked_and_settled), ids)
 }
 
 // Moving the others can't help a device that the venue and the fixed carriers already shut out.
@@ -236,8 +236,8 @@ fn Search.put_back(edit self, edit trial: List<Carrier>, ids: [DeviceId]) {
   claim every carrier in old trial { trial.has(carrier) }
 
   for id in ids {
-    if @baseline.saved_for(id) is some(home)
-        and (@baseline.settled.has(home) or @rng.chance(0.5))
+    if @baseline.home_of(id) is some(home)
+        and (@baseline.locked_and_settled.has(home) or @rng.chance(0.5))
         and fits(@show, trial, home) {
       trial.push(home)
       continue

@@ -97,13 +97,16 @@ pub fn join_each(show: Show, take on_air: List<Carrier>, candidates: [Carrier]) 
 }
 
 // Counts the settled devices that change without a commentator's device making them.
-pub fn optional_changes(show: Show, settled: [Carrier], on_air: [Carrier]) -> Int {
-  claim if is_sound(show, on_air) { result == changes_for_no_commentator(show, settled, on_air) }
+pub fn optional_changes(show: Show, locked_and_settled: [Carrier], on_air: [Carrier]) -> Int {
+  claim if is_sound(show, on_air) {
+    result == changes_for_no_commentator(show, locked_and_settled, on_air)
+  }
 
-  staying =
-    on_air.filter(carrier => show.devices[carrier.device].is_commentator or settled.has(carrier))
+  staying = on_air.filter(
+    carrier => show.devices[carrier.device].is_commentator or locked_and_settled.has(carrier)
+  )
   prove if is_sound(show, on_air) { is_sound(show, staying) }
-  settled.count(was => not on_air.has(was) and can_join(show, staying, was))
+  locked_and_settled.count(was => not on_air.has(was) and can_join(show, staying, was))
 }
 
 // A device can only mix with those in range of it, and with those in range of one of them.
