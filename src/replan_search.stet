@@ -126,7 +126,7 @@ fn Search.move_to_harmless_frequencies(edit self) {
     if @on_air == before { break }
   }
 
-  @on_air = with_each(@show, @on_air, @away(@on_air))
+  @on_air = unproved_join_each(@show, @on_air, @away(@on_air))
 }
 
 // Moves the commentators to keep more devices on the air, and after that, more of them home.
@@ -181,7 +181,7 @@ fn Search.rearranged_around(edit self, home: Carrier, is_sweeping: Bool) -> List
 
   // Half of the sweeping tries leave the device away, as a new frequency may be all it can get.
   if not is_sweeping or @rng.chance(0.5) {
-    if not fits(@show, trial, home) { return none }
+    if not unproved_can_join(@show, trial, home) { return none }
     trial.push(home)
   }
 
@@ -191,7 +191,7 @@ fn Search.rearranged_around(edit self, home: Carrier, is_sweeping: Bool) -> List
   prove have_same_commentators(@show, trial, @on_air)
 
   // Those who were home go first, so that the work of earlier tries isn't undone.
-  with_each(@show, trial, @equipment_in(@on_air) + @away(@on_air))
+  unproved_join_each(@show, trial, @equipment_in(@on_air) + @away(@on_air))
 }
 
 // The homes of the settled devices that aren't on them.
@@ -242,7 +242,7 @@ fn Search.harmless_alternative(self, on_air: [Carrier], carrier: Carrier) -> Car
 fn Search.harmless_runs(self, on_air: [Carrier], id: DeviceId) -> List<Run> {
   commentators = all_but(@show.with_priority(on_air), id)
     .filter(other => not @baseline.locked_and_settled.has(other))
-  clear_runs(@show, @baseline.locked_and_settled + commentators, id)
+  unproved_clear_runs(@show, @baseline.locked_and_settled + commentators, id)
 }
 
 // Whether a try has moved the commentators so that one disturbs a settled device without need.
@@ -257,12 +257,12 @@ fn Search.place_the_rest(edit self, tries: Size) {
 
   // Those who gave way choose first, but needn't take a frequency that someone else could keep.
   homes = @equipment_in(@baseline.homes)
-  var everyone_home = with_each(@show, @on_air, homes)
+  var everyone_home = unproved_join_each(@show, @on_air, homes)
   fill(@show, edit everyone_home, @unfixed(:settled))
   @on_air = @down_to(:settled, everyone_home)
   @place(:settled, tries)
 
-  @on_air = with_each(@show, @on_air, homes)
+  @on_air = unproved_join_each(@show, @on_air, homes)
   @place(:saved, tries)
   @tidy()
 
@@ -280,14 +280,14 @@ fn Search.tidy(edit self) {
     for home in @equipment_in(@baseline.homes) {
       if @on_air.has(home) { continue }
       others = all_but(@on_air, home.device)
-      if fits(@show, others, home) { @on_air = others + [home] }
+      if unproved_can_join(@show, others, home) { @on_air = others + [home] }
     }
 
     for rank in equipment_ranks {
       var ahead = @down_to(rank, @on_air)
       fill(@show, edit ahead, @unfixed(rank))
       if ahead.any(carrier => not @on_air.has(carrier)) {
-        @on_air = with_each(@show, ahead, @on_air)
+        @on_air = unproved_join_each(@show, ahead, @on_air)
       }
     }
 
@@ -354,7 +354,7 @@ fn Search.blockers_of(edit self, newcomer: DeviceId) -> List<DeviceId>? {
   }
 
   device = @show.devices[newcomer]
-  run = try @rng.choice(clear_runs(@show, @fixed, newcomer))
+  run = try @rng.choice(unproved_clear_runs(@show, @fixed, newcomer))
   frequency = run.low + device.step * @rng.below(device.step_count(run))
 
   // Surveying the rest of the dial too would take far longer.

@@ -1,15 +1,20 @@
-// Tells the search where there's room for a device. It asks thousands of times and needs no
-// reasons, so this gives the answers of Survey and `can_join` by a quicker way.
+// The search's shortcuts for finding room for a device. It asks thousands of times and needs no
+// reasons, so these give the answers of Survey and soundness.stet by a quicker way. That the
+// answers match is only tested, hence the names. Whatever checks a plan has to use the originals.
 //
-// Those visit each three transmitters in turn. This visits only each two, and keeps their sums and
-// differences as bits, which a third transmitter then shifts onto the dial all at once.
+// Those visit each three transmitters in turn. The sieve visits only each two, and keeps their sums
+// and differences as bits, which a third transmitter then shifts onto the dial all at once.
 import ./marks { Marks, Offset }
 import ./show { AreaId, Band, Carrier, DeviceId, Frequency, PositiveDistance, Show, is_on_air }
 import ./soundness { can_join, mixing_partners, quartet_can_mix, trio_can_mix }
 import ./survey { Run, Survey }
 
-// The same runs as `Survey(show, others, id).clear`.
-pub fn clear_runs(show: Show, others: [Carrier], id: DeviceId) -> List<Run> {
+// How many bits the sieve may use for each three transmitters that it saves visiting. This is a
+// rule of thumb, which affects only speed and memory.
+const bits_per_trio = 4
+
+// Meant to give the same runs as `Survey(show, others, id).clear`.
+pub fn unproved_clear_runs(show: Show, others: [Carrier], id: DeviceId) -> List<Run> {
   device = show.devices[id]
   sieve = Sieve(show, others, device.area, device.tuning, device.step)
   if not sieve.is_worthwhile() { return Survey(show, others, id).clear }
@@ -17,10 +22,13 @@ pub fn clear_runs(show: Show, others: [Carrier], id: DeviceId) -> List<Run> {
   sieve.sift(Survey(show, [], id).clear)
 }
 
-// The same answer as `can_join`.
-pub fn fits(show: Show, others: [Carrier], newcomer: Carrier) -> Bool {
+// Meant to give the same answer as the proved `can_join`.
+pub fn unproved_can_join(show: Show, others: [Carrier], newcomer: Carrier) -> Bool {
   dial = Band { low: newcomer.frequency, high: newcomer.frequency }
-  sieve = Sieve(show, others, newcomer.area, dial, newcomer.frequency)
+
+  // Any step suits a dial with one frequency. But the sieve's unit has to divide both, so the
+  // frequency itself is the step that leaves the unit largest, and the bits fewest.
+  sieve = Sieve(show, others, newcomer.area, dial, step: newcomer.frequency)
   if not sieve.is_worthwhile() { return can_join(show, others, newcomer) }
 
   can_join(show, [], newcomer)
@@ -28,13 +36,19 @@ pub fn fits(show: Show, others: [Carrier], newcomer: Carrier) -> Bool {
     and not sieve.sift([dial]).is_empty()
 }
 
-// Puts each candidate on the air in turn, if it fits.
-pub fn with_each(show: Show, take on_air: List<Carrier>, candidates: [Carrier]) -> List<Carrier> {
+// Like the proved `join_each`, this puts each candidate on the air in turn, if it fits.
+pub fn unproved_join_each(
+  show: Show,
+  take on_air: List<Carrier>,
+  candidates: [Carrier],
+) -> List<Carrier> {
   claim every carrier in old on_air { result.has(carrier) }
   claim every carrier in result { (old on_air).has(carrier) or candidates.has(carrier) }
 
   for candidate in candidates {
-    if not on_air.has(candidate) and fits(show, on_air, candidate) { on_air.push(candidate) }
+    if not on_air.has(candidate) and unproved_can_join(show, on_air, candidate) {
+      on_air.push(candidate)
+    }
   }
 
   on_air
@@ -75,9 +89,13 @@ fn Sieve.new(show: Show, others: [Carrier], area: AreaId, dial: Band, step: Int)
   }
 }
 
-// Bits don't pay for a few transmitters on a fine scale, and might not even fit in memory.
+// The sieve's work and memory grow with its bits, one for each unit up to `highest`. Survey and
+// `can_join` visit each three transmitters, so their work grows with the cube of how many there
+// are. For a few transmitters on a fine scale they're quicker, and the bits might not even fit in
+// memory.
 fn Sieve.is_worthwhile(self) -> Bool {
-  @highest <= 4 * @groups.sum(group => group.frequencies.size).pow(3)
+  trios = @groups.sum(group => group.frequencies.size).pow(3)
+  @highest <= bits_per_trio * trios
 }
 
 // The parts of these runs, which are in kilohertz, that the transmitters leave clear.

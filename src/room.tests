@@ -9,7 +9,7 @@ fn check_agreement(show: Show, others: [Carrier], id: DeviceId) -> List<Run> {
   clear = Survey(show, others, id).clear
   sieve = Sieve(show, others, device.area, device.tuning, device.step)
   expect sieve.sift(Survey(show, [], id).clear) == clear
-  expect clear_runs(show, others, id) == clear
+  expect unproved_clear_runs(show, others, id) == clear
   clear
 }
 
@@ -23,12 +23,12 @@ test "on a tiny spectrum, the answers are those of Survey and the model" (
     _ = check_agreement(show, on_air, id)
     clear = model.clear_frequencies(show, on_air, id)
     for frequency in device.tuning.low..=device.tuning.high + 1 {
-      expect fits(show, on_air, show.carrier(id, frequency)) == clear.has(frequency)
+      expect unproved_can_join(show, on_air, show.carrier(id, frequency)) == clear.has(frequency)
     }
 
     if rng.choice(clear) is some(frequency) {
       on_air.push(show.carrier(id, frequency))
-      expect clear.all(other => not fits(show, on_air, show.carrier(id, other)))
+      expect clear.all(other => not unproved_can_join(show, on_air, show.carrier(id, other)))
     }
   }
 }
@@ -56,7 +56,7 @@ test "on a real band, the answers are those of Survey, whatever the steps and th
       id,
       device.tuning.low + device.step * rng.below(device.step_count(device.tuning)),
     )
-    expect fits(show, on_air, carrier) == clear.any(run => run.has(carrier.frequency))
+    expect unproved_can_join(show, on_air, carrier) == clear.any(run => run.has(carrier.frequency))
     on_air.push(carrier)
   }
 }

@@ -2,7 +2,7 @@
 // Plan checks.
 import random
 import ./baseline { Baseline, Rank }
-import ./room { clear_runs, fits, with_each }
+import ./room { unproved_clear_runs, unproved_can_join, unproved_join_each }
 import ./rules { have_same_commentators, is_commentators, is_off_air, switched_off_by }
 import ./show { AreaId, Carrier, DeviceId, Show, all_but, is_on_air }
 import ./soundness { mixing_partners, optional_changes }
@@ -156,7 +156,7 @@ fn Search.commentators_left_out(self, rank: Rank) -> List<DeviceId> {
 fn with_room(show: Show, fixed: [Carrier], ids: [DeviceId]) -> List<DeviceId> {
   claim every id in result { ids.has(id) }
 
-  ids.filter(id => not clear_runs(show, fixed, id).is_empty())
+  ids.filter(id => not unproved_clear_runs(show, fixed, id).is_empty())
 }
 
 fn Search.keeps_those_above(self, rank: Rank, trial: [Carrier]) -> Bool {
@@ -171,7 +171,7 @@ fn Search.keeps_those_above(self, rank: Rank, trial: [Carrier]) -> Bool {
 
 // Whether any of those left out would fit, if everyone of a lower rank were switched off.
 fn Search.leaves_room(self, trial: [Carrier], left_out: [DeviceId]) -> Bool {
-  left_out.any(id => not clear_runs(@show, @down_to(@rank(id), trial), id).is_empty())
+  left_out.any(id => not unproved_clear_runs(@show, @down_to(@rank(id), trial), id).is_empty())
 }
 
 fn Search.down_to(self, rank: Rank, carriers: [Carrier]) -> List<Carrier> {
@@ -192,10 +192,13 @@ fn fill(show: Show, edit on_air: List<Carrier>, wanted: [DeviceId]) {
   claim brings_in_only(old on_air, on_air, wanted)
   claim every carrier in old on_air { on_air.has(carrier) }
 
-  queue = waiting(wanted, on_air)
-    .map(id => (clear_runs(show, on_air, id).sum(run => show.devices[id].step_count(run)), id))
+  queue = waiting(wanted, on_air).map(
+    id => (unproved_clear_runs(show, on_air, id).sum(run => show.devices[id].step_count(run)), id)
+  )
   for (_, id) in queue.sorted() {
-    if clear_runs(show, on_air, id).first() is some(run) { on_air.push(show.carrier(id, run.low)) }
+    if unproved_clear_runs(show, on_air, id).first() is some(run) {
+      on_air.push(show.carrier(id, run.low))
+    }
   }
 }
 
@@ -238,12 +241,12 @@ fn Search.put_back(edit self, edit trial: List<Carrier>, ids: [DeviceId]) {
   for id in ids {
     if @baseline.home_of(id) is some(home)
         and (@baseline.locked_and_settled.has(home) or @rng.chance(0.5))
-        and fits(@show, trial, home) {
+        and unproved_can_join(@show, trial, home) {
       trial.push(home)
       continue
     }
 
-    run = @rng.choice(clear_runs(@show, trial, id)) else continue
+    run = @rng.choice(unproved_clear_runs(@show, trial, id)) else continue
 
     // The end of a clear run wastes less room than its middle.
     frequency = if @rng.chance(0.5) { run.low } else { run.high }
