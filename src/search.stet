@@ -8,7 +8,7 @@ import ./show { AreaId, Carrier, DeviceId, Show, all_but, is_on_air }
 import ./soundness { mixing_partners, optional_changes }
 import ./survey { Run, Survey }
 
-part replan_search
+part replan_search, replan_making_way, replan_placing, replan_fallback, replan_moves
 
 pub const default_tries = 2000
 
