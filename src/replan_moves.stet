@@ -17,38 +17,26 @@ fn Search.spend_moves(edit self, moves: Size, tries: Size) {
     hopeful = with_room(@show, @fixed, waiting(@unfixed(rank), @on_air))
     for attempt in 0..tries {
       if spent == moves { return }
+      newcomer = @next_newcomer(rank, hopeful, attempt, tries) else break
+      trial = @making_room_for(newcomer, attempt) else continue
 
       // The early tries may spend only one move each, so that the moves go further.
       limit = min(moves, spent + 1 + attempt * max_moved / tries)
-      newcomer = @rng.choice(waiting(hopeful, @on_air)) else break
-      if deadlock_checks.has(attempt) and @is_deadlocked(rank, hopeful, tries) { break }
-
-      // Moving devices at random suits a wide dial, but seldom clears a narrow one.
-      trial = if attempt % 4 != 0 {
-        @rearranged_for(newcomer)
-      } else {
-        blockers = @blockers_of(newcomer) else continue
-        @rearranged(newcomer, blockers)
-      }
-
-      if trial.size <= @on_air.size
-          or @moves_spent(trial, gave_way) > limit
-          or @leaves_room(trial, left_out)
-          or @disturbs_needlessly(trial) {
-        continue
-      }
-
-      before = replace(edit @on_air, trial)
-      @tidy()
-      cost = @moves_spent(@on_air, gave_way)
-      loses_nobody = before.all(was => is_on_air(@on_air, was.device))
-      if cost <= limit and loses_nobody and @on_air.size > before.size {
-        spent = cost
-      } else {
-        @on_air = before
-      }
+      @on_air = @gain_from(trial, limit, gave_way, left_out) else continue
+      spent = @moves_spent(@on_air, gave_way)
     }
   }
+}
+
+// Moving devices at random suits a wide dial, but seldom clears a narrow one. So every fourth try
+// moves just those that block one frequency.
+fn Search.making_room_for(edit self, newcomer: DeviceId, attempt: Int) -> List<Carrier>? {
+  claim identical(@show, old @show) and @on_air == old @on_air
+  claim if result is some(trial) { brings_in_only(@on_air, trial, [newcomer]) }
+
+  if attempt % 4 != 0 { return @rearranged_for(newcomer) }
+  blockers = try @blockers_of(newcomer)
+  @rearranged(newcomer, blockers)
 }
 
 // Picks one of the newcomer's frequencies, and a few devices whose moving would clear it. Returns
@@ -76,6 +64,32 @@ fn Search.blockers_of(edit self, newcomer: DeviceId) -> List<DeviceId>? {
   }
 
   none
+}
+
+// The plan that a try leads to, if that adds a device, loses none, and brings the moves spent to at
+// most `limit`. `left_out` are the commentators that it mustn't leave room for.
+fn Search.gain_from(
+  self,
+  trial: [Carrier],
+  limit: Int,
+  gave_way: [Carrier],
+  left_out: [DeviceId],
+) -> List<Carrier>? {
+  claim if result is some(outcome) {
+    have_same_commentators(@show, outcome, trial)
+      and every was in @on_air { not is_off_air(outcome, was.device) }
+  }
+
+  if trial.size <= @on_air.size
+      or @moves_spent(trial, gave_way) > limit
+      or @leaves_room(trial, left_out)
+      or @disturbs_needlessly(trial) {
+    return none
+  }
+
+  outcome = @with_homes_and_ranks_restored(trial)
+  is_gain = outcome.size > @on_air.size and @on_air.all(was => is_on_air(outcome, was.device))
+  if is_gain and @moves_spent(outcome, gave_way) <= limit { outcome } else { none }
 }
 
 // A device that gave way counts too, if later moves mean that no commentator needs it to.

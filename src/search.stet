@@ -87,8 +87,7 @@ fn Search.place(edit self, rank: Rank, tries: Int) {
 
   hopeful = with_room(@show, @fixed, wanted)
   for attempt in 0..tries {
-    newcomer = @rng.choice(waiting(hopeful, @on_air)) else break
-    if deadlock_checks.has(attempt) and @is_deadlocked(rank, hopeful, tries) { break }
+    newcomer = @next_newcomer(rank, hopeful, attempt, tries) else break
     trial = @rearranged_for(newcomer)
 
     // A result that's only as good is kept too, which lets the search wander out of a dead end.
@@ -101,6 +100,23 @@ fn Search.place(edit self, rank: Rank, tries: Int) {
   }
 
   fill(@show, edit @on_air, wanted)
+}
+
+// Picks the device that a try will make room for. Returns none if more tries would be of no use,
+// because everyone is on or those who aren't are deadlocked.
+fn Search.next_newcomer(
+  edit self,
+  rank: Rank,
+  hopeful: [DeviceId],
+  attempt: Int,
+  tries: Int,
+) -> DeviceId? {
+  claim identical(@show, old @show) and @on_air == old @on_air
+  claim if result is some(id) { hopeful.has(id) }
+
+  newcomer = try @rng.choice(waiting(hopeful, @on_air))
+  if deadlock_checks.has(attempt) and @is_deadlocked(rank, hopeful, tries) { return none }
+  newcomer
 }
 
 // Whether those who are waiting are shut out by a few devices, whatever becomes of the rest. It
