@@ -1,5 +1,5 @@
 import random
-import ./model { is_apart }
+import ./model
 import ./samples {
   Margin, commentator, crowded_show_with_locks, locked, microphone, overfull_booth, stadium, tuned,
 }
@@ -100,63 +100,6 @@ test "the check refuses a spare that conflicts, changes nothing, or is for the w
   expect not plan.add_spare(show.carrier(2, each(501_000, 510_000)))
   expect plan.add_spare(show.carrier(1, 510_000))
   expect plan.spares == [show.carrier(1, 510_000)]
-}
-
-test "each spare works with the whole plan, and a device gets as many as there's room for" (
-  seed: u32,
-  band_edge: Margin,
-) {
-  var rng = random.new(seed)
-  show = crowded_show_with_locks(edit rng, band_edge)
-  wanted = rng.below(10)
-  plan = Plan(show, 20, wanted)
-
-  for carrier in plan.carriers {
-    listed = plan.spares.filter(spare => spare.device == carrier.device)
-    if show.devices[carrier.device].lock is not none {
-      expect listed.is_empty()
-      continue
-    }
-
-    others = plan.carriers.filter(other => other != carrier)
-    var unused = model.clear_frequencies(show, others, carrier.device)
-    room = unused.filter(frequency => is_apart(show, frequency, [carrier]))
-    expect listed.size == min(wanted, model.most_apart(room, show.spacing.transmitter))
-
-    for used in listed + [carrier] {
-      expect unused.has(used.frequency)
-      unused.retain(frequency => (frequency - used.frequency).abs() >= show.spacing.transmitter)
-    }
-  }
-}
-
-test "a spare is only shared nearby when the device would otherwise get fewer" (seed: u32) {
-  check_sharing(seed)
-}
-
-test "a device shares spares when its one unshared frequency would crowd out two" {
-  check_sharing(1_368_976_807)
-}
-
-fn check_sharing(seed: u32) {
-  var rng = random.new(seed)
-  show = crowded_show_with_locks(edit rng)
-  plan = Plan(show, 20, 3)
-
-  for index, spare in plan.spares {
-    own = (plan.carriers + plan.spares[..index]).filter(carrier => carrier.device == spare.device)
-    taken = own + plan.spares[..index].filter(earlier => model.hears(show, earlier, spare))
-    if is_apart(show, spare.frequency, taken) { continue }
-
-    others = plan.carriers.filter(carrier => carrier.device != spare.device)
-    clear = model.clear_frequencies(show, others, spare.device)
-    still_to_come = plan.spares[index + 1..].count(later => later.device == spare.device)
-    expect clear.filter(frequency => is_apart(show, frequency, taken)).all(unshared => {
-      instead = own + [model.at(show, spare.device, unshared)]
-      room = clear.filter(frequency => is_apart(show, frequency, instead))
-      model.most_apart(room, show.spacing.transmitter) < still_to_come
-    })
-  }
 }
 
 test "a device's kind makes no difference to the plan" (seed: u32) {

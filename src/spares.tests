@@ -1,6 +1,13 @@
+// How spares are chosen and kept, in first plans and in replans.
 import random
 import ./model { is_apart }
-import ./samples { commentator, locked, microphone, stadium, stale_plan, stale_spares, tuned }
+import ./plan { Plan }
+import ./replan { Replan, ReplanOptions }
+import ./samples {
+  Margin, commentator, crowded_show_with_locks, locked, microphone, stadium, stale_plan,
+  stale_spares, tuned,
+}
+import ./saved_file
 import ./soundness { join_each }
 
 fn listed(take devices: List<Device>, frequencies: [Int], count: Size) -> List<(Int, Int)> {
@@ -91,7 +98,95 @@ test "a commentator's new spare avoids a neighbor's saved one, but both may keep
   expect keeping(show, on_air, 1, same) == same
 }
 
-test "no other choice of as many new spares would share fewer with those listed nearby" (
+test "a device that's retuned gets new spares, though its saved ones would work" {
+  show = stadium([microphone(500_000, 520_000)])
+  for (was, spare) in [(500_000, 507_000), (590_000, 520_000)] {
+    saved = SavedPlan { carriers: tuned(show, [was]), spares: tuned(show, [507_000]) }
+    plan = Replan(show, saved, ReplanOptions { spares_each: 1 }).plan
+    expect (plan.carriers, plan.spares) == (tuned(show, [500_000]), tuned(show, [spare]))
+  }
+}
+
+fn spares_of(spares: [Carrier], id: Int) -> List<Carrier> {
+  spares.filter(spare => spare.device == id)
+}
+
+// Checks against the model that each device lists the saved spares that it can keep, and then as
+// many new ones as there's room for, each of which works with the whole plan.
+fn check_spares(
+  show: Show,
+  on_air: [Carrier],
+  spares: [Carrier],
+  wanted: Int,
+  saved: SavedPlan = SavedPlan {},
+) {
+  all_kept = model_kept(show, on_air, saved, wanted)
+  for carrier in on_air {
+    own = spares_of(spares, carrier.device)
+    if show.devices[carrier.device].lock is not none {
+      expect own.is_empty()
+      continue
+    }
+
+    kept = spares_of(all_kept, carrier.device)
+    expect own.first_items(kept.size) == kept
+
+    clear = model.clear_frequencies(show, on_air.filter(other => other != carrier), carrier.device)
+    room = clear.filter(frequency => is_apart(show, frequency, kept + [carrier]))
+    expect clear.has(carrier.frequency)
+    expect own.size == min(wanted, kept.size + model.most_apart(room, show.spacing.transmitter))
+
+    chosen = own[kept.size..]
+    for index, spare in chosen {
+      expect room.has(spare.frequency) and is_apart(show, spare.frequency, chosen[..index])
+    }
+
+    // Each device chooses all of its new ones in its turn.
+    first = spares.find_where(spare => chosen.has(spare)) else continue
+    expect spares[first..].first_items(chosen.size) == chosen
+    nearby = (all_kept + spares[..first]).filter(other => model.hears(show, other, carrier))
+    check_shares_fewest(show, chosen, room, nearby)
+  }
+}
+
+fn model_kept(show: Show, on_air: [Carrier], saved: SavedPlan, wanted: Int) -> List<Carrier> {
+  on_air.flat_map(
+    carrier => model.kept_spares(show, on_air, carrier, saved.carriers, saved.spares, wanted)
+  )
+}
+
+// No other choice of as many from `room` would share fewer with those listed `nearby`, and any that
+// are shared come last.
+fn check_shares_fewest(show: Show, chosen: [Carrier], room: [Int], nearby: [Carrier]) {
+  shared = room.filter(frequency => not is_apart(show, frequency, nearby))
+  are_shared = chosen.map(spare => shared.has(spare.frequency))
+  expect are_shared.count(is_shared => is_shared)
+    == model.fewest_shared(room, shared, show.spacing.transmitter, chosen.size)
+  expect are_shared.is_sorted()
+}
+
+fn check_first_plan(show: Show, wanted: Size) {
+  plan = Plan(show, 20, wanted)
+  check_spares(show, plan.carriers, plan.spares, wanted)
+}
+
+test "a first plan's spares pass the model's checks" (seed: u32, band_edge: Margin) {
+  var rng = random.new(seed)
+  show = crowded_show_with_locks(edit rng, band_edge)
+  check_first_plan(show, rng.below(10))
+}
+
+test "three spares each, in bands with no margins, pass the model's checks" (seed: u32) {
+  var rng = random.new(seed)
+  check_first_plan(crowded_show_with_locks(edit rng), 3)
+}
+
+test "a device shares spares when its one unshared frequency would crowd out two" {
+  var rng = random.new(1_368_976_807)
+  check_first_plan(crowded_show_with_locks(edit rng), 3)
+}
+
+test "on a real band, the spares of devices with overlapping dials pass the model's checks" (
   seed: u32,
 ) {
   var rng = random.new(seed)
@@ -101,20 +196,53 @@ test "no other choice of as many new spares would share fewer with those listed 
   }))
 
   on_air = join_each(show, [], stale_plan(show, edit rng))
-  saved_spares = stale_spares(show, on_air, edit rng).filter(_ => rng.chance(0.1))
+  spares = stale_spares(show, on_air, edit rng).filter(_ => rng.chance(0.1))
+  saved = SavedPlan { carriers: on_air, spares }
   wanted = rng.below(7)
-  spares = keeping(show, on_air, wanted, saved_spares)
+  check_spares(show, on_air, propose(show, on_air, wanted, saved), wanted, saved)
+}
 
-  for carrier in on_air {
-    kept = model.kept_spares(show, on_air, carrier, on_air, saved_spares, wanted)
-    chosen = spares.filter(spare => spare.device == carrier.device and not kept.has(spare))
-    first = spares.find_where(spare => chosen.has(spare)) else continue
-    nearby = spares[..first].filter(other => model.hears(show, other, carrier))
+test "a replan's spares pass the model's checks, and no frequency changes for the saved ones" (
+  seed: u32,
+  band_edge: Margin,
+) {
+  var rng = random.new(seed)
+  show = crowded_show_with_locks(edit rng, band_edge)
+  carriers = stale_plan(show, edit rng)
+  saved = SavedPlan { carriers, spares: stale_spares(show, carriers, edit rng) }
+  options = ReplanOptions { moves: rng.below(2), tries: 20, spares_each: rng.below(6) }
+  replan = Replan(show, saved, options)
+  plan = replan.plan
+  check_spares(show, plan.carriers, plan.spares, options.spares_each, saved)
 
-    room = model.clear_frequencies(show, on_air.filter(other => other != carrier), carrier.device)
-      .filter(frequency => is_apart(show, frequency, kept + [carrier]))
-    shared = room.filter(frequency => not is_apart(show, frequency, nearby))
-    expect chosen.count(spare => shared.has(spare.frequency))
-      == model.fewest_shared(room, shared, show.spacing.transmitter, chosen.size)
+  plain = Replan(show, SavedPlan { carriers }, options)
+  expect (plan.carriers, plan.left_out, replan.reasons)
+    == (plain.plan.carriers, plain.plan.left_out, plain.reasons)
+  if model_kept(show, plan.carriers, saved, options.spares_each).is_empty() {
+    expect plan.spares == plain.plan.spares
+  }
+}
+
+test "an unchanged show lists the same spares, from the file of its own plan or replan" (
+  seed: u32,
+  band_edge: Margin,
+) {
+  var rng = random.new(seed)
+  show = crowded_show_with_locks(edit rng, band_edge)
+  stale = stale_plan(show, edit rng)
+  wanted = rng.below(10)
+  options = ReplanOptions { moves: rng.below(2), tries: 20, spares_each: wanted }
+  replan = Replan(
+    show,
+    SavedPlan { carriers: stale, spares: stale_spares(show, stale, edit rng) },
+    options,
+  )
+
+  for before in [Plan(show, 20, wanted), replan.plan] {
+    saved = saved_file.parse_for(show, saved_file.render(show, before.carriers, before.spares))
+    after = Replan(show, saved, ReplanOptions { tries: rng.below(20), spares_each: wanted }).plan
+    for id in 0..show.devices.size {
+      expect spares_of(after.spares, id) == spares_of(before.spares, id)
+    }
   }
 }
