@@ -1,8 +1,10 @@
 import random
 import ./model
 import ./samples {
-  Margin, commentator, crowded_show_with_locks, locked, microphone, overfull_booth, stadium, tuned,
+  Margin, commentator, crowded_show_with_locks, locked, microphone, overfull_booth, stadium,
+  tiny_show, tunable, tuned,
 }
+import ./show { Spacing }
 
 fn placed(show: Show) -> List<(Int, Int)> {
   Plan(show).carriers.map(carrier => (Int(carrier.device), Int(carrier.frequency))).sorted()
@@ -68,10 +70,29 @@ test "a plan is clean, keeps its locks, and leaves out nobody who has room" (
 }
 
 test "placing the others never leaves room for a commentator who is left out" {
-  var rng = random.new(28_847)
-  check_plan(crowded_show_with_locks(edit rng), 2)
+  devices = [
+    tunable(43, 65, step: 2, area: 0, is_commentator: true),
+    tunable(13, 45, step: 2, area: 2),
+    tunable(18, 81, step: 3, area: 2, is_commentator: true),
+    tunable(11, 62, step: 3, area: 0),
+    tunable(5, 50, step: 3, area: 2, is_commentator: true, lock: 23),
+    tunable(9, 63, step: 1, area: 0, is_commentator: true),
+    tunable(32, 69, step: 1, area: 0, is_commentator: true),
+    tunable(31, 69, step: 3, area: 2, is_commentator: true),
+  ]
+  show = tiny_show(
+    devices,
+    bands: [(14, 45), (25, 37)],
+    occupied: [(42, 42), (3, 8)],
+    neighbors: [(0, 1), (0, 3), (1, 3)],
+    spacing: Spacing { transmitter: 5, occupied: 1, third_order: 1, fifth_order: 3, three_way: 0 },
+  )
+  check_plan(show, 2)
+}
 
-  for _ in 0..100 { check_plan(overfull_booth(edit rng), 5) }
+test "in overfull booths, placing the others leaves no room for a commentator who is left out" {
+  var rng = random.new(each(0..100))
+  check_plan(overfull_booth(edit rng), 5)
 }
 
 fn check_plan(show: Show, tries: Size) {

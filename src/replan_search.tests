@@ -4,7 +4,7 @@ import ./locks { locked_carriers }
 import ./model
 import ./samples {
   Margin, coarse_booth, commentator, crowded_show_with_locks, either, locked, microphone, stadium,
-  stale_plan, tuned,
+  stale_plan, tunable, tuned,
 }
 import ./show { Carrier, Device, Show, Spacing }
 
@@ -173,7 +173,7 @@ fn generated_show(edit rng: random.Rng, band_edge: Margin) -> Show {
   }
 }
 
-test "a replan keeps the ticket's rules, and those of a fresh plan" (
+test "a replan is clean, ranks are respected, and settled devices change only for commentators" (
   seed: u32,
   band_edge: Margin,
   tries: u8,
@@ -374,8 +374,33 @@ test "with the same commentators on, tries never switch more devices off" (seed:
 }
 
 test "where the stages' tries would switch more devices off, the plan with no tries is taken" {
-  var rng = random.new(each(1947, 10_814))
-  (show, saved) = cornered_commentator(edit rng)
+  show = stadium([
+    tunable(502_000, 507_200, step: 2600, area: 0),
+    tunable(503_200, 505_600, step: 1200, area: 0),
+    tunable(503_400, 504_600, step: 1200, area: 1),
+    tunable(501_800, 503_600, step: 1800, area: 0),
+    tunable(503_800, 503_800, step: 6800, area: 0),
+    tunable(502_800, 510_400, step: 3800, area: 0),
+    either(503_400, 507_200, is_commentator: true),
+  ])
+  saved = tuned(show, [507_200, 508_400, 507_200, 503_600, 517_200])
+  check_falls_back(show, saved)
+}
+
+test "the plan with no tries is also taken where the equipment is mostly in another area" {
+  show = stadium([
+    tunable(501_800, 508_600, step: 6800, area: 1),
+    tunable(501_200, 506_800, step: 5600, area: 1),
+    tunable(502_600, 509_400, step: 3400, area: 1),
+    tunable(500_000, 504_800, step: 4800, area: 0),
+    tunable(500_800, 504_000, step: 1600, area: 1),
+    either(500_800, 506_600, is_commentator: true),
+  ])
+  saved = tuned(show, [515_400, 506_800, 506_000, 511_600, 500_800])
+  check_falls_back(show, saved)
+}
+
+fn check_falls_back(show: Show, saved: [Carrier]) {
   untried = replanned(show, saved, 0)
   staged = run_stages(show, Baseline(show, [], saved), 40).on_air
   expect switched_off(saved, staged) > switched_off(saved, untried)

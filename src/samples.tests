@@ -1,7 +1,7 @@
 // Shows for the tests to work on.
 import random
 import ./model
-import ./show { Band, Carrier, Device, OccupiedChannel, Show, Spacing }
+import ./show { Band, Carrier, Device, Frequency, OccupiedChannel, Show, Spacing }
 
 pub fn microphone(low: Int = 470_000, high: Int = 608_000, area: Int = 0) -> Device {
   Device { name: "Mic", kind: :microphone, area, tuning: Band { low, high }, step: 25 }
@@ -93,6 +93,37 @@ pub fn crowded_show_with_locks(edit rng: random.Rng, band_edge: Margin = 0) -> S
   }
 
   show
+}
+
+// A crowded show that's written out, such as one on which a test once failed.
+pub fn tiny_show(
+  take devices: List<Device>,
+  bands: [(Int, Int)],
+  occupied: [(Int, Int)],
+  neighbors: [(Int, Int)],
+  spacing: Spacing,
+) -> Show {
+  Show {
+    ..stadium(devices),
+    bands: bands.map(((low, high)) => Band { low, high }),
+    occupied: occupied.map(((low, high)) => OccupiedChannel {
+      name: "TV",
+      band: Band { low, high },
+    }),
+    neighbors: Set.of(neighbors.map(((a, b)) => (Size(a), Size(b)))),
+    spacing,
+  }
+}
+
+pub fn tunable(
+  low: Int,
+  high: Int,
+  step: Int,
+  area: Int,
+  is_commentator: Bool = false,
+  lock: Frequency? = none,
+) -> Device {
+  Device { ..microphone(low, high, area), step, is_commentator, lock }
 }
 
 // Commentators and guests with overlapping dials compete for a band that can't hold them all.

@@ -2,8 +2,9 @@ import ./locks { locked_carriers }
 import ./model
 import ./samples {
   Margin, commentator, crowded_show, crowded_show_with_locks, microphone, overfull_booth, stadium,
+  tiny_show, tunable,
 }
-import ./show { Band, Device }
+import ./show { Band, Device, Spacing }
 
 test "a commentator moves over for a device with only one frequency" {
   show = stadium([commentator(500_000, 501_000), microphone(500_000, 500_000)])
@@ -25,19 +26,63 @@ test "other unlocked equipment never changes which commentators are placed" (
   band_edge: Margin,
 ) {
   var rng = random.new(seed)
-  check_same_commentators(crowded_show_with_locks(edit rng, band_edge), 50, edit rng)
-  check_same_commentators(overfull_booth(edit rng), rng.below(20), edit rng)
+  crowded = crowded_show_with_locks(edit rng, band_edge)
+  check_same_commentators(crowded, 50, random_guests(crowded, edit rng))
+  booth = overfull_booth(edit rng)
+  check_same_commentators(booth, rng.below(20), random_guests(booth, edit rng))
+}
+
+fn random_guests(show: Show, edit rng: random.Rng) -> List<(Device, Int)> {
+  staying = show.devices.filter(device => device.is_commentator or device.lock is not none)
+  var guests = List<(Device, Int)>()
+  for index, rival in rng.sample(staying, 3) {
+    guests.push((rival, rng.below(staying.size + index + 1)))
+  }
+
+  guests
 }
 
 test "two commentators in a crowded show aren't swapped for other equipment" {
-  var rng = random.new(1499)
-  check_same_commentators(crowded_show_with_locks(edit rng), 50, edit rng)
+  devices = [
+    tunable(44, 85, step: 3, area: 3),
+    tunable(40, 41, step: 2, area: 2, is_commentator: true),
+    tunable(34, 58, step: 1, area: 1, is_commentator: true),
+    tunable(41, 101, step: 1, area: 1, is_commentator: true),
+    tunable(1, 59, step: 2, area: 1),
+    tunable(22, 88, step: 2, area: 2),
+  ]
+  show = tiny_show(
+    devices,
+    bands: [(20, 105), (40, 78), (39, 81), (1, 111)],
+    occupied: [],
+    neighbors: [(0, 1), (0, 2), (1, 2), (0, 3)],
+    spacing: Spacing { transmitter: 4, occupied: 0, third_order: 1, fifth_order: 1, three_way: 2 },
+  )
+  check_same_commentators(show, 50, [(devices[1], 1), (devices[3], 4), (devices[2], 1)])
 }
 
 // Here the commentators once got a second round of tries, but only when nobody else was waiting.
 test "commentators get as many tries with other equipment as without it" {
-  var rng = random.new(2_097_162)
-  check_same_commentators(crowded_show_with_locks(edit rng), 50, edit rng)
+  devices = [
+    tunable(22, 29, step: 2, area: 1, is_commentator: true),
+    tunable(33, 76, step: 2, area: 1, is_commentator: true),
+    tunable(17, 71, step: 2, area: 0, is_commentator: true),
+    tunable(25, 87, step: 1, area: 0, is_commentator: true),
+    tunable(50, 90, step: 3, area: 3),
+    tunable(42, 102, step: 3, area: 0, is_commentator: true),
+    tunable(35, 56, step: 3, area: 0),
+    tunable(10, 59, step: 3, area: 1, is_commentator: true),
+    tunable(1, 66, step: 1, area: 1, is_commentator: true),
+    tunable(38, 53, step: 1, area: 0, is_commentator: true),
+  ]
+  show = tiny_show(
+    devices,
+    bands: [(25, 27), (8, 109), (17, 133)],
+    occupied: [(16, 19), (11, 15)],
+    neighbors: [(0, 1), (1, 2), (2, 3)],
+    spacing: Spacing { transmitter: 6, occupied: 3, third_order: 3, fifth_order: 3, three_way: 2 },
+  )
+  check_same_commentators(show, 50, [(devices[1], 8), (devices[0], 6), (devices[8], 2)])
 }
 
 test "a second guest doesn't cost a commentator the place that they had beside the first" {
@@ -51,9 +96,9 @@ test "a second guest doesn't cost a commentator the place that they had beside t
   expect commentators_placed(show, default_tries) == before
 }
 
-// Deletes the other unlocked devices one at a time, and then adds new ones anywhere in the list.
-// Each of those competes for another device's dial.
-fn check_same_commentators(take show: Show, tries: Size, edit rng: random.Rng) {
+// Deletes the other unlocked devices one at a time, and then adds `guests`. Each of those is the
+// device whose dial it competes for, and where it goes in the list.
+fn check_same_commentators(take show: Show, tries: Size, guests: [(Device, Int)]) {
   at_first = commentators_placed(show, tries)
 
   for id in reverse 0..show.devices.size {
@@ -62,9 +107,9 @@ fn check_same_commentators(take show: Show, tries: Size, edit rng: random.Rng) {
     expect commentators_placed(show, tries) == at_first
   }
 
-  for rival in rng.sample(show.devices, 3) {
+  for (rival, position) in guests {
     guest = Device { ..rival, is_commentator: false, lock: none }
-    show.devices.insert(rng.below(show.devices.size + 1), guest)
+    show.devices.insert(position, guest)
     expect commentators_placed(show, tries) == at_first
   }
 }

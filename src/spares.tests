@@ -5,9 +5,10 @@ import ./plan { Plan }
 import ./replan { Replan, ReplanOptions }
 import ./samples {
   Margin, commentator, crowded_show_with_locks, locked, microphone, stadium, stale_plan,
-  stale_spares, tuned,
+  stale_spares, tiny_show, tunable, tuned,
 }
 import ./saved_file
+import ./show { Spacing }
 import ./soundness { join_each }
 
 fn listed(take devices: List<Device>, frequencies: [Int], count: Size) -> List<(Int, Int)> {
@@ -182,8 +183,24 @@ test "three spares each, in bands with no margins, pass the model's checks" (see
 }
 
 test "a device shares spares when its one unshared frequency would crowd out two" {
-  var rng = random.new(1_368_976_807)
-  check_first_plan(crowded_show_with_locks(edit rng), 3)
+  devices = [
+    tunable(9, 70, step: 1, area: 2),
+    tunable(43, 106, step: 3, area: 1, is_commentator: true),
+    tunable(19, 25, step: 3, area: 0),
+    tunable(13, 69, step: 1, area: 1),
+    tunable(2, 33, step: 1, area: 1),
+    tunable(4, 27, step: 3, area: 1, is_commentator: true),
+    tunable(46, 89, step: 2, area: 3, is_commentator: true, lock: 60),
+    tunable(28, 35, step: 1, area: 3),
+  ]
+  show = tiny_show(
+    devices,
+    bands: [(34, 133)],
+    occupied: [(47, 52)],
+    neighbors: [(0, 2), (1, 2), (0, 3), (2, 3)],
+    spacing: Spacing { transmitter: 4, occupied: 3, third_order: 1, fifth_order: 3, three_way: 1 },
+  )
+  check_first_plan(show, 3)
 }
 
 test "on a real band, the spares of devices with overlapping dials pass the model's checks" (
