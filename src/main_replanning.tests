@@ -2,8 +2,8 @@
 import server/scenarios { CommandResult, read_file, run_command, write_file }
 import ./main { check_run, with_tool }
 import ./sample_files {
-  channel, commentator, cup_final, cup_final_plan, cup_final_with, cup_final_with_bad_lock, drone,
-  edited, entry, locked_on_pitch, match_day, microphone, old_plan, on_pitch, plan_file, range,
+  channel, commentator, cup_final, cup_final_plan, cup_final_with_bad_lock, drone, edited, entry,
+  locked_on_pitch, match_day, microphone, old_plan, on_pitch, plan_file, range, with_occupied,
 }
 
 // The referee's new lock makes a product that lands on the coach, who can only go where the runner
@@ -87,8 +87,9 @@ test "a plan is saved in the morning, replanned in place, and then needs no chan
   })
 }
 
-test "the replan in README.md" with scenarios {
-  evening = cup_final_with(drone("470.5"))
+test "a drone on the cup final's analyst changes only the analyst's line of the saved plan"
+    with scenarios {
+  evening = with_occupied(cup_final, drone("470.5"))
   changes = """
     == Changes ==
     Analyst mic (Booth): tune to 471.400. Was 470.500: in or beside Drone (470.500)

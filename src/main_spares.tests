@@ -2,8 +2,8 @@
 import server/scenarios { run_command, write_file }
 import ./main { check_run, with_tool }
 import ./sample_files {
-  channel, commentator, cup_final_plan, cup_final_with, drone, edited, entry, match_day, microphone,
-  on_pitch, plan_file, range,
+  channel, commentator, cup_final_plan, cup_final, drone, edited, entry, match_day, microphone,
+  on_pitch, plan_file, range, with_occupied,
 }
 
 fn lead_and_guest() -> List<Text> {
@@ -181,7 +181,7 @@ test "a signal on one of the cup final's spares is a change" with scenarios {
 
   with_tool(() => {
     write_file("plan.json", cup_final_plan)
-    input = cup_final_with(channel("Link", range("501.775", "501.775")))
+    input = with_occupied(cup_final, channel("Link", range("501.775", "501.775")))
     expect run_command("- --from plan.json", input: input).stdout.contains("{changes}\n== Booth")
   })
 }

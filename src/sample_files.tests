@@ -26,8 +26,8 @@ pub fn edited(text: Str, before: Str, after: Str) -> Text {
   text.replace(before, after)
 }
 
-pub fn cup_final_with(occupied: Str) -> Text {
-  edited(cup_final, `"occupied": [`, "\"occupied\": [{occupied},")
+pub fn with_occupied(show: Str, occupied: Str) -> Text {
+  edited(show, `"occupied": [`, "\"occupied\": [{occupied},")
 }
 
 pub fn cup_final_with_bad_lock() -> Text { edited(cup_final, "519.05", "518.6") }
